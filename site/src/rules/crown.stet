@@ -1,0 +1,106 @@
+// A feather star's ring of arms is called its crown. This is how a stroke spreads around it.
+import ./hex { Direction, Hex }
+
+// An arm is tired for one turn after it strokes. One that's lost never strokes.
+pub type Arm = rested | stroking | tired | lost
+
+// The arms go clockwise from the top. They grow on six rays, one for each direction.
+pub data Crown { arms: List<Arm> }
+
+pub fn Crown.at_rest(arms_per_ray: Size, lost: [Int] = []) -> Crown {
+  Crown {
+    arms: List.filled_by(6 * arms_per_ray, i => if lost.has(i) { Arm.lost } else { :rested }),
+  }
+}
+
+// The way that an arm points, which is the way that it pushes.
+pub fn Crown.direction(self, arm: Int) -> Direction {
+  require 0 <= arm < @arms.size
+
+  Direction.all[arm * 6 / @arms.size]
+}
+
+// Whether a neighbor has just stroked.
+fn Crown.is_nudged(self, arm: Int) -> Bool {
+  before = if arm == 0 { @arms.size - 1 } else { arm - 1 }
+  after = if arm == @arms.size - 1 { 0 } else { arm + 1 }
+  @arms[before] == :stroking or @arms[after] == :stroking
+}
+
+// Whether a wave reaches this arm on the next turn.
+pub fn Crown.is_next(self, arm: Int) -> Bool { @arms.get(arm) == :rested and @is_nudged(arm) }
+
+// Whether twitching this arm would make any difference.
+pub fn Crown.can_twitch(self, arm: Int) -> Bool {
+  @arms.get(arm) == :rested and not @is_nudged(arm)
+}
+
+// Whether every wave has died out, so that nothing more strokes until an arm is twitched.
+pub fn Crown.is_still(self) -> Bool {
+  claim result == every arm in 0..@arms.size { not @is_next(arm) }
+
+  for arm in 0..@arms.size {
+    if @is_next(arm) { return false }
+  }
+
+  true
+}
+
+// The arms a turn later.
+pub fn Crown.after(self, twitched: Int?) -> Crown {
+  spec count = @arms.size
+  claim result.arms.size == count
+
+  // An arm strokes just when it's rested, and either twitched or next to one that just stroked.
+  claim every i in 0..count {
+    (result.arms[i] == :stroking)
+      == (@arms[i] == :rested
+        and (twitched == i
+          or @arms[(i + 1) % count] == :stroking
+          or @arms[(i + count - 1) % count] == :stroking))
+  }
+
+  // An arm is tired for just the turn after its stroke, and none is lost or grows back.
+  claim every i in 0..count { (result.arms[i] == :tired) == (@arms[i] == :stroking) }
+  claim every i in 0..count { (result.arms[i] == :lost) == (@arms[i] == :lost) }
+
+  Crown {
+    arms: List.filled_by(@arms.size, i => next_state(@arms[i], twitched == i or @is_nudged(i))),
+  }
+}
+
+table next_state(arm: Arm, is_prompted: Bool) -> Arm {
+  :rested   | true  => :stroking
+  :rested   | false => :rested
+  :stroking | _     => :tired
+  :tired    | _     => :rested
+  :lost     | _     => :lost
+}
+
+// A stroking arm pushes the body one cell.
+fn Crown.push_of(self, arm: Int) -> Hex {
+  if @arms.get(arm) == :stroking { Hex {}.step(@direction(arm)) } else { Hex {} }
+}
+
+// The combined push of all the arms.
+pub fn Crown.push(self) -> Hex {
+  claim result.q == range_list(0, @arms.size).sum(arm => @push_of(arm).q)
+  claim result.r == range_list(0, @arms.size).sum(arm => @push_of(arm).r)
+
+  var total = Hex {}
+  for arm in 0..@arms.size { total = total.plus(@push_of(arm)) }
+
+  total
+}
+
+pub proof fn only_a_stroke_pushes(crown: Crown, arm: Int) {
+  require 0 <= arm < crown.arms.size
+  claim Hex {}.distance(crown.push_of(arm)) == if crown.arms[arm] == :stroking { 1 } else { 0 }
+}
+
+pub proof fn opposite_arms_cancel(crown: Crown, arm: Int, opposite: Int) {
+  require crown.arms.size is 6 | 12 | 18
+  require 0 <= arm and opposite == arm + crown.arms.size / 2 and opposite < crown.arms.size
+  require crown.arms[arm] == :stroking and crown.arms[opposite] == :stroking
+  claim crown.push_of(arm).plus(crown.push_of(opposite)) == Hex {}
+}
