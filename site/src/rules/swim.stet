@@ -1,0 +1,64 @@
+// One turn of the game: the arms stroke, the body moves, and the food in reach is caught.
+import ./crown { Crown }
+import ./hex { Hex }
+import ./reef { Morsel, Passage, Reef }
+
+// The arms catch food up to this many cells from the body.
+const reach = 1
+
+// Only this file can make or change a Swim, so the page can't move the star except by the rules.
+// `uneaten` has the places in the reef's list of the food that's left.
+pub type Swim {
+  pub readonly at: Hex,
+  pub readonly crown: Crown,
+  pub readonly uneaten: List<Int>,
+  pub readonly turn: Int = 0,
+  pub readonly twitches: Int = 0,
+}
+
+pub data Turn { passage: Passage, after: Swim }
+
+pub fn Swim.new(reef: Reef) -> Swim {
+  Swim { at: reef.start, crown: reef.crown, uneaten: List.filled_by(reef.food.size, i => i) }
+}
+
+// The star has to come to rest on the perch. Passing over it isn't enough.
+pub fn Swim.has_settled(self, reef: Reef) -> Bool {
+  @uneaten.is_empty() and @at == reef.perch and @crown.is_still()
+}
+
+fn is_caught(morsel: Morsel, turn: Int, passage: Passage) -> Bool {
+  place = morsel.at(turn)
+  passage.cells.any(cell => cell.distance(place) <= reach)
+}
+
+pub fn Swim.next(self, reef: Reef, twitched: Int?) -> Turn {
+  // The rules for the arms, their push and the coral are all that move the star.
+  claim result.after.crown == @crown.after(twitched)
+  claim result.passage == reef.passage(@at, result.after.crown.push())
+  claim result.after.at == result.passage.end()
+
+  // The star never ends up in coral.
+  claim if reef.water.has(@at) { reef.water.has(result.after.at) }
+
+  // Food that's been eaten stays eaten, and only a twitch that starts a stroke is counted.
+  claim every morsel in result.after.uneaten { @uneaten.has(morsel) }
+  claim result.after.twitches == @twitches
+    or (result.after.twitches == @twitches + 1
+      and twitched is some(arm)
+      and result.after.crown.arms.get(arm) == :stroking)
+
+  crown = @crown.after(twitched)
+  passage = reef.passage(@at, crown.push())
+  turn = @turn + 1
+  is_twitch = twitched is some(arm) and @crown.can_twitch(arm)
+  after = Swim {
+    at: passage.end(),
+    crown,
+    uneaten: @uneaten.filter(i => not is_caught(reef.food[i], turn, passage)),
+    turn,
+    twitches: if is_twitch { @twitches + 1 } else { @twitches },
+  }
+
+  Turn { passage, after }
+}

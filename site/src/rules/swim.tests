@@ -1,0 +1,56 @@
+import ./chart { read_chart }
+
+const east = 1
+const west = 4
+
+fn lane(chart: Str) -> Reef { read_chart(Crown.at_rest(1), [], chart) }
+
+// The swim after each of these turns.
+fn play(reef: Reef, twitches: [Int?]) -> List<Swim> {
+  var swim = Swim(reef), swims = List<Swim>()
+  for twitched in twitches {
+    swim = swim.next(reef, twitched).after
+    swims.push(swim)
+  }
+
+  swims
+}
+
+test "in open water, a wave carries the star out and home again" {
+  expect play(lane("O . . ."), [east, none, none, none, none]).map(swim => swim.at.q)
+    == [1, 2, 1, 0, 0]
+}
+
+test "a push into coral is lost, so the rest of the wave takes the star somewhere new" {
+  expect play(lane("O . . ."), [west, none, none, none]).map(swim => swim.at.q) == [0, 0, 1, 2]
+}
+
+test "the star settles by coming to rest on the perch, and not by passing over it" {
+  reef = lane("S . P .")
+  expect not play(reef, [east, none, none, none]).any(swim => swim.has_settled(reef))
+  expect play(reef, [west, none, none, none]).map(swim => swim.has_settled(reef))
+    == [false, false, false, true]
+}
+
+test "the star doesn't settle while there's food left" {
+  reef = Reef { ..lane("S . P . ."), food: [Morsel { circuit: [Hex { q: 4 }] }] }
+  end = play(reef, [west, none, none, none])[3]
+  expect end.at == reef.perch and end.uneaten == [0] and not end.has_settled(reef)
+}
+
+test "food is caught once it drifts next to the body" {
+  reef = read_chart(Crown.at_rest(1), [:tide(:west)], "S P . . a")
+  expect play(reef, [none, none, none, none]).map(swim => swim.uneaten.size) == [1, 1, 0, 0]
+}
+
+test "food is caught from any cell on the way" {
+  far = Hex { q: 9 }
+  food: List<Morsel> = [Morsel { circuit: [far, far, Hex { q: 2, r: -1 }] }]
+  swims = play(Reef { ..lane("O . . . ."), crown: Crown.at_rest(3), food }, [4, none])
+  expect swims.map(swim => (swim.at.q, swim.uneaten.size)) == [(1, 1), (3, 0)]
+}
+
+test "a twitch that changes nothing is free" {
+  swims = play(lane("O . . ."), [99, east, 0, east, east])
+  expect swims.map(swim => swim.twitches) == [0, 1, 1, 1, 2]
+}
