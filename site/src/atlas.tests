@@ -1,0 +1,23 @@
+import ./rules/solver { replay, solve }
+import ./rules/swim { Swim }
+
+expect levels.size == chapters.size * levels_per_chapter
+expect [1, 2, 3, 4, 50].map(twitches => levels[0].pearls(twitches)) == [3, 2, 2, 1, 1]
+
+test "the star, the perch and the food are always in water" {
+  reef = levels[each(0..levels.size)].reef
+  expect reef.water.has(reef.start) and reef.water.has(reef.perch)
+  expect reef.food.all(morsel => morsel.circuit.all(cell => reef.water.has(cell)))
+}
+
+test "every reef can be finished in par" {
+  level = levels[each(0..levels.size)]
+  swims = replay(level.reef, level.best_plan)
+  expect swims.any(swim => swim.has_settled(level.reef) and swim.twitches == level.par())
+}
+
+test "no reef can be finished under par" {
+  set_time_limit(120s)
+  level = levels[each(0..levels.size)]
+  expect solve(level.reef, Swim(level.reef), level.par() - 1) is none
+}
