@@ -1,0 +1,41 @@
+// Where things are in the picture. Neighboring cells are one unit apart, and y points down.
+import math { tau }
+import ../rules/hex { Hex }
+import ../rules/reef { Reef }
+
+pub const sixth = tau / 6.0
+pub const row_height = 0.75.sqrt()
+
+pub data Point { x: F64 = 0.0, y: F64 = 0.0 }
+pub Point is vector
+
+pub fn Point.length(self) -> F64 { @x.hypot(@y) }
+pub fn Point.angle(self) -> F64 { @y.atan2(@x) }
+pub fn Point.toward(self, other: Point, part: F64) -> Point { self + (other - self) * part }
+
+pub fn polar(angle: F64, length: F64) -> Point {
+  Point { x: angle.cos() * length, y: angle.sin() * length }
+}
+
+pub fn middle(cell: Hex) -> Point {
+  Point { x: F64(cell.q) + F64(cell.r) / 2.0, y: F64(cell.r) * row_height }
+}
+
+// `focus` is shown at the center of a screen of this `size`, with `zoom` pixels to a unit.
+pub data Camera { focus: Point, zoom: F64, size: Point }
+
+// Shows all of a reef's water, and a rim of its coral.
+pub fn Camera.new(reef: Reef, size: Point) -> Camera {
+  var low = middle(reef.start), high = low
+  for cell in reef.water {
+    point = middle(cell)
+    low = Point { x: min(low.x, point.x), y: min(low.y, point.y) }
+    high = Point { x: max(high.x, point.x), y: max(high.y, point.y) }
+  }
+
+  span = high - low + Point { x: 2.2, y: 2.8 }
+  Camera { focus: low.toward(high, 0.5), zoom: min(size.x / span.x, size.y / span.y), size }
+}
+
+pub fn Camera.to_screen(self, point: Point) -> Point { (point - @focus) * @zoom + @size / 2.0 }
+pub fn Camera.from_screen(self, pixel: Point) -> Point { (pixel - @size / 2.0) / @zoom + @focus }

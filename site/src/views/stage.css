@@ -1,0 +1,12 @@
+.stage {
+  position: relative;
+  grid-area: stage;
+  overflow: hidden;
+}
+
+canvas {
+  position: absolute;
+  inset: 0;
+  width: 100%;
+  height: 100%;
+}
