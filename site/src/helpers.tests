@@ -1,6 +1,7 @@
 import test_tabs { BrowserTab, TestColor, css }
 import ./atlas { levels }
-import ./draw/plane { Camera, Point }
+import ./draw/plane { Camera, Point, middle }
+import ./rules/hex { Hex }
 
 // Where a point of a level's reef is on the stage, in pixels.
 pub fn pixel(tab: BrowserTab, point: Point, level: Int = 0) -> Point {
@@ -11,4 +12,13 @@ pub fn pixel(tab: BrowserTab, point: Point, level: Int = 0) -> Point {
 pub fn color(tab: BrowserTab, canvas: Str, point: Point, level: Int = 0) -> TestColor {
   at = pixel(tab, point, level: level)
   tab.color_at(css(canvas), at.x, at.y)
+}
+
+// Nothing else has the color of the star's mouth.
+pub fn is_star_at(tab: BrowserTab, cell: Hex, level: Int = 0) -> Bool {
+  color(tab, "#scene", middle(cell), level: level) == TestColor { r: 122, g: 36, b: 16, a: 255 }
+}
+
+pub fn is_food_at(tab: BrowserTab, cell: Hex, level: Int = 0) -> Bool {
+  color(tab, "#scene", middle(cell), level: level) == TestColor { r: 156, g: 240, b: 90, a: 255 }
 }

@@ -2,6 +2,7 @@
 import browser
 import ../draw/backdrop { draw_backdrop }
 import ../draw/plane { Camera, Point }
+import ../draw/scene { draw_scene }
 import ../draw/shapes { fresh_pen }
 import ../game
 
@@ -17,6 +18,19 @@ fn follow_size(element: HTMLElement) {
   }).observe(element)
 }
 
+fn animate(canvas: HTMLCanvasElement) {
+  loop {
+    now = await Window.next_frame()
+    seconds = if Window.matches_media("(prefers-reduced-motion: reduce)") {
+      0.0
+    } else {
+      now / 1000.0
+    }
+
+    if fresh_pen(canvas, @camera) is some(pen) { draw_scene(pen, game.voyage, 0.0, seconds) }
+  }
+}
+
 pub view Stage() {
   task paint_backdrop {
     run while @camera.zoom > 0.0
@@ -29,5 +43,6 @@ pub view Stage() {
 
   <div class="stage" on.mount={follow_size(element)}>
     <canvas id="backdrop" aria-hidden="true"></canvas>
+    <canvas id="scene" role="img" aria-label="The reef" on.mount={await animate(element)}></canvas>
   </div>
 }
