@@ -9,7 +9,7 @@
 
 .game {
   display: grid;
-  grid-template: "stage" 1fr / 1fr;
+  grid-template: "header" auto "stage" 1fr / 1fr;
   height: 100dvh;
   background: #06121f;
 }

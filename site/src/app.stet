@@ -3,6 +3,7 @@ import ./views/stage { Stage }
 
 view Page() {
   <main class="game dark">
+    <header><h1>"Swimming With Every Arm"</h1></header>
     <Stage/>
   </main>
 }

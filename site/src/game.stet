@@ -1,6 +1,67 @@
 // The game that's being played, and all that the player can do to it.
 import ./atlas
+import ./draw/plane { Point, middle }
+import ./draw/star { arm_toward }
 import ./rules/voyage { Voyage }
+
+const turns_per_second = 2.4
+
+// The pointer is kept as a place, since the arm that's under it changes as the star moves.
+pub type Aim = nothing | arm(Int) | place(Point)
 
 pub var level = atlas.levels[0]
 pub var voyage = Voyage(atlas.levels[0].reef)
+
+// While the star glides, each turn follows the last by itself.
+pub var is_gliding = false
+
+// The rules take a turn at once, and this is how many turns the picture has shown so far.
+pub var playhead = 0.0
+
+var aim = Aim.nothing
+
+pub live swim = @voyage.now()
+pub live is_won = @voyage.is_won()
+pub live can_glide = not @is_won and not @swim.crown.is_at_rest()
+pub live is_players_turn = not @is_won and not @is_gliding
+live is_picture_behind = @playhead < F64(@swim.turn)
+
+pub live aimed_arm: Int? = match @aim {
+  :nothing => none
+  :arm(arm) => arm
+  :place(point) => arm_toward(@swim.crown, point - middle(@swim.at))
+}
+
+pub fn aim_at(target: Aim) { @aim = target }
+
+pub fn can_twitch(arm: Int) -> Bool { @is_players_turn and @swim.crown.can_twitch(arm) }
+
+pub fn twitch(arm: Int) {
+  if not can_twitch(arm) { return }
+  @voyage.play(arm)
+  @is_gliding = true
+}
+
+task move_playhead {
+  run while @is_picture_behind or @is_gliding
+
+  var last_frame = await Window.next_frame()
+  loop {
+    now = await Window.next_frame()
+
+    // A hidden tab gets no frames, so a long gap counts as a short one.
+    advance(min(now - last_frame, 250.0) / 1000.0)
+    last_frame = now
+  }
+}
+
+fn advance(seconds: F64) {
+  // The picture hurries if it has fallen behind, and through turns in which nothing strokes.
+  hurry = max(F64(@swim.turn) - @playhead, if @swim.crown.arms.has(:stroking) { 1.0 } else { 1.6 })
+  wanted = @playhead + seconds * turns_per_second * hurry
+  if @is_gliding and wanted >= F64(@swim.turn) {
+    if @can_glide { @voyage.play(none) } else { @is_gliding = false }
+  }
+
+  @playhead = min(wanted, F64(@swim.turn))
+}

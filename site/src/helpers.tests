@@ -1,7 +1,16 @@
-import test_tabs { BrowserTab, TestColor, css }
+import test_tabs { BrowserTab, TestColor, css, open_blank_tab, wait }
 import ./atlas { levels }
 import ./draw/plane { Camera, Point, middle }
 import ./rules/hex { Hex }
+
+// Every frame is really painted, so the tests ask for only a few.
+pub fn open_game(address: Str = "/") -> BrowserTab {
+  tab = open_blank_tab()
+  tab.set_frame_rate(4)
+  tab.visit(address)
+  wait(500ms)
+  tab
+}
 
 // Where a point of a level's reef is on the stage, in pixels.
 pub fn pixel(tab: BrowserTab, point: Point, level: Int = 0) -> Point {
@@ -21,4 +30,9 @@ pub fn is_star_at(tab: BrowserTab, cell: Hex, level: Int = 0) -> Bool {
 
 pub fn is_food_at(tab: BrowserTab, cell: Hex, level: Int = 0) -> Bool {
   color(tab, "#scene", middle(cell), level: level) == TestColor { r: 156, g: 240, b: 90, a: 255 }
+}
+
+pub fn point_at(tab: BrowserTab, cell: Hex, level: Int = 0) {
+  at = pixel(tab, middle(cell), level: level)
+  tab.point_at(css("#scene"), at.x, at.y)
 }

@@ -35,6 +35,13 @@ pub fn arm_angle(crown: Crown, arm: Int) -> F64 {
   ((F64(arm) + 0.5) * 6.0 / F64(crown.arms.size) - 1.5) * sixth
 }
 
+// The arm that points most nearly along `offset`, which is none on the body itself.
+pub fn arm_toward(crown: Crown, offset: Point) -> Int? {
+  if offset.length() < 0.3 { return none }
+  part_way_round = (offset.angle() / sixth + 1.5) / 6.0
+  (part_way_round * F64(crown.arms.size)).floor().to_int_clamped().floor_mod(crown.arms.size)
+}
+
 pub fn draw_star(pen: Pen, frame: Frame, seconds: F64) {
   (body, crown) = (frame.body(), frame.turn.after.crown)
   glow(pen, body + Point { y: 0.15 }, 1.8, "2 12 28", 0.75)

@@ -46,6 +46,9 @@ pub fn Crown.is_still(self) -> Bool {
   true
 }
 
+// Whether the last arm to stroke has also had its rest.
+pub fn Crown.is_at_rest(self) -> Bool { @arms.all(arm => arm is :rested | :lost) }
+
 // The arms a turn later.
 pub fn Crown.after(self, twitched: Int?) -> Crown {
   spec count = @arms.size

@@ -10,9 +10,9 @@ pub fn Forecast.new(reef: Reef, swim: Swim, twitched: Int?) -> Forecast {
   var ahead = Forecast { path: [swim.at], end: swim }
   if twitched is not none { ahead.add(reef, swim.next(reef, twitched)) }
 
-  // A wave moves on by one arm each turn, so none lasts longer than this.
-  for _ in 0..swim.crown.arms.size {
-    if ahead.end.crown.is_still() { break }
+  // A wave moves on by one arm each turn, and the last arm takes two more to rest.
+  for _ in 0..swim.crown.arms.size + 2 {
+    if ahead.end.crown.is_at_rest() or ahead.end.has_settled(reef) { break }
     ahead.add(reef, ahead.end.next(reef, none))
   }
 

@@ -8,6 +8,9 @@ import ../game
 
 var size = Point {}
 
+// The id of the pointer that will twitch an arm when it's let go.
+var pressed: Int? = none
+
 live reef = game.level.reef
 live camera = Camera(@reef, @size)
 
@@ -27,8 +30,35 @@ fn animate(canvas: HTMLCanvasElement) {
       now / 1000.0
     }
 
-    if fresh_pen(canvas, @camera) is some(pen) { draw_scene(pen, game.voyage, 0.0, seconds) }
+    if fresh_pen(canvas, @camera) is some(pen) {
+      draw_scene(pen, game.voyage, game.playhead, seconds)
+    }
   }
+}
+
+fn follow_pointer(event: PointerEvent) {
+  if @pressed is some(id) and id != event.id { return }
+  is_inside = 0.0 <= event.x <= event.width and 0.0 <= event.y <= event.height
+  place = @camera.from_screen(Point { x: event.x, y: event.y })
+  game.aim_at(if is_inside { :place(place) } else { :nothing })
+}
+
+fn press(event: PointerEvent) {
+  if event.button == 0 and game.is_players_turn { @pressed = event.id }
+  follow_pointer(event)
+}
+
+// The twitch waits until now, so that a finger can slide around and look at each path first.
+fn release(event: PointerEvent) {
+  if @pressed != event.id { return }
+  follow_pointer(event)
+  @pressed = none
+  if game.aimed_arm is some(arm) { game.twitch(arm) }
+}
+
+fn lose_pointer() {
+  @pressed = none
+  game.aim_at(:nothing)
 }
 
 pub view Stage() {
@@ -43,6 +73,17 @@ pub view Stage() {
 
   <div class="stage" on.mount={follow_size(element)}>
     <canvas id="backdrop" aria-hidden="true"></canvas>
-    <canvas id="scene" role="img" aria-label="The reef" on.mount={await animate(element)}></canvas>
+    <canvas
+      id="scene"
+      role="img"
+      aria-label="The reef"
+      on.mount={await animate(element)}
+      on.pointerdown={press(event)}
+      on.pointermove={follow_pointer(event)}
+      on.pointerup={release(event)}
+      on.pointercancel={lose_pointer()}
+      on.pointerleave={lose_pointer()}
+      class.aiming={game.aimed_arm is some(arm) and game.can_twitch(arm)}
+    ></canvas>
   </div>
 }

@@ -1,0 +1,60 @@
+import test_tabs { BrowserTab, css, wait }
+import ../atlas { levels }
+import ../draw/plane { middle }
+import ../helpers { color, is_food_at, is_star_at, open_game, pixel, point_at }
+import ../rules/hex { Hex }
+
+with test_tabs
+
+test "water is drawn where the star can swim, and coral where it can't" {
+  tab = open_game()
+  for q in -3..=6 {
+    cell = Hex { q, r: 5 }
+    seen = color(tab, "#backdrop", middle(cell))
+    expect (seen.g > seen.r + 20) == levels[0].reef.water.has(cell)
+  }
+}
+
+test "the star and its food are drawn on their cells" {
+  tab = open_game()
+  expect is_star_at(tab, Hex { q: 0, r: 3 }) and not is_star_at(tab, Hex { q: 1, r: 3 })
+  expect is_food_at(tab, Hex { q: 5, r: 1 }) and not is_food_at(tab, Hex { q: 6, r: 1 })
+}
+
+const start = Hex { q: 0, r: 3 }
+
+// From the start of the first reef, these lie along the two arms that point east.
+const toward_food = Hex { q: 4, r: 2 }
+const below_food = Hex { q: 3, r: 4 }
+
+fn has_food(tab: BrowserTab) -> Bool {
+  [(5, 1), (6, 1), (5, 2)].any(((q, r)) => is_food_at(tab, Hex { q, r }))
+}
+
+test "a click along an arm swims the star out and home, and only one arm reaches the food" {
+  (target, is_left) = each((toward_food, false), (below_food, true))
+  tab = open_game()
+  point_at(tab, target)
+  tab.pointer_down()
+  tab.pointer_up()
+  wait(1500ms)
+  expect not is_star_at(tab, start)
+  wait(4s)
+  expect is_star_at(tab, start) and has_food(tab) == is_left
+}
+
+test "a finger twitches the arm that it's lifted from, unless the touch is called off" {
+  ending = each("lifted", "interrupted", "on the body", "off the reef")
+  tab = open_game()
+  (first, second) = (pixel(tab, middle(below_food)), pixel(tab, middle(toward_food)))
+  body = pixel(tab, middle(start))
+  tab.finger_down(css("#scene"), first.x, first.y)
+  tab.finger_move(css("#scene"), second.x, second.y)
+  if ending == "on the body" { tab.finger_move(css("#scene"), body.x, body.y) }
+  if ending == "off the reef" { tab.finger_move(css("#scene"), body.x, -20.0) }
+  if ending == "interrupted" { tab.cancel_touch() } else { tab.finger_up() }
+  wait(1500ms)
+  expect is_star_at(tab, start) == (ending != "lifted")
+  wait(1s)
+  expect has_food(tab) == (ending != "lifted")
+}
