@@ -2,6 +2,7 @@
 import ./atlas
 import ./draw/plane { Point, middle }
 import ./draw/star { arm_toward }
+import ./rules/forecast { Forecast }
 import ./rules/voyage { Voyage }
 
 const turns_per_second = 2.4
@@ -26,11 +27,23 @@ pub live can_glide = not @is_won and not @swim.crown.is_at_rest()
 pub live is_players_turn = not @is_won and not @is_gliding
 live is_picture_behind = @playhead < F64(@swim.turn)
 
-pub live aimed_arm: Int? = match @aim {
+live pointed_arm: Int? = match @aim {
   :nothing => none
   :arm(arm) => arm
   :place(point) => arm_toward(@swim.crown, point - middle(@swim.at))
 }
+
+pub live aimed_arm: Int? = if @pointed_arm is some(arm) and can_twitch(arm) { arm } else { none }
+
+// Where the star will go with the twitch that's being aimed, or else with none.
+pub live course: Forecast? = if @is_players_turn and (@can_glide or @aimed_arm is not none) {
+  Forecast(@level.reef, @swim, @aimed_arm)
+} else {
+  none
+}
+
+live ready_arms = List.filled_by(@swim.crown.arms.size, arm => arm).filter(arm => can_twitch(arm))
+pub live choices = @ready_arms.map(arm => Forecast(@level.reef, @swim, arm))
 
 pub fn aim_at(target: Aim) { @aim = target }
 

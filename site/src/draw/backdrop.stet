@@ -5,7 +5,7 @@ import ../rules/hex { Hex }
 import ../rules/reef { Morsel, Reef }
 import ./coral { draw_coral }
 import ./plane { Camera, Point, middle }
-import ./shapes { Pen, disc, ink, trace_hexagon }
+import ./shapes { Pen, disc, ink, trace_hexagon, trace_line }
 
 // How brightly coral is lit at each distance from the water. Beyond these it's too dark to see.
 const coral_light = [1.0, 0.9, 0.42, 0.22, 0.13, 0.08, 0.04]
@@ -18,12 +18,14 @@ pub fn draw_backdrop(pen: Pen, reef: Reef, camera: Camera) {
   for morsel in reef.food { draw_circuit(pen, morsel) }
 
   water = reef.water.keys()
-  var rng = random.new(water.size)
   for r in -widest_reef..=widest_reef {
     for q in -widest_reef..=widest_reef {
       cell = reef.start.plus(Hex { q, r })
+      if not camera.shows(middle(cell)) { continue }
       depth = water.map(other => other.distance(cell)).min() else 0
       if 0 < depth < coral_light.size {
+        // Each cell has its own seed, so that it looks the same at any size of window.
+        var rng = random.new((water.size * 100 + q) * 100 + r)
         draw_coral(pen, middle(cell), coral_light[depth], edit rng)
       }
     }
@@ -47,8 +49,7 @@ fn draw_water(pen: Pen, reef: Reef, center: Point) {
 
 fn draw_circuit(pen: Pen, morsel: Morsel) {
   stops = morsel.circuit.map(middle)
-  pen.begin_path()
-  for stop in stops { pen.line_to(stop.x, stop.y) }
+  trace_line(pen, stops)
   pen.close_path()
   ink(pen, 0.11, "rgb(170 255 170 / 0.09)")
   for stop in stops { disc(pen, stop, 0.04, "rgb(190 255 160 / 0.45)") }

@@ -10,8 +10,6 @@ import ./shapes { Pen, add_segment, disc, glow, ink, trace_hexagon }
 pub fn draw_perch(pen: Pen, center: Point, is_ready: Bool, seconds: F64) {
   strength = if is_ready { 0.75 + 0.2 * (seconds * 2.5).sin() } else { 0.3 }
   glow(pen, center, 1.15, "190 245 255", strength)
-  trace_hexagon(pen, center, 0.92)
-  ink(pen, 0.035, "rgb(225 250 255 / {strength + 0.3})")
 
   // It's a scallop's shell, whose ribs fan out from the hinge.
   hinge = center + Point { y: 0.24 }
@@ -24,6 +22,13 @@ pub fn draw_perch(pen: Pen, center: Point, is_ready: Bool, seconds: F64) {
     ink(pen, 0.15, "#8fa3c4")
     ink(pen, 0.115, "#f4f1fa")
   }
+}
+
+// This goes over the star's arms, which would otherwise hide a perch that's close by.
+pub fn outline_perch(pen: Pen, center: Point) {
+  trace_hexagon(pen, center, 0.96)
+  ink(pen, 0.1, "rgb(4 22 44 / 0.4)")
+  ink(pen, 0.04, "#f4f1fa")
 }
 
 pub fn draw_food(pen: Pen, reef: Reef, frame: Frame, seconds: F64) {

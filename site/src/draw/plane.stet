@@ -39,3 +39,9 @@ pub fn Camera.new(reef: Reef, size: Point) -> Camera {
 
 pub fn Camera.to_screen(self, point: Point) -> Point { (point - @focus) * @zoom + @size / 2.0 }
 pub fn Camera.from_screen(self, pixel: Point) -> Point { (pixel - @size / 2.0) / @zoom + @focus }
+
+// Whether any of a cell that's centered here could be in view.
+pub fn Camera.shows(self, point: Point) -> Bool {
+  (offset, half) = (point - @focus, @size / (2.0 * @zoom))
+  offset.x.abs() < half.x + 1.0 and offset.y.abs() < half.y + 1.0
+}

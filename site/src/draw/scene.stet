@@ -1,20 +1,31 @@
 // Everything that moves, from the back of the picture to the front.
 import browser
 import random
+import ../rules/forecast { Forecast }
 import ../rules/voyage { Voyage }
 import ./frame { Frame }
-import ./goals { draw_food, draw_perch }
+import ./goals { draw_food, draw_perch, outline_perch }
+import ./paths
 import ./plane { Point, middle }
 import ./shapes { Pen, disc }
-import ./star { draw_star }
+import ./star
+
+// `course` is where the star is headed, and `choices` are where each twitch would send it.
+pub data Scene { voyage: Voyage, aimed_arm: Int?, course: Forecast?, choices: List<Forecast> }
 
 // `seconds` drives only the idle swaying, and has no bearing on where anything is.
-pub fn draw_scene(pen: Pen, voyage: Voyage, playhead: F64, seconds: F64) {
-  reef = voyage.reef
-  frame = Frame(voyage, playhead)
+pub fn draw_scene(pen: Pen, scene: Scene, playhead: F64, seconds: F64) {
+  reef = scene.voyage.reef
+  frame = Frame(scene.voyage, playhead)
   draw_marine_snow(pen, middle(reef.start), seconds)
+  paths.draw_wake(pen, scene.voyage, frame)
+  for choice in scene.choices { paths.draw_choice(pen, choice) }
   draw_perch(pen, middle(reef.perch), frame.turn.after.uneaten.is_empty(), seconds)
-  draw_star(pen, frame, seconds)
+  star.draw_arms(pen, frame, scene.aimed_arm, seconds)
+  outline_perch(pen, middle(reef.perch))
+  if scene.course is some(course) { paths.draw_course(pen, course, seconds) }
+  star.draw_body(pen, frame.body())
+  paths.draw_bump(pen, frame)
   draw_food(pen, reef, frame, seconds)
 }
 

@@ -70,16 +70,7 @@ pub fn trace_hexagon(pen: Pen, center: Point, scale: F64) {
   pen.close_path()
 }
 
-// Starts a path along these points, with its corners rounded off.
-pub fn trace_curve(pen: Pen, points: [Point]) {
+pub fn trace_line(pen: Pen, points: [Point]) {
   pen.begin_path()
-  for i, point in points {
-    if i == 0 or i == points.size - 1 {
-      pen.line_to(point.x, point.y)
-    } else {
-      (entry, exit) = (point.toward(points[i - 1], 0.5), point.toward(points[i + 1], 0.5))
-      pen.line_to(entry.x, entry.y)
-      pen.bezier_curve_to(point.x, point.y, point.x, point.y, exit.x, exit.y)
-    }
-  }
+  for point in points { pen.line_to(point.x, point.y) }
 }

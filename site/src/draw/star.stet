@@ -3,7 +3,7 @@ import browser
 import ../rules/crown { Crown }
 import ./frame { Frame, ease }
 import ./plane { Point, polar, sixth }
-import ./shapes { Pen, add_segment, disc, glow, ink, trace_curve }
+import ./shapes { Pen, add_segment, disc, glow, ink, trace_line }
 
 const joints = 26
 
@@ -13,6 +13,7 @@ data Pose { length: F64, curl: F64, whip: F64, hue: F64, lightness: F64 }
 Pose is vector
 
 const at_rest = Pose { length: 1.4, curl: 0.9, whip: 0.18, hue: 36.0, lightness: 58.0 }
+const aimed = Pose { length: 1.7, curl: 0.2, whip: 0.08, hue: 185.0, lightness: 82.0 }
 
 // These are half a turn apart, from the start of a stroke.
 const poses = [
@@ -42,7 +43,7 @@ pub fn arm_toward(crown: Crown, offset: Point) -> Int? {
   (part_way_round * F64(crown.arms.size)).floor().to_int_clamped().floor_mod(crown.arms.size)
 }
 
-pub fn draw_star(pen: Pen, frame: Frame, seconds: F64) {
+pub fn draw_arms(pen: Pen, frame: Frame, aimed_arm: Int?, seconds: F64) {
   (body, crown) = (frame.body(), frame.turn.after.crown)
   glow(pen, body + Point { y: 0.15 }, 1.8, "2 12 28", 0.75)
   for i, arm in crown.arms {
@@ -50,12 +51,10 @@ pub fn draw_star(pen: Pen, frame: Frame, seconds: F64) {
     if arm == :lost {
       draw_stump(pen, body, angle)
     } else {
-      pose = pose_at(frame.stroke_age(i))
+      pose = if aimed_arm == i { aimed } else { pose_at(frame.stroke_age(i)) }
       draw_feather(pen, spine(body, angle, pose, seconds * 1.3 + F64(i) * 0.9), pose)
     }
   }
-
-  draw_body(pen, body)
 }
 
 fn spine(body: Point, angle: F64, pose: Pose, sway: F64) -> List<Point> {
@@ -88,7 +87,7 @@ fn draw_feather(pen: Pen, points: [Point], pose: Pose) {
     ink(pen, 0.019, "hsl({pose.hue + tone * 9.0} 95% {pose.lightness + tone * 7.0}%)")
   }
 
-  trace_curve(pen, points)
+  trace_line(pen, points)
   ink(pen, 0.036, "hsl({pose.hue - 10.0} 90% {pose.lightness - 4.0}%)")
 }
 
@@ -111,7 +110,7 @@ fn draw_stump(pen: Pen, body: Point, angle: F64) {
   disc(pen, body + polar(angle, 0.42), 0.05, "#ffd9c2")
 }
 
-fn draw_body(pen: Pen, body: Point) {
+pub fn draw_body(pen: Pen, body: Point) {
   for ray in 0..6 {
     disc(pen, body + polar(F64(ray) * sixth, 0.13), 0.095, "#d9531e")
   }

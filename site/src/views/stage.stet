@@ -2,7 +2,7 @@
 import browser
 import ../draw/backdrop { draw_backdrop }
 import ../draw/plane { Camera, Point }
-import ../draw/scene { draw_scene }
+import ../draw/scene { Scene, draw_scene }
 import ../draw/shapes { fresh_pen }
 import ../game
 
@@ -13,6 +13,13 @@ var pressed: Int? = none
 
 live reef = game.level.reef
 live camera = Camera(@reef, @size)
+
+live scene = Scene {
+  voyage: game.voyage,
+  aimed_arm: game.aimed_arm,
+  course: game.course,
+  choices: game.choices,
+}
 
 fn follow_size(element: HTMLElement) {
   ResizeObserver(_ => {
@@ -30,9 +37,7 @@ fn animate(canvas: HTMLCanvasElement) {
       now / 1000.0
     }
 
-    if fresh_pen(canvas, @camera) is some(pen) {
-      draw_scene(pen, game.voyage, game.playhead, seconds)
-    }
+    if fresh_pen(canvas, @camera) is some(pen) { draw_scene(pen, @scene, game.playhead, seconds) }
   }
 }
 

@@ -1,6 +1,6 @@
 import test_tabs { BrowserTab, css, wait }
 import ../atlas { levels }
-import ../draw/plane { middle }
+import ../draw/plane { Point, middle }
 import ../helpers { color, is_food_at, is_star_at, open_game, pixel, point_at }
 import ../rules/hex { Hex }
 
@@ -57,4 +57,22 @@ test "a finger twitches the arm that it's lifted from, unless the touch is calle
   expect is_star_at(tab, start) == (ending != "lifted")
   wait(1s)
   expect has_food(tab) == (ending != "lifted")
+}
+
+// The two east arms swim mirror images of each other, so only one goes through each of these.
+test "pointing along an arm draws its path, and rings the food that it would catch" {
+  tab = open_game()
+  lane = Point { y: 0.12 }
+  upper = middle(Hex { q: 3, r: 2 }).toward(middle(Hex { q: 4, r: 2 }), 0.5) + lane
+  lower = middle(Hex { q: 2, r: 4 }).toward(middle(Hex { q: 3, r: 4 }), 0.5) + lane
+  beside_meal = middle(Hex { q: 5, r: 1 }).toward(middle(Hex { q: 4, r: 1 }), 0.32)
+
+  point_at(tab, toward_food)
+  wait(500ms)
+  expect [upper, lower, beside_meal].map(at => color(tab, "#scene", at).a > 130)
+    == [true, false, true]
+  point_at(tab, below_food)
+  wait(500ms)
+  expect [upper, lower, beside_meal].map(at => color(tab, "#scene", at).a > 130)
+    == [false, true, false]
 }
