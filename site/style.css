@@ -3,13 +3,54 @@
 @palette { color: #ffb648; gray: cool }
 
 :root {
-  --radius: 12px;
+  --radius: 10px;
   --font-heading: "Iowan Old Style", "Palatino Linotype", Palatino, Georgia, serif;
+  --deep: #06121f;
+  --line: #1b3449;
+  --mist: #a3bccd;
+  --gold: #ffb648;
+  --aim: #8ff3ff;
+  --gutter: 1.25rem;
+  --dial-size: clamp(11rem, 100dvh - 29rem, 18rem);
 }
+
+body { background: var(--deep) }
 
 .game {
   display: grid;
-  grid-template: "header" auto "stage" 1fr / 1fr;
-  height: 100dvh;
-  background: #06121f;
+  grid-template:
+    "header header" auto
+    "stage brief" auto
+    "stage tally" auto
+    "stage dial" 1fr
+    "stage controls" auto
+    / minmax(0, 1fr) 21rem;
+  min-height: 100dvh;
+}
+
+.game > header {
+  display: flex;
+  grid-area: header;
+  align-items: center;
+  gap: 0.25rem;
+  padding: 0.5rem var(--gutter);
+}
+
+h1 { flex: 1; color: #ffdfa8; font-size: 1.4rem; font-style: italic; font-weight: 400 }
+
+@media (width < 50rem) and (orientation: portrait) {
+  :root { --gutter: 0.75rem; --dial-size: min(46vw, 14rem) }
+
+  .game {
+    grid-template:
+      "header header" auto
+      "brief brief" auto
+      "stage stage" minmax(19rem, 1fr)
+      "tally tally" auto
+      "dial controls" auto
+      / minmax(0, 1fr) minmax(0, 1fr);
+    padding-bottom: 0.5rem;
+  }
+
+  h1 { font-size: 1.1rem }
 }

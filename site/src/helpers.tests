@@ -3,9 +3,10 @@ import ./atlas { levels }
 import ./draw/plane { Camera, Point, middle }
 import ./rules/hex { Hex }
 
-// Every frame is really painted, so the tests ask for only a few.
+// Every frame is really painted, so the tests ask for only a few small ones.
 pub fn open_game(address: Str = "/") -> BrowserTab {
   tab = open_blank_tab()
+  tab.resize(900, 640)
   tab.set_frame_rate(4)
   tab.visit(address)
   wait(500ms)
@@ -36,3 +37,8 @@ pub fn point_at(tab: BrowserTab, cell: Hex, level: Int = 0) {
   at = pixel(tab, middle(cell), level: level)
   tab.point_at(css("#scene"), at.x, at.y)
 }
+
+// The twitches, the par, the food and the turn.
+pub fn tally(tab: BrowserTab) -> Text { tab.texts(css(".tally dd")).join(" ") }
+
+pub fn twitch(tab: BrowserTab, arm: Int) { tab.click(css("#arm-{arm}")) }

@@ -1,0 +1,20 @@
+// What the reef asks for, and how the swim is going.
+import ../game
+
+pub view Brief() {
+  <section class="brief">
+    <h2>{game.level.name}</h2>
+    <p>{game.level.tip}</p>
+  </section>
+}
+
+pub view Tally() {
+  food = game.level.reef.food.size
+
+  <dl class="tally">
+    <div class="twitches"><dt>"Twitches"</dt><dd>{game.swim.twitches}</dd></div>
+    <div><dt>"Par"</dt><dd>{game.level.par()}</dd></div>
+    <div class="food"><dt>"Food"</dt><dd>"{food - game.swim.uneaten.size}/{food}"</dd></div>
+    <div><dt>"Turn"</dt><dd>{game.swim.turn}</dd></div>
+  </dl>
+}
