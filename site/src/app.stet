@@ -1,4 +1,5 @@
 // A puzzle in which a feather star swims through a reef, one twitch at a time.
+import ./views/controls { Controls }
 import ./views/dial { Dial }
 import ./views/panel { Brief, Tally }
 import ./views/stage { Stage }
@@ -10,5 +11,6 @@ view Page() {
     <Stage/>
     <Tally/>
     <Dial/>
+    <Controls/>
   </main>
 }

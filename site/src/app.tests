@@ -1,5 +1,6 @@
-import test_tabs { wait }
-import ./helpers { open_game, tally, twitch }
+import test_tabs { BrowserTab, css, wait }
+import ./helpers { is_star_at, open_game, tally, twitch }
+import ./rules/hex { Hex }
 
 with test_tabs
 
@@ -14,4 +15,76 @@ test "the tally counts twitches, food and turns" {
   twitch(tab, 2)
   wait(5s)
   expect tally(tab) == "2 1 1/1 16"
+}
+
+// The first letter of each arm's state: rested, next, stroking or tired.
+fn dial(tab: BrowserTab) -> Text {
+  List
+    .filled_by(12, arm => Text((tab.attribute(css("#arm-{arm}"), "data-state") else "?")[..1]))
+    .join("")
+}
+
+test "turn by turn, the dial and the picture follow the wave" {
+  tab = open_game()
+  tab.click("Turn by turn")
+  twitch(tab, 3)
+  for (arms, push, q, r) in [
+    ("rrnsnrrrrrrr", "push 1", 1, 3),
+    ("rnstsnrrrrrr", "push 2", 2, 4),
+    ("nstrtsnrrrrr", "push 1", 3, 4),
+    ("strrrtsnrrrn", "canceled", 3, 4),
+    ("trrrrrtsnrns", "push 1", 2, 4),
+  ] {
+    wait(1s)
+    expect dial(tab) == arms and tab.texts(css(".pushes text")) == [push]
+    expect is_star_at(tab, Hex { q, r })
+    tab.click("Wait")
+  }
+
+  // Arms that point west and northwest have just stroked.
+  expect tab.attribute(css(".pushes path"), "transform") == "rotate(-150)"
+  tab.click("Glide")
+  wait(3s)
+  expect dial(tab) == "rrrrrrrrrrrr" and tally(tab) == "1 1 0/1 9"
+}
+
+test "an arm that isn't ready takes no twitch and no turn, but another does" {
+  tab = open_game()
+  tab.click("Turn by turn")
+  for arm in [3, 3, 4] { twitch(tab, arm) }
+  expect tally(tab) == "1 1 0/1 1"
+  for arm in [9, 3] { twitch(tab, arm) }
+  expect tally(tab) == "2 1 0/1 2"
+}
+
+test "a glide ignores stray clicks until it's paused" {
+  tab = open_game()
+  twitch(tab, 3)
+  twitch(tab, 9)
+  tab.click("Pause")
+  wait(2s)
+  expect tally(tab) == "1 1 0/1 1"
+  twitch(tab, 9)
+  expect tally(tab) == "2 1 0/1 2"
+}
+
+test "Undo takes back a twitch, even in the middle of its glide" {
+  tab = open_game()
+  tab.click("Wait")
+  twitch(tab, 3)
+  wait(1500ms)
+  tab.click("Undo")
+  wait(1s)
+  expect tally(tab) == "0 1 0/1 1" and is_star_at(tab, Hex { q: 0, r: 3 })
+}
+
+test "a restart can be undone" {
+  tab = open_game()
+  tab.click("Wait")
+  twitch(tab, 3)
+  tab.click("Restart")
+  wait(1s)
+  expect tally(tab) == "0 1 0/1 0"
+  tab.click("Undo")
+  expect tally(tab) == "1 1 0/1 2"
 }

@@ -1,4 +1,5 @@
 // The game that's being played, and all that the player can do to it.
+import extra/undo { History }
 import ./atlas
 import ./draw/plane { Point, middle }
 import ./draw/star { arm_toward }
@@ -15,16 +16,19 @@ pub var voyage = Voyage(atlas.levels[0].reef)
 
 // While the star glides, each turn follows the last by itself.
 pub var is_gliding = false
+pub var is_turn_by_turn = false
 
 // The rules take a turn at once, and this is how many turns the picture has shown so far.
 pub var playhead = 0.0
 
 var aim = Aim.nothing
+var history = History<Voyage>.new()
 
 pub live swim = @voyage.now()
 pub live is_won = @voyage.is_won()
 pub live can_glide = not @is_won and not @swim.crown.is_at_rest()
 pub live is_players_turn = not @is_won and not @is_gliding
+pub live can_undo = @history.can_undo()
 live is_picture_behind = @playhead < F64(@swim.turn)
 
 live pointed_arm: Int? = match @aim {
@@ -51,8 +55,43 @@ pub fn can_twitch(arm: Int) -> Bool { @is_players_turn and @swim.crown.can_twitc
 
 pub fn twitch(arm: Int) {
   if not can_twitch(arm) { return }
-  @voyage.play(arm)
-  @is_gliding = true
+  @history.change(edit @voyage, it => it.play(arm))
+  @is_gliding = not @is_turn_by_turn
+}
+
+pub fn wait_a_turn() {
+  if @is_players_turn { @history.change(edit @voyage, it => it.play(none)) }
+}
+
+pub fn glide_or_pause() {
+  if @is_gliding {
+    @is_gliding = false
+  } else if @can_glide {
+    wait_a_turn()
+    @is_gliding = true
+  }
+}
+
+pub fn set_turn_by_turn(is_on: Bool) {
+  @is_turn_by_turn = is_on
+  if is_on { @is_gliding = false }
+}
+
+// A glide is taken back together with whatever began it.
+pub fn take_back() {
+  if @history.undo(edit @voyage) { show_at_once() }
+}
+
+pub fn start_over() { jump_to(Voyage(@level.reef)) }
+
+fn jump_to(take other: Voyage) {
+  if other != @voyage { @history.record(replace(edit @voyage, other)) }
+  show_at_once()
+}
+
+fn show_at_once() {
+  @is_gliding = false
+  @playhead = F64(@swim.turn)
 }
 
 task move_playhead {
