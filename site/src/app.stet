@@ -1,7 +1,7 @@
 // A puzzle in which a feather star swims through a reef, one twitch at a time.
 import ./views/controls { Controls }
 import ./views/dial { Dial }
-import ./views/panel { Brief, Tally }
+import ./views/panel { Brief, Caption, Tally }
 import ./views/stage { Stage }
 
 view Page() {
@@ -9,6 +9,7 @@ view Page() {
     <header><h1>"Swimming With Every Arm"</h1></header>
     <Brief/>
     <Stage/>
+    <Caption/>
     <Tally/>
     <Dial/>
     <Controls/>

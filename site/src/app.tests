@@ -88,3 +88,11 @@ test "a restart can be undone" {
   tab.click("Undo")
   expect tally(tab) == "1 1 0/1 2"
 }
+
+test "the caption describes the twitch that's being aimed" {
+  tab = open_game()
+  expect tab.texts(css(".caption"))
+    == ["Catch the green food, then come to rest on the white perch."]
+  tab.hover(css("#arm-2"))
+  expect tab.texts(css(".caption")) == ["This twitch catches 1 morsel and settles on the perch!"]
+}

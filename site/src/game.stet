@@ -31,7 +31,7 @@ pub live is_players_turn = not @is_won and not @is_gliding
 pub live can_undo = @history.can_undo()
 live is_picture_behind = @playhead < F64(@swim.turn)
 
-live pointed_arm: Int? = match @aim {
+pub live pointed_arm: Int? = match @aim {
   :nothing => none
   :arm(arm) => arm
   :place(point) => arm_toward(@swim.crown, point - middle(@swim.at))

@@ -6,6 +6,22 @@
 h2 { font-size: 1.7rem }
 p { margin-top: 0.25rem; color: var(--mist) }
 
+/* This floats over the foot of the stage. */
+.caption {
+  z-index: 1;
+  grid-area: stage;
+  place-self: end center;
+  margin: 0.75rem;
+  padding: 0.45em 1.1em;
+  border: 1px solid var(--line);
+  border-radius: 1.2em;
+  background: rgb(6 18 31 / 0.9);
+  color: #eaf7ff;
+  font-size: 1rem;
+  text-align: center;
+  pointer-events: none;
+}
+
 .tally {
   display: grid;
   grid-area: tally;
@@ -32,5 +48,6 @@ dd { margin: 0; font-size: 1.5rem; font-variant-numeric: tabular-nums; line-heig
   .brief { padding-block: 0 0.5rem }
   h2, dd { font-size: 1.2rem }
   p { margin: 0; font-size: 0.85rem }
+  .caption { margin: 0.25rem; font-size: 0.8rem; line-height: 1.25 }
   .tally { padding: 0.25rem 0 }
 }

@@ -1,5 +1,6 @@
 // What the reef asks for, and how the swim is going.
 import ../game
+import ../narrator { narrate }
 
 pub view Brief() {
   <section class="brief">
@@ -17,4 +18,10 @@ pub view Tally() {
     <div class="food"><dt>"Food"</dt><dd>"{food - game.swim.uneaten.size}/{food}"</dd></div>
     <div><dt>"Turn"</dt><dd>{game.swim.turn}</dd></div>
   </dl>
+}
+
+pub view Caption() {
+  <p class="caption" role="status">
+    if game.is_gliding { "Gliding…" } else { {narrate(game.voyage, game.pointed_arm)} }
+  </p>
 }
