@@ -15,6 +15,8 @@
 }
 
 body { background: var(--deep) }
+dialog { border: 1px solid var(--line); background: #0b1e2f }
+dialog h2 { font-size: 1.6rem }
 
 .game {
   display: grid;

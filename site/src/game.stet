@@ -1,18 +1,20 @@
 // The game that's being played, and all that the player can do to it.
 import extra/undo { History }
-import ./atlas
 import ./draw/plane { Point, middle }
 import ./draw/star { arm_toward }
+import ./progress
 import ./rules/forecast { Forecast }
 import ./rules/voyage { Voyage }
+import ./spot { Spot }
 
 const turns_per_second = 2.4
 
 // The pointer is kept as a place, since the arm that's under it changes as the star moves.
 pub type Aim = nothing | arm(Int) | place(Point)
 
-pub var level = atlas.levels[0]
-pub var voyage = Voyage(atlas.levels[0].reef)
+pub var spot = Spot.from_address()
+pub live level = @spot.level()
+pub var voyage = Voyage(@level.reef)
 
 // While the star glides, each turn follows the last by itself.
 pub var is_gliding = false
@@ -30,6 +32,7 @@ pub live can_glide = not @is_won and not @swim.crown.is_at_rest()
 pub live is_players_turn = not @is_won and not @is_gliding
 pub live can_undo = @history.can_undo()
 live is_picture_behind = @playhead < F64(@swim.turn)
+pub live is_finished = @is_won and not @is_picture_behind
 
 pub live pointed_arm: Int? = match @aim {
   :nothing => none
@@ -48,6 +51,15 @@ pub live course: Forecast? = if @is_players_turn and (@can_glide or @aimed_arm i
 
 live ready_arms = List.filled_by(@swim.crown.arms.size, arm => arm).filter(arm => can_twitch(arm))
 pub live choices = @ready_arms.map(arm => Forecast(@level.reef, @swim, arm))
+
+pub fn open(chosen: Spot) {
+  @spot = chosen
+  @voyage = Voyage(@level.reef)
+  @history.clear()
+  @aim = :nothing
+  show_at_once()
+  chosen.put_in_address()
+}
 
 pub fn aim_at(target: Aim) { @aim = target }
 
@@ -92,6 +104,12 @@ fn jump_to(take other: Voyage) {
 fn show_at_once() {
   @is_gliding = false
   @playhead = F64(@swim.turn)
+}
+
+task record_finish {
+  run while @is_won
+
+  progress.record(@level.name, @swim.twitches)
 }
 
 task move_playhead {

@@ -4,6 +4,7 @@ import ../narrator { narrate }
 
 pub view Brief() {
   <section class="brief">
+    <small>{game.spot.region()}</small>
     <h2>{game.level.name}</h2>
     <p>{game.level.tip}</p>
   </section>
@@ -21,7 +22,7 @@ pub view Tally() {
 }
 
 pub view Caption() {
-  <p class="caption" role="status">
+  <p class="caption" class.sr-only={game.is_finished} role="status">
     if game.is_gliding { "Gliding…" } else { {narrate(game.voyage, game.pointed_arm)} }
   </p>
 }

@@ -1,0 +1,19 @@
+// What the player has finished, which is kept in the browser.
+import storage
+import ./atlas { levels }
+import ./rules/level { Level }
+import ./rules/records { Records }
+
+live saved = storage.slot("records", Records {})
+
+pub live pearls = levels.sum(level => pearls_for(level))
+
+pub fn fewest(level: Level) -> Int? { @saved.value.fewest.get(level.name) }
+
+pub fn pearls_for(level: Level) -> Int {
+  fewest(level).map(twitches => level.pearls(twitches)) else 0
+}
+
+pub fn first_unfinished() -> Int { levels.find_where(level => fewest(level) is none) else 0 }
+
+pub fn record(name: Str, twitches: Int) { @saved.change(it => it.add(name, twitches)) }

@@ -1,0 +1,70 @@
+import test_tabs { BrowserTab, css, wait }
+import ./helpers { is_star_at, open_game, tally, twitch }
+import ./rules/hex { Hex }
+
+with test_tabs
+
+// On the first reef, arm 3 misses the food and comes home, and arm 2 finishes.
+fn swim(tab: BrowserTab, arms: [Int]) {
+  for arm in arms {
+    twitch(tab, arm)
+    wait(4500ms)
+  }
+}
+
+test "a finish is scored, and leads on to the next reef" {
+  tab = open_game()
+  swim(tab, [3, 2])
+  expect tab.texts(css(".finish h2, .finish p"))
+    == ["Settled in 2 twitches", "It can be done in 1."]
+  expect tab.name_of(css(".finish .pearls")) == "2 of 3 pearls"
+
+  // A star that has settled stays put.
+  twitch(tab, 2)
+  tab.click("Wait")
+  expect tally(tab) == "2 1 1/1 16"
+
+  tab.click("Next reef")
+  tab.click("Undo")
+  expect tab.texts(css(".brief h2")) == ["Push Off"] and tally(tab) == "0 1 0/1 0"
+  expect tab.address() == "/?reef=2"
+}
+
+test "the best finish is kept, and a later visit starts at the first unfinished reef" {
+  tab = open_game()
+  swim(tab, [2])
+  expect tab.texts(css(".finish p")) == ["It can't be done in fewer."]
+  tab.click("Swim again")
+  swim(tab, [3, 2])
+  expect tab.texts(css(".finish p")) == ["It can be done in 1. Your best is 1."]
+  tab.reload()
+  expect tab.texts(css(".brief h2")) == ["Push Off"]
+  tab.click("Reefs")
+  expect tab.name_of(css("#reef-1 .pearls")) == "3 of 3 pearls"
+  expect tab.name_of(css("#reef-2 .pearls")) == "0 of 3 pearls"
+}
+
+test "two tabs that swim at the same time both keep their pearls" {
+  (first, second) = (open_game(), open_game(address: "/?reef=2"))
+  twitch(first, 2)
+  swim(second, [8])
+  first.click("Reefs")
+  expect first.is_visible("6 of 48 pearls")
+}
+
+test "choosing a reef in the middle of a glide starts it afresh" {
+  tab = open_game(address: "/?reef=13")
+  twitch(tab, 17)
+  tab.click("Reefs")
+  tab.click(css("#reef-5"))
+  wait(1s)
+  expect tally(tab) == "0 2 0/2 0" and tab.count(css(".dial button")) == 6
+  expect is_star_at(tab, Hex { q: 0, r: 3 }, level: 4)
+}
+
+test "a bad address and damaged records lead to the first reef" {
+  tab = open_game(address: each("/?reef=0", "/?reef=17"))
+  tab.store(:local, "records", "[oops")
+  tab.reload()
+  expect tab.texts(css(".brief h2")) == ["First Stroke"]
+}

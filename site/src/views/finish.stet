@@ -1,0 +1,25 @@
+// The score, once the star has settled. It leaves the reef in view, to show the path that was swum.
+import ../game
+import ../progress
+import ./pearls { Pearls }
+
+pub view Finish() {
+  (twitches, par) = (game.swim.twitches, game.level.par())
+
+  <section class="finish" aria-label="Your score">
+    <div>
+      <h2>
+        "Settled in {twitches.with_noun("twitch", "twitches")}"
+        <Pearls count={game.level.pearls(twitches)}/>
+      </h2>
+      <p>
+        if twitches <= par { "It can't be done in fewer." } else { "It can be done in {par}." }
+        if progress.fewest(game.level) is some(best) and best < twitches { " Your best is {best}." }
+      </p>
+    </div>
+    <div class="row">
+      <button on.click={game.start_over()}>"Swim again"</button>
+      <button class="primary" autofocus on.click={game.open(game.spot.next())}>"Next reef"</button>
+    </div>
+  </section>
+}

@@ -1,0 +1,60 @@
+// Every reef, with a small map of it and the pearls that it has earned.
+import widgets/dialog
+import ../atlas { chapters, levels, levels_per_chapter }
+import ../draw/plane { Camera, Point, middle }
+import ../game
+import ../progress
+import ../rules/level { most_pearls }
+import ../rules/reef { Reef }
+import ../spot { Spot }
+import ./pearls { Pearls }
+
+pub view ReefList(on.close) {
+  fn choose(chosen: Spot) {
+    if chosen != game.spot { game.open(chosen) }
+    on.close()
+  }
+
+  <dialog.Dialog class="reef-list" aria-label="Reefs" on.close={on.close()}>
+    <header>
+      <h2>"Reefs"</h2>
+      <p>"{progress.pearls} of {levels.size * most_pearls} pearls"</p>
+      <button class="ghost" on.click={on.close()}>"Close"</button>
+    </header>
+    for number, chapter in chapters key number {
+      <section>
+        <h3>{chapter}</h3>
+        for i in number * levels_per_chapter..(number + 1) * levels_per_chapter {
+          <button
+            class="plain tile"
+            id="reef-{i + 1}"
+            aria-current={game.spot == :charted(i)}
+            on.click={choose(:charted(i))}
+          >
+            <Thumbnail reef={levels[i].reef}/>
+            <span>{levels[i].name}</span>
+            <Pearls count={progress.pearls_for(levels[i])}/>
+          </button>
+        }
+      </section>
+    }
+  </dialog.Dialog>
+}
+
+view Thumbnail(reef: Reef) {
+  camera = Camera(reef, Point { x: 60.0, y: 54.0 })
+
+  <svg viewBox="0 0 60 54" aria-hidden="true">
+    for i, cell in reef.water.keys() key i {
+      dot = camera.to_screen(middle(cell))
+      <circle
+        cx={dot.x}
+        cy={dot.y}
+        r={camera.zoom * 0.46}
+        class.food={reef.food.any(morsel => morsel.at(0) == cell)}
+        class.perch={cell == reef.perch}
+        class.start={cell == reef.start}
+      />
+    }
+  </svg>
+}
