@@ -28,6 +28,7 @@ dialog h2 { font-size: 1.6rem }
     "stage controls" auto
     / minmax(0, 1fr) 21rem;
   min-height: 100dvh;
+  background: var(--deep);
 }
 
 .game > header {
@@ -38,6 +39,7 @@ dialog h2 { font-size: 1.6rem }
   padding: 0.5rem var(--gutter);
 }
 
+h1, h2, h3 { margin: 0; font-family: var(--font-heading) }
 h1 { flex: 1; color: #ffdfa8; font-size: 1.4rem; font-style: italic; font-weight: 400 }
 
 @media (width < 50rem) and (orientation: portrait) {

@@ -101,7 +101,7 @@ pub const levels: List<Level> = [
   },
   Level {
     name: "Curlicue",
-    tip: "You needn't let a wave finish. Wait a few turns, and twitch again to bend its path.",
+    tip: "You needn't let a wave finish. Switch on Turn by turn, and twitch again partway through to bend its path.",
     best_plan: plan([(0, 3), (4, 4)]),
     reef: read_chart(Crown.at_rest(2), [:tide(:northeast), :eddy(:east), :swirl(:east)], """
           . . . . . . .

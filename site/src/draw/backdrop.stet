@@ -1,11 +1,11 @@
-// The parts of a reef that never move: the water, the coral and the circuits that food drifts on.
+// The parts of a reef that never move: the water and the coral.
 import browser
 import random
 import ../rules/hex { Hex }
-import ../rules/reef { Morsel, Reef }
+import ../rules/reef { Reef }
 import ./coral { draw_coral }
 import ./plane { Camera, Point, middle }
-import ./shapes { Pen, disc, ink, trace_hexagon, trace_line }
+import ./shapes { Pen, ink, trace_hexagon }
 
 // How brightly coral is lit at each distance from the water. Beyond these it's too dark to see.
 const coral_light = [1.0, 0.9, 0.42, 0.22, 0.13, 0.08, 0.04]
@@ -15,7 +15,6 @@ const widest_reef = 22
 
 pub fn draw_backdrop(pen: Pen, reef: Reef, camera: Camera) {
   draw_water(pen, reef, camera.focus)
-  for morsel in reef.food { draw_circuit(pen, morsel) }
 
   water = reef.water.keys()
   for r in -widest_reef..=widest_reef {
@@ -45,12 +44,4 @@ fn draw_water(pen: Pen, reef: Reef, center: Point) {
     pen.fill()
     ink(pen, 0.012, "rgb(170 240 255 / 0.13)")
   }
-}
-
-fn draw_circuit(pen: Pen, morsel: Morsel) {
-  stops = morsel.circuit.map(middle)
-  trace_line(pen, stops)
-  pen.close_path()
-  ink(pen, 0.11, "rgb(170 255 170 / 0.09)")
-  for stop in stops { disc(pen, stop, 0.04, "rgb(190 255 160 / 0.45)") }
 }

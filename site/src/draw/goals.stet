@@ -1,10 +1,10 @@
 // What the star is after: its food, and its perch.
 import browser
 import math { tau }
-import ../rules/reef { Reef }
+import ../rules/reef { Morsel, Reef }
 import ./frame { Frame }
 import ./plane { Point, middle, polar }
-import ./shapes { Pen, add_segment, disc, glow, ink, trace_hexagon }
+import ./shapes { Pen, add_segment, disc, glow, ink, trace_hexagon, trace_line }
 
 // The perch lights up once all the food has been eaten.
 pub fn draw_perch(pen: Pen, center: Point, is_ready: Bool, seconds: F64) {
@@ -29,6 +29,14 @@ pub fn outline_perch(pen: Pen, center: Point) {
   trace_hexagon(pen, center, 0.96)
   ink(pen, 0.1, "rgb(4 22 44 / 0.4)")
   ink(pen, 0.04, "#f4f1fa")
+}
+
+pub fn draw_circuit(pen: Pen, morsel: Morsel) {
+  stops = morsel.circuit.map(middle)
+  trace_line(pen, stops)
+  pen.close_path()
+  ink(pen, 0.11, "rgb(170 255 170 / 0.09)")
+  for stop in stops { disc(pen, stop, 0.04, "rgb(190 255 160 / 0.45)") }
 }
 
 pub fn draw_food(pen: Pen, reef: Reef, frame: Frame, seconds: F64) {

@@ -4,10 +4,10 @@ import random
 import ../rules/forecast { Forecast }
 import ../rules/voyage { Voyage }
 import ./frame { Frame }
-import ./goals { draw_food, draw_perch, outline_perch }
+import ./goals { draw_circuit, draw_food, draw_perch, outline_perch }
 import ./paths
-import ./plane { Point, middle }
-import ./shapes { Pen, disc }
+import ./plane { Point, middle, polar }
+import ./shapes { Pen, disc, glow }
 import ./star
 
 // `course` is where the star is headed, and `choices` are where each twitch would send it.
@@ -18,15 +18,30 @@ pub fn draw_scene(pen: Pen, scene: Scene, playhead: F64, seconds: F64) {
   reef = scene.voyage.reef
   frame = Frame(scene.voyage, playhead)
   draw_marine_snow(pen, middle(reef.start), seconds)
+  for i in frame.turn.after.uneaten { draw_circuit(pen, reef.food[i]) }
   paths.draw_wake(pen, scene.voyage, frame)
   for choice in scene.choices { paths.draw_choice(pen, choice) }
   draw_perch(pen, middle(reef.perch), frame.turn.after.uneaten.is_empty(), seconds)
+  if frame.part == 1.0 and frame.turn.after.has_settled(reef) {
+    draw_halo(pen, frame.body(), seconds)
+  }
+
   star.draw_arms(pen, frame, scene.aimed_arm, seconds)
   outline_perch(pen, middle(reef.perch))
   if scene.course is some(course) { paths.draw_course(pen, course, seconds) }
   star.draw_body(pen, frame.body())
   paths.draw_bump(pen, frame)
   draw_food(pen, reef, frame, seconds)
+}
+
+// Golden motes spiral out from a star that has settled.
+fn draw_halo(pen: Pen, center: Point, seconds: F64) {
+  glow(pen, center, 4.0, "255 214 130", 0.5)
+  for i in 0..120 {
+    age = (F64(i) / 120.0 + seconds * 0.16).floor_mod(1.0)
+    mote = center + polar(F64(i) * 2.4 + age, 0.8 + 3.4 * age)
+    disc(pen, mote, 0.07 * (1.0 - age), "rgb(255 232 170 / {min(age * 8.0, 0.9)})")
+  }
 }
 
 fn draw_marine_snow(pen: Pen, center: Point, seconds: F64) {

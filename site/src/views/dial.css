@@ -1,10 +1,14 @@
 .dial {
   position: relative;
+  display: grid;
   grid-area: dial;
   place-self: center;
   width: var(--dial-size);
   aspect-ratio: 1;
+  background: radial-gradient(closest-side, #11405c, #0a2338 63%, transparent 64%);
 }
+
+p { place-self: center; margin: 0; color: var(--mist) }
 
 svg {
   display: block;
@@ -39,7 +43,6 @@ button[data-state="tired"] { background: #8c2415; color: #e79a86; scale: 0.8 }
 button[data-state="lost"] { background: none; color: transparent; border: 1px dashed #5d7488 }
 
 .pushes circle { fill: #fff6d8 }
-.pushes .face { fill: #0c2b42 }
 .pushes polyline { stroke: #fff6d8; stroke-width: 0.6 }
 .pushes path { stroke: var(--aim); stroke-width: 1.4 }
 .pushes text { fill: var(--mist); font-size: 5.5px; text-anchor: middle }

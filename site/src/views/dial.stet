@@ -12,7 +12,11 @@ pub view Dial() {
   crown = game.swim.crown
 
   <div class="dial" class.crowded={crown.arms.size > 12} role="group" aria-label="Arms">
-    <Pushes crown={crown}/>
+    if crown.is_at_rest() and not game.is_won {
+      <p>"Twitch an arm"</p>
+    } else {
+      <Pushes crown={crown}/>
+    }
     for arm in 0..crown.arms.size { <ArmButton crown={crown} arm={arm}/> }
   </div>
 }
@@ -59,7 +63,6 @@ view Pushes(crown: Crown) {
     role="img"
     aria-label="The last push: {cells.with_noun("cell", "cells")}"
   >
-    <circle class="face" r="32"/>
     <polyline points={stops.map(stop => "{stop.x * scale},{stop.y * scale}").join(" ")}/>
     for i, stop in stops key i {
       <circle cx={stop.x * scale} cy={stop.y * scale} r="1.3"/>

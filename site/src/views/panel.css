@@ -4,7 +4,7 @@
 }
 
 h2 { font-size: 1.7rem }
-p { margin-top: 0.25rem; color: var(--mist) }
+p { margin: 0.25rem 0 0; color: var(--mist) }
 
 /* This floats over the foot of the stage. */
 .caption {
