@@ -136,17 +136,17 @@ pub const levels: List<Level> = [
     best_plan: plan([(0, 0)]),
     reef: read_chart(
       Crown.at_rest(2, lost: [11]),
-      [:swirl(:northeast), :tide(:northeast), :eddy(:west)],
+      [:eddy(:southeast), :swirl(:west), :tide(:northeast)],
       """
-            . . . . . . .
-           . . . . . . . .
+            . . . . . . a
+           . . . b . . . .
           . . . . . . . . .
          . . . S . . . . . .
         . . . . . . P . . . .
          . . . . . # . . . .
-          . . . b . . . . c
-           . . . . a . . .
-            . . . . . . .
+          . . . . . . . . .
+           . . . . . . . .
+            . . . . c . .
         """,
     ),
   },
@@ -173,17 +173,17 @@ pub const levels: List<Level> = [
   Level {
     name: "Two Halves",
     tip: "Two stumps split the crown in two, and each half rows its own way.",
-    best_plan: plan([(0, 1), (4, 0), (7, 0)]),
+    best_plan: plan([(0, 2), (4, 1), (7, 1)]),
     reef: read_chart(
       Crown.at_rest(2, lost: [3, 10]),
-      [:eddy(:southeast), :swirl(:southeast), :tide(:west)],
+      [:eddy(:northeast), :swirl(:west), :tide(:southwest)],
       """
              . . . P . . .
-          . a . . # b . . . .
+          . . . . # . . . . .
          . . . . . . . . . . .
-        . . . . . . . . # . . .
+        . . . b . a . . # . . .
          . . . # . . . # . . .
-        . . . . . . . c . . . .
+        . . . . c . . . . . . .
          . S . . . . . . . . .
           . . . . # . . . . .
              . . .   . . .

@@ -21,3 +21,10 @@ test "no reef can be finished under par" {
   level = levels[each(0..levels.size)]
   expect solve(level.reef, Swim(level.reef), level.par() - 1) is none
 }
+
+test "no best route ends with the star just sitting on its perch, waiting for food" {
+  idle = levels.filter(
+    level => replay(level.reef, level.best_plan).last()?.crown.arms.has(:stroking) == false
+  )
+  expect idle.map(level => level.name) == List<Text>()
+}
