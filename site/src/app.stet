@@ -14,6 +14,9 @@ view Page() {
   <main class="game dark">
     <header>
       <h1>"Swimming With Every Arm"</h1>
+      <button class="ghost" aria-label="Hint" on.click={game.show_hint()}>
+        <Icon name={icons.lightbulb}/><span class="wide-only">"Hint"</span>
+      </button>
       <button class="ghost" aria-label="Reefs" on.click={@shows_reefs = true}>
         <Icon name={icons.map}/><span class="wide-only">"Reefs"</span>
       </button>

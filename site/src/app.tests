@@ -96,3 +96,16 @@ test "the caption describes the twitch that's being aimed" {
   tab.hover(css("#arm-2"))
   expect tab.texts(css(".caption")) == ["This twitch catches 1 morsel and settles on the perch!"]
 }
+
+test "a hint marks an arm at the right moment, and can be undone" {
+  tab = open_game(address: "/?reef=7")
+  twitch(tab, 3)
+  tab.click("Hint")
+  wait(1s)
+  expect tally(tab).starts_with("1 2 ") and tally(tab).ends_with(" 4")
+  expect tab.attribute(css(".hinted"), "id") == "arm-4"
+  expect tab.texts(css(".caption"))
+    == ["Here the best route makes twitch 2 of 2, with the marked arm."]
+  tab.click("Undo")
+  expect tally(tab).ends_with(" 1") and tab.count(css(".hinted")) == 0
+}

@@ -4,6 +4,7 @@ import ./draw/plane { Point, middle }
 import ./draw/star { arm_toward }
 import ./progress
 import ./rules/forecast { Forecast }
+import ./rules/hint { Hint }
 import ./rules/voyage { Voyage }
 import ./spot { Spot }
 
@@ -24,6 +25,7 @@ pub var is_turn_by_turn = false
 pub var playhead = 0.0
 
 var aim = Aim.nothing
+var hint: Hint? = none
 var history = History<Voyage>.new()
 
 pub live swim = @voyage.now()
@@ -34,8 +36,15 @@ pub live can_undo = @history.can_undo()
 live is_picture_behind = @playhead < F64(@swim.turn)
 pub live is_finished = @is_won and not @is_picture_behind
 
+// A hint applies only on the turn that it was given for.
+pub live hinted_arm: Int? = if @hint is some(hint) and hint.voyage == @voyage {
+  hint.arm
+} else {
+  none
+}
+
 pub live pointed_arm: Int? = match @aim {
-  :nothing => none
+  :nothing => @hinted_arm
   :arm(arm) => arm
   :place(point) => arm_toward(@swim.crown, point - middle(@swim.at))
 }
@@ -56,6 +65,7 @@ pub fn open(chosen: Spot) {
   @spot = chosen
   @voyage = Voyage(@level.reef)
   @history.clear()
+  @hint = none
   @aim = :nothing
   show_at_once()
   chosen.put_in_address()
@@ -94,7 +104,17 @@ pub fn take_back() {
   if @history.undo(edit @voyage) { show_at_once() }
 }
 
-pub fn start_over() { jump_to(Voyage(@level.reef)) }
+pub fn start_over() {
+  jump_to(Voyage(@level.reef))
+  @hint = none
+}
+
+pub fn show_hint() {
+  given = Hint(@level, @voyage)
+  jump_to(given.voyage)
+  @hint = given
+  @aim = :nothing
+}
 
 fn jump_to(take other: Voyage) {
   if other != @voyage { @history.record(replace(edit @voyage, other)) }

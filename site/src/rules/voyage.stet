@@ -2,8 +2,13 @@
 import ./reef { Passage, Reef }
 import ./swim { Swim, Turn }
 
-// `turns[n]` is turn n. Turn 0 goes nowhere, and just puts the star at the start.
-pub type Voyage { pub readonly reef: Reef, pub readonly turns: List<Turn> }
+// `turns[n]` is turn n. Turn 0 goes nowhere, and just puts the star at the start. `twitched`
+// has the arms that the player chose, in order.
+pub type Voyage {
+  pub readonly reef: Reef,
+  pub readonly turns: List<Turn>,
+  pub readonly twitched: List<Int> = [],
+}
   claim @turns.size > 0
   // However it's played, a star that starts in water stays in water.
   claim if @reef.water.has(@reef.start) {
@@ -23,4 +28,5 @@ pub fn Voyage.play(edit self, twitched: Int?) {
   claim @turns == old @turns + [old @now().next(@reef, twitched)]
 
   @turns.push(@now().next(@reef, twitched))
+  if twitched is some(arm) { @twitched.push(arm) }
 }

@@ -34,6 +34,7 @@ view ArmButton(crown: Crown, arm: Int) {
     aria-label="Arm {arm + 1}, {crown.direction(arm).name}, {state}"
     aria-disabled={not game.can_twitch(arm)}
     class.aimed={game.aimed_arm == arm}
+    class.hinted={game.hinted_arm == arm}
     style.left="{50.0 + place.x}%"
     style.top="{50.0 + place.y}%"
     on.click={game.twitch(arm)}

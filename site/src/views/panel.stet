@@ -23,6 +23,13 @@ pub view Tally() {
 
 pub view Caption() {
   <p class="caption" class.sr-only={game.is_finished} role="status">
-    if game.is_gliding { "Gliding…" } else { {narrate(game.voyage, game.pointed_arm)} }
+    if game.is_gliding {
+      "Gliding…"
+    } else if game.hinted_arm is not none and game.hinted_arm == game.pointed_arm {
+      "Here the best route makes twitch {game.swim.twitches + 1} of {game.level.par()}, "
+      "with the marked arm."
+    } else {
+      {narrate(game.voyage, game.pointed_arm)}
+    }
   </p>
 }
