@@ -57,4 +57,5 @@ h1 { flex: 1; color: #ffdfa8; font-size: 1.4rem; font-style: italic; font-weight
   }
 
   h1 { font-size: 1.1rem }
+  .game > header button { padding-inline: 0.55rem }
 }

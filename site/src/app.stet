@@ -1,25 +1,31 @@
 // A puzzle in which a feather star swims through a reef, one twitch at a time.
 import icons { Icon }
 import ./game
+import ./keys
 import ./views/controls { Controls }
 import ./views/dial { Dial }
 import ./views/finish { Finish }
+import ./views/help { Help }
 import ./views/panel { Brief, Caption, Tally }
 import ./views/reef_list { ReefList }
 import ./views/stage { Stage }
 
 var shows_reefs = false
+var shows_help = false
 
 view Page() {
-  <main class="game dark">
+  <main class="game dark" on.keydown={keys.press(event)}>
     <header>
       <h1>"Swimming With Every Arm"</h1>
-      <button class="ghost" aria-label="Hint" on.click={game.show_hint()}>
-        <Icon name={icons.lightbulb}/><span class="wide-only">"Hint"</span>
-      </button>
-      <button class="ghost" aria-label="Reefs" on.click={@shows_reefs = true}>
-        <Icon name={icons.map}/><span class="wide-only">"Reefs"</span>
-      </button>
+      <HeaderButton label="Hint" on.press={game.show_hint()}>
+        <Icon name={icons.lightbulb}/>
+      </HeaderButton>
+      <HeaderButton label="Reefs" on.press={@shows_reefs = true}>
+        <Icon name={icons.map}/>
+      </HeaderButton>
+      <HeaderButton label="How to play" on.press={@shows_help = true}>
+        <Icon name={icons.book_open}/>
+      </HeaderButton>
     </header>
     <Brief/>
     <Stage/>
@@ -29,5 +35,14 @@ view Page() {
     <Dial/>
     <Controls/>
     if @shows_reefs { <ReefList on.close={@shows_reefs = false}/> }
+    if @shows_help { <Help on.close={@shows_help = false}/> }
   </main>
+}
+
+// A phone has room only for the icon.
+view HeaderButton(label: Str, children: view(), on.press) {
+  <button class="ghost" aria-label={label} on.click={on.press()}>
+    children()
+    <span class="wide-only">{label}</span>
+  </button>
 }

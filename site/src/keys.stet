@@ -1,0 +1,50 @@
+// The keyboard's shortcuts.
+import widgets/shortcuts { Command, Listener }
+import ./game
+
+pub type Shortcut =
+  | aim_left
+  | aim_right
+  | twitch
+  | wait
+  | glide
+  | turn_by_turn
+  | undo
+  | restart
+  | hint
+
+pub const commands: List<Command<Shortcut>> = [
+  Command { id: :aim_right, label: "Aim at the next arm", keys: "right" },
+  Command { id: :aim_left, label: "Aim at the one before", keys: "left" },
+  Command { id: :twitch, label: "Twitch", keys: "up" },
+  Command { id: :wait, label: "Wait a turn", keys: "down" },
+  Command { id: :glide, label: "Glide or pause", keys: "g" },
+  Command { id: :turn_by_turn, label: "Turn by turn", keys: "t" },
+  Command { id: :undo, label: "Undo", keys: "z" },
+  Command { id: :restart, label: "Restart", keys: "r" },
+  Command { id: :hint, label: "Hint", keys: "h" },
+]
+
+var listener = Listener()
+
+pub fn press(event: KeyEvent) {
+  shortcut = @listener.press(event, commands) else return
+  match shortcut {
+    :aim_left => aim_at((game.pointed_arm else 0) - 1)
+    :aim_right => aim_at((game.pointed_arm else -1) + 1)
+    :twitch => if game.aimed_arm is some(arm) { game.twitch(arm) }
+    :wait => game.wait_a_turn()
+    :glide => game.glide_or_pause()
+    :turn_by_turn => game.set_turn_by_turn(not game.is_turn_by_turn)
+    :undo => game.take_back()
+    :restart => game.start_over()
+    :hint => game.show_hint()
+  }
+}
+
+// The arm's button takes the focus too, so that a screen reader names it and Enter twitches it.
+fn aim_at(place_in_ring: Int) {
+  arm = place_in_ring.floor_mod(game.swim.crown.arms.size)
+  game.aim_at(:arm(arm))
+  Window.focus("arm-{arm}")
+}

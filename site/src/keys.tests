@@ -1,0 +1,36 @@
+import test_tabs { css, wait }
+import ./helpers { open_game, tally }
+
+with test_tabs
+
+test "a reef can be finished with the keyboard alone" {
+  tab = open_game()
+  tab.press("left")
+  expect tab.is_focused(css("#arm-11"))
+  for key in ["right", "right", "right", "up"] { tab.press(key) }
+  wait(4s)
+  expect tally(tab) == "1 1 1/1 7"
+  tab.press("enter")
+  expect tab.texts(css(".brief h2")) == ["Push Off"]
+}
+
+test "each key does what the help says" {
+  tab = open_game()
+  for key in ["t", "h", "up", "down", "down", "z"] { tab.press(key) }
+  wait(1s)
+  expect tally(tab) == "1 1 0/1 2"
+  tab.press("g")
+  wait(3s)
+  expect tally(tab) == "1 1 1/1 7"
+  tab.press("r")
+  expect tally(tab) == "0 1 0/1 0"
+}
+
+test "the keys leave the game alone while the help is open" {
+  tab = open_game()
+  tab.click("How to play")
+  tab.press("down")
+  tab.press("escape")
+  tab.press("down")
+  expect tally(tab) == "0 1 0/1 1"
+}
