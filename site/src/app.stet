@@ -2,6 +2,7 @@
 import icons { Icon }
 import ./game
 import ./keys
+import ./sound
 import ./views/controls { Controls }
 import ./views/dial { Dial }
 import ./views/finish { Finish }
@@ -14,7 +15,14 @@ var shows_reefs = false
 var shows_help = false
 
 view Page() {
-  <main class="game dark" on.keydown={keys.press(event)}>
+  <main
+    class="game dark"
+    on.click={sound.wake()}
+    on.keydown={
+      sound.wake()
+      keys.press(event)
+    }
+  >
     <header>
       <h1>"Swimming With Every Arm"</h1>
       <HeaderButton label="Hint" on.press={game.show_hint()}>
@@ -25,6 +33,9 @@ view Page() {
       </HeaderButton>
       <HeaderButton label="How to play" on.press={@shows_help = true}>
         <Icon name={icons.book_open}/>
+      </HeaderButton>
+      <HeaderButton label={if sound.is_on { "Mute" } else { "Unmute" }} on.press={sound.toggle()}>
+        <Icon name={if sound.is_on { icons.volume_2 } else { icons.volume_x }}/>
       </HeaderButton>
     </header>
     <Brief/>

@@ -109,3 +109,11 @@ test "a hint marks an arm at the right moment, and can be undone" {
   tab.click("Undo")
   expect tally(tab).ends_with(" 1") and tab.count(css(".hinted")) == 0
 }
+
+test "the sound stays muted after a reload" {
+  tab = open_game()
+  tab.click("Mute")
+  tab.reload()
+  tab.click("Unmute")
+  expect tab.is_visible("Mute")
+}
