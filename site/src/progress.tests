@@ -68,3 +68,12 @@ test "a bad address and damaged records lead to the first reef" {
   tab.reload()
   expect tab.texts(css(".brief h2")) == ["First Stroke"]
 }
+
+test "a wild reef's address leads back to it" {
+  tab = open_game()
+  tab.click("Reefs")
+  tab.click("Find a wild reef")
+  number = tab.address().strip_prefix("/?wild=") else panic("the address has no number")
+  tab.reload()
+  expect tab.texts(css(".brief h2")) == ["Wild Reef {number}"]
+}

@@ -3,10 +3,14 @@ import router
 import ./atlas { levels }
 import ./progress
 import ./rules/level { Level }
+import ./rules/wild { wild_level }
 
-pub type Spot = charted(Int)
+pub type Spot = charted(Int) | wild(Int)
+
+pub fn Spot.any_wild() -> Spot { :wild(1 + Random.below(9999)) }
 
 pub fn Spot.from_address() -> Spot {
+  if router.query("wild")?.to_int() is some(number) { return :wild(number) }
   if router.query("reef")?.to_int() is some(number) and 1 <= number <= levels.size {
     return :charted(number - 1)
   }
@@ -17,23 +21,27 @@ pub fn Spot.from_address() -> Spot {
 pub fn Spot.put_in_address(self) {
   match self {
     :charted(i) => router.replace("?reef={i + 1}")
+    :wild(number) => router.replace("?wild={number}")
   }
 }
 
 pub fn Spot.level(self) -> Level {
   match self {
     :charted(i) => levels[i]
+    :wild(number) => wild_level(number)
   }
 }
 
 pub fn Spot.region(self) -> Text {
   match self {
     :charted(i) => "{atlas.chapters[i / atlas.levels_per_chapter]} · {i + 1} of {levels.size}"
+    :wild(_) => "The Open Sea"
   }
 }
 
 pub fn Spot.next(self) -> Spot {
   match self {
-    :charted(i) => :charted((i + 1) % levels.size)
+    :charted(i) if i + 1 < levels.size => :charted(i + 1)
+    else => Spot.any_wild()
   }
 }

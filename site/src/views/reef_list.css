@@ -1,7 +1,7 @@
 .reef-list { width: min(54rem, 100vw - 1rem); max-width: none }
 
-header { display: flex; align-items: baseline; gap: 1rem }
-header p { color: var(--mist) }
+header, footer { display: flex; align-items: baseline; gap: 1rem }
+p { margin: 0; color: var(--mist) }
 
 section {
   display: grid;

@@ -38,6 +38,10 @@ pub view ReefList(on.close) {
         }
       </section>
     }
+    <footer>
+      <p>"The open sea has thousands more."</p>
+      <button class="primary" on.click={choose(Spot.any_wild())}>"Find a wild reef"</button>
+    </footer>
   </dialog.Dialog>
 }
 
