@@ -59,3 +59,17 @@ h1 { flex: 1; color: #ffdfa8; font-size: 1.4rem; font-style: italic; font-weight
   h1 { font-size: 1.1rem }
   .game > header button { padding-inline: 0.55rem }
 }
+
+/* A phone on its side has room for the dial only beside the buttons. */
+@media (height < 36rem) and (orientation: landscape) {
+  :root { --gutter: 0.75rem; --dial-size: 10.5rem }
+
+  .game {
+    grid-template:
+      "header header header" auto
+      "stage brief brief" auto
+      "stage tally tally" auto
+      "stage dial controls" 1fr
+      / minmax(0, 1fr) 11.5rem 12rem;
+  }
+}

@@ -117,3 +117,16 @@ test "the sound stays muted after a reload" {
   tab.click("Unmute")
   expect tab.is_visible("Mute")
 }
+
+test "the whole game fits a phone, either way up" {
+  (width, height) = each((375, 720), (800, 390))
+  tab = open_game()
+  tab.resize(width, height)
+  expect not tab.overflows_horizontally(css("html"))
+  expect tab.bounding_box(css(".game")).height == F64(height)
+}
+
+test "clicking and typing at random breaks nothing" {
+  set_time_limit(120s)
+  open_game(address: "/?reef=11").run_random_steps(60)
+}

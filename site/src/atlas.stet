@@ -15,7 +15,7 @@ fn plan(twitches: [(Int, Int)]) -> List<Twitch> {
 pub const levels: List<Level> = [
   Level {
     name: "First Stroke",
-    tip: "Point along an arm to see the path that its wave will swim. Twitch one that reaches the food.",
+    tip: "Point along an arm to see the path that its wave will swim, and click to twitch it. Find one that reaches the food.",
     best_plan: plan([(0, 2)]),
     reef: read_chart(Crown.at_rest(2), [:swirl(:east)], """
          . . . . . .
@@ -253,7 +253,7 @@ pub const levels: List<Level> = [
   },
   Level {
     name: "Ricochet",
-    tip: "Bounce off the wall, and twitch again while you're still moving.",
+    tip: "Bounce off the coral, and twitch again while you're still moving.",
     best_plan: plan([(0, 4), (5, 6)]),
     reef: read_chart(
       Crown.at_rest(3),

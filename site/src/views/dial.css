@@ -36,6 +36,9 @@ button {
 button path { stroke: currentColor; stroke-width: 1.5 }
 .crowded button { width: 13%; height: 13% }
 
+/* These can't be pressed, but they're the ones to watch. */
+button:not([data-state="rested"]) { opacity: 1 }
+
 button.hinted { box-shadow: 0 0 0 3px var(--deep), 0 0 0 5px var(--aim) }
 button.aimed { background: var(--aim); scale: 1.15 }
 button[data-state="next"] { background: #3d3526; color: #fff6d8; box-shadow: inset 0 0 0 2px #fff6d8 }

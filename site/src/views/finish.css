@@ -23,3 +23,15 @@ p { color: var(--mist) }
 }
 
 @keyframes surface { from { opacity: 0 } }
+
+/* On a phone it would hide half of the reef, so it covers the controls instead. */
+@media (width < 50rem) and (orientation: portrait), (height < 36rem) {
+  .finish {
+    grid-area: dial / dial / controls / controls;
+    place-self: stretch;
+    align-content: center;
+    margin-block: 0;
+    background: var(--deep);
+    text-align: center;
+  }
+}

@@ -29,8 +29,8 @@ pub view Help(on.close) {
         <p>"Your arms catch any food within a cell of you. Waiting for it costs nothing."</p>
         <h3>"Look before you twitch"</h3>
         <p>
-          "Point along an arm, or hold a finger on the water, to see its path. A blue cell is "
-          "where you'll stop, a green ring is a catch, and a pale outline is coral that you'll bump."
+          "Point along an arm, or hold a finger on the water, to see its path. A blue outline is "
+          "where you'll stop, a green ring is a catch, and a pink outline is coral that you'll bump."
         </p>
       </div>
       <div class="wide-only"><shortcuts.Sheet commands={keys.commands}/></div>

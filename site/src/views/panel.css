@@ -44,7 +44,7 @@ dd { margin: 0; font-size: 1.5rem; font-variant-numeric: tabular-nums; line-heig
 .twitches dd { color: var(--gold) }
 .food dd { color: #b9f780 }
 
-@media (width < 50rem) and (orientation: portrait) {
+@media (width < 50rem) and (orientation: portrait), (height < 36rem) {
   .brief { padding-block: 0 0.5rem }
   h2, dd { font-size: 1.2rem }
   p { margin: 0; font-size: 0.85rem }
