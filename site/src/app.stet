@@ -17,7 +17,7 @@ var shows_help = false
 view Page() {
   <main
     class="game dark"
-    on.click={sound.wake()}
+    on.pointerup={sound.wake()}
     on.keydown={
       sound.wake()
       keys.press(event)

@@ -39,8 +39,8 @@ fn Search.coast(edit self, reef: Reef, take start: Swim, plan: [Twitch]) -> Bool
   while not swim.has_settled(reef) {
     position = Position {
       at: swim.at,
-      crown: swim.crown,
-      uneaten: swim.uneaten,
+      crown: copy swim.crown,
+      uneaten: copy swim.uneaten,
       phase: swim.turn % period,
     }
 
