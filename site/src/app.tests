@@ -130,3 +130,11 @@ test "clicking and typing at random breaks nothing" {
   set_time_limit(120s)
   open_game(address: "/?reef=11").run_random_steps(60)
 }
+
+test "switching to turn by turn stops a glide" {
+  tab = open_game()
+  twitch(tab, 3)
+  tab.click("Turn by turn")
+  wait(2s)
+  expect tally(tab) == "1 1 0/1 1"
+}

@@ -8,4 +8,7 @@ test "a wild reef can be finished in par" {
 
 test "a number always grows the same reef, so that it can be shared" {
   expect wild_level(7) == wild_level(7) and wild_level(7).reef != wild_level(8).reef
+
+  // If this changes, then old links and records are about a different reef.
+  expect wild_level(7).best_plan == [Twitch { turn: 0, arm: 1 }, Twitch { turn: 7, arm: 9 }]
 }

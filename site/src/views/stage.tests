@@ -1,7 +1,7 @@
-import test_tabs { BrowserTab, css, wait }
+import test_tabs { BrowserTab, TestColor, css, wait }
 import ../atlas { levels }
 import ../draw/plane { Point, middle }
-import ../helpers { color, is_food_at, is_star_at, open_game, pixel, point_at }
+import ../helpers { color, is_food_at, is_star_at, open_game, pixel, point_at, tally }
 import ../rules/hex { Hex }
 
 with test_tabs
@@ -44,6 +44,7 @@ test "a click along an arm swims the star out and home, and only one arm reaches
 }
 
 test "a finger twitches the arm that it's lifted from, unless the touch is called off" {
+  set_time_limit(120s)
   ending = each("lifted", "interrupted", "on the body", "off the reef")
   tab = open_game()
   (first, second) = (pixel(tab, middle(below_food)), pixel(tab, middle(toward_food)))
@@ -75,4 +76,34 @@ test "pointing along an arm draws its path, and rings the food that it would cat
   wait(500ms)
   expect [upper, lower, beside_meal].map(at => color(tab, "#scene", at).a > 130)
     == [false, true, false]
+}
+
+test "the other mouse button twitches nothing" {
+  tab = open_game()
+  point_at(tab, toward_food)
+  tab.right_click(css("#scene"))
+  expect tally(tab) == "0 1 0/1 0"
+}
+
+test "a new reef is drawn with its own coral and perch, and shows where a twitch would land" {
+  tab = open_game()
+  tab.click("Reefs")
+  tab.click(css("#reef-2"))
+  tab.hover(css("#arm-9"))
+  wait(500ms)
+  wall = color(tab, "#backdrop", middle(Hex { q: -1, r: 3 }), level: 1)
+  expect wall.r > wall.g
+  shell = color(tab, "#scene", middle(Hex { q: 4, r: 2 }), level: 1)
+  expect shell == TestColor { r: 244, g: 241, b: 250, a: 255 }
+  outline = color(tab, "#scene", middle(Hex { q: 3, r: 4 }) + Point { x: 0.4 }, level: 1)
+  expect outline == TestColor { r: 143, g: 243, b: 255, a: 255 }
+}
+
+test "food drifts the way that its arrow points" {
+  tab = open_game()
+  (now, next) = (Hex { q: 5, r: 1 }, Hex { q: 6, r: 1 })
+  expect color(tab, "#scene", middle(now).toward(middle(next), 0.51)).a > 130
+  tab.click("Wait")
+  wait(1s)
+  expect is_food_at(tab, next) and not is_food_at(tab, now)
 }
