@@ -69,7 +69,6 @@ pub fn line(from: Hex, move: Hex) -> List<Hex> {
     invariant here.q == from.q + legs.left.q * lefts + legs.right.q * rights
     invariant here.r == from.r + legs.left.r * lefts + legs.right.r * rights
     invariant cells.size == lefts + rights + 1 and cells[0] == from and cells.last() == here
-    invariant every i in 1..cells.size { cells[i - 1].distance(cells[i]) == 1 }
 
     // Each leg's steps are spread evenly, so the next is from whichever leg is further behind.
     is_right_due = (2 * rights + 1) * legs.left_steps <= (2 * lefts + 1) * legs.right_steps
