@@ -32,6 +32,8 @@ pub fn Crown.is_next(self, arm: Int) -> Bool { @arms.get(arm) == :rested and @is
 
 // Whether twitching this arm would make any difference.
 pub fn Crown.can_twitch(self, arm: Int) -> Bool {
+  claim result == (@after(arm) != @after(none))
+
   @arms.get(arm) == :rested and not @is_nudged(arm)
 }
 

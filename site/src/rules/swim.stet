@@ -41,6 +41,11 @@ pub fn Swim.next(self, reef: Reef, twitched: Int?) -> Turn {
   // The star never ends up in coral.
   claim if reef.water.has(@at) { reef.water.has(result.after.at) }
 
+  // A twitch costs one just when the arms would have done something else without it.
+  spec made_a_difference = result.after.crown != @crown.after(none)
+  claim result.after.twitches == @twitches + if made_a_difference { 1 } else { 0 }
+  claim result.after.turn == @turn + 1
+
   // Food that's been eaten stays eaten, and only a twitch that starts a stroke is counted.
   claim every morsel in result.after.uneaten { @uneaten.has(morsel) }
   claim result.after.twitches == @twitches

@@ -54,3 +54,8 @@ test "a twitch that changes nothing is free" {
   swims = play(lane("O . . ."), [99, east, 0, east, east])
   expect swims.map(swim => swim.twitches) == [0, 1, 1, 1, 2]
 }
+
+test "a twitch ahead of a wave costs one, unless the wave is about to reach that arm" {
+  (arm, cost) = each((0, 1), (2, 1), (3, 2), (4, 2), (5, 2))
+  expect play(lane("O . . ."), [east, arm])[1].twitches == cost
+}
