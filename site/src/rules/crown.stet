@@ -91,6 +91,7 @@ fn Crown.push_of(self, arm: Int) -> Hex {
 pub fn Crown.push(self) -> Hex {
   claim result.q == range_list(0, @arms.size).sum(arm => @push_of(arm).q)
   claim result.r == range_list(0, @arms.size).sum(arm => @push_of(arm).r)
+  claim if not @arms.has(:stroking) { result == Hex {} }
 
   var total = Hex {}
   for arm in 0..@arms.size { total = total.plus(@push_of(arm)) }

@@ -30,6 +30,12 @@ pub fn Hex.distance(self, other: Hex) -> Int {
   max(max(q.abs(), r.abs()), (q + r).abs())
 }
 
+// The claims about paths and food say "within one cell" by `distance`, so this is what that means.
+pub proof fn one_cell_is_one_step(from: Hex, to: Hex) {
+  claim (from.distance(to) < 1) == (from == to)
+  claim (from.distance(to) == 1) == any way: Direction { to.q == from.q + way.q and to.r == from.r + way.r }
+}
+
 // Any move is some steps in one direction, and some in the next one clockwise.
 pub data Legs { left: Direction, left_steps: Int, right: Direction, right_steps: Int }
 

@@ -9,6 +9,12 @@ pub data Morsel { circuit: Circuit }
 
 pub fn Morsel.at(self, turn: Int) -> Hex { @circuit[turn.floor_mod(@circuit.size)] }
 
+pub proof fn food_goes_round(morsel: Morsel, turn: Int, lap_later: Int) {
+  require lap_later == turn + morsel.circuit.size
+  claim if 0 <= turn < morsel.circuit.size { morsel.at(turn) == morsel.circuit[turn] }
+  claim morsel.at(lap_later) == morsel.at(turn)
+}
+
 // Every cell that isn't water is coral, so there's no edge to swim off.
 pub data Reef { water: Set<Hex>, food: List<Morsel>, start: Hex, perch: Hex, crown: Crown }
 

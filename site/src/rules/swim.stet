@@ -15,15 +15,30 @@ pub type Swim {
   pub readonly turn: Int = 0,
   pub readonly twitches: Int = 0,
 }
+  claim 0 <= @twitches <= @turn
+  // No morsel is listed twice, so the list's size is how many are left.
+  claim every later in 0..@uneaten.size {
+    every earlier in 0..later { @uneaten[earlier] < @uneaten[later] }
+  }
 
 pub data Turn { passage: Passage, after: Swim }
 
 pub fn Swim.new(reef: Reef) -> Swim {
+  claim result.at == reef.start and result.crown == reef.crown
+  claim result.uneaten == range_list(0, reef.food.size)
+  claim result.turn == 0 and result.twitches == 0
+
   Swim { at: reef.start, crown: reef.crown, uneaten: List.filled_by(reef.food.size, i => i) }
 }
 
 // The star has to come to rest on the perch. Passing over it isn't enough.
 pub fn Swim.has_settled(self, reef: Reef) -> Bool {
+  spec would_stroke = @crown.after(none).arms.has(:stroking)
+  claim result == (@uneaten.size == 0 and @at == reef.perch and not would_stroke)
+
+  // No finish is given to a star that was about to be carried off the perch.
+  claim if result { @crown.after(none).push() == Hex {} }
+
   @uneaten.is_empty() and @at == reef.perch and @crown.is_still()
 }
 
@@ -45,6 +60,13 @@ pub fn Swim.next(self, reef: Reef, twitched: Int?) -> Turn {
   spec made_a_difference = result.after.crown != @crown.after(none)
   claim result.after.twitches == @twitches + if made_a_difference { 1 } else { 0 }
   claim result.after.turn == @turn + 1
+
+  // A morsel is left just when it has drifted to more than one cell from all of the body's path.
+  claim every morsel in @uneaten {
+    place = reef.food[morsel].at(result.after.turn)
+    is_missed = every cell in result.passage.cells { cell.distance(place) > 1 }
+    result.after.uneaten.has(morsel) == is_missed
+  }
 
   // Food that's been eaten stays eaten, and only a twitch that starts a stroke is counted.
   claim every morsel in result.after.uneaten { @uneaten.has(morsel) }
