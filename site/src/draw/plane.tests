@@ -16,3 +16,17 @@ test "all the water is in view, on a wide screen or a tall one" {
     expect (camera.from_screen(pixel) - middle(cell)).length() < 1e-9
   }
 }
+
+// The dial tells a screen reader these names. An angle runs clockwise from the right.
+test "each direction is drawn the way that it's named" {
+  (name, degrees) = each(
+    ("northeast", -60.0),
+    ("east", 0.0),
+    ("southeast", 60.0),
+    ("southwest", 120.0),
+    ("west", 180.0),
+    ("northwest", -120.0),
+  )
+  way = Direction.from_name(name) else panic("no direction has that name")
+  expect middle(Hex {}.step(way)).angle().to_degrees().is_near(degrees, 1e-9)
+}

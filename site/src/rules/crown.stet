@@ -104,6 +104,26 @@ pub proof fn only_a_stroke_pushes(crown: Crown, arm: Int) {
   claim Hex {}.distance(crown.push_of(arm)) == if crown.arms[arm] == :stroking { 1 } else { 0 }
 }
 
+// One step along each ray, clockwise from the top. These are written out again, apart from
+// Direction's table, so that a slip in that table can't pass.
+spec fn along_ray(ray: Int) -> Hex {
+  match ray {
+    0 => Hex { q: 1, r: -1 }
+    1 => Hex { q: 1, r: 0 }
+    2 => Hex { q: 0, r: 1 }
+    3 => Hex { q: -1, r: 1 }
+    4 => Hex { q: -1, r: 0 }
+    else => Hex { q: 0, r: -1 }
+  }
+}
+
+// The arms are shared out equally among the rays, in order.
+pub proof fn an_arm_pushes_along_its_ray(crown: Crown, arms_per_ray: Int, ray: Int, arm: Int) {
+  require crown.arms.size == 6 * arms_per_ray and 0 <= ray < 6
+  require 0 <= arm < crown.arms.size and ray * arms_per_ray <= arm < (ray + 1) * arms_per_ray
+  claim if crown.arms[arm] == :stroking { crown.push_of(arm) == along_ray(ray) }
+}
+
 pub proof fn opposite_arms_cancel(crown: Crown, arm: Int, opposite: Int) {
   require crown.arms.size is 6 | 12 | 18
   require 0 <= arm and opposite == arm + crown.arms.size / 2 and opposite < crown.arms.size
