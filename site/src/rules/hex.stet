@@ -33,13 +33,15 @@ pub fn Hex.distance(self, other: Hex) -> Int {
 // The claims about paths and food say "within one cell" by `distance`, so this is what that means.
 pub proof fn one_cell_is_one_step(from: Hex, to: Hex) {
   claim (from.distance(to) < 1) == (from == to)
-  claim (from.distance(to) == 1) == any way: Direction { to.q == from.q + way.q and to.r == from.r + way.r }
+  claim (from.distance(to) == 1)
+    == any way: Direction { to.q == from.q + way.q and to.r == from.r + way.r }
 }
 
 // Any move is some steps in one direction, and some in the next one clockwise.
 pub data Legs { left: Direction, left_steps: Int, right: Direction, right_steps: Int }
 
 pub fn Hex.legs(self) -> Legs {
+  claim result.right == result.left.turned(1)
   claim result.left_steps >= 0 and result.right_steps >= 0
   claim result.left_steps + result.right_steps == Hex {}.distance(self)
   claim @q == result.left.q * result.left_steps + result.right.q * result.right_steps
@@ -61,12 +63,24 @@ pub fn Hex.legs(self) -> Legs {
   }
 }
 
+// How far `cell` is to the right of the straight line that `move` makes. It's 0 on the line, and
+// the move's length for each cell to the side.
+spec fn drift(from: Hex, move: Hex, cell: Hex) -> Int {
+  move.q * (cell.r - from.r) - move.r * (cell.q - from.q)
+}
+
 // The cells along a straight move, with both of its ends. Where the line runs exactly between two
 // cells, it keeps to the right.
 pub fn line(from: Hex, move: Hex) -> List<Hex> {
   claim result.size == Hex {}.distance(move) + 1
   claim result[0] == from and result[result.size - 1] == from.plus(move)
   claim every i in 1..result.size { result[i - 1].distance(result[i]) == 1 }
+
+  // No cell is more than half a cell to the side, and one that's exactly half is on the right.
+  spec length = Hex {}.distance(move)
+  claim every cell in result {
+    length == 0 or -length < 2 * drift(from, move, cell) <= length
+  }
 
   legs = move.legs()
   var cells: List<Hex> = [from], here = from, lefts = 0, rights = 0
@@ -75,6 +89,10 @@ pub fn line(from: Hex, move: Hex) -> List<Hex> {
     invariant here.q == from.q + legs.left.q * lefts + legs.right.q * rights
     invariant here.r == from.r + legs.left.r * lefts + legs.right.r * rights
     invariant cells.size == lefts + rights + 1 and cells[0] == from and cells.last() == here
+    invariant drift(from, move, here) == legs.left_steps * rights - legs.right_steps * lefts
+    invariant every cell in cells {
+      length == 0 or -length < 2 * drift(from, move, cell) <= length
+    }
 
     // Each leg's steps are spread evenly, so the next is from whichever leg is further behind.
     is_right_due = (2 * rights + 1) * legs.left_steps <= (2 * lefts + 1) * legs.right_steps
