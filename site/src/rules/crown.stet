@@ -1,16 +1,53 @@
 // A feather star's ring of arms is called its crown. This is how a stroke spreads around it.
 import ./hex { Direction, Hex }
 
+part proofs/crown
+
 // An arm is tired for one turn after it strokes. One that's lost never strokes.
 pub type Arm = rested | stroking | tired | lost
 
 // The arms go clockwise from the top. They grow on six rays, one for each direction.
-pub data Crown { arms: List<Arm> }
+pub type Crown { pub readonly arms: List<Arm> }
+  // Without this, a lone wave could run round a whole crown for ever.
+  claim is_in_step(@arms)
+
+// Think of each arm as having a clock, which ticks whenever the arm strokes, tires or recovers.
+spec data Clocks { ticks: List<Int> }
+
+// Arms are in step if no clock need be more than one tick ahead of its neighbor's.
+spec fn is_in_step(arms: [Arm]) -> Bool {
+  opaque
+
+  any clocks: Clocks { clocks.fit(arms) }
+}
+
+spec fn Clocks.fit(self, arms: [Arm]) -> Bool {
+  @ticks.size == arms.size
+    and (every i in 0..arms.size {
+      @ticks[i] >= 0 and (arms[i] == :lost or @ticks[i] % 3 == Int(arms[i]))
+    })
+    and every i in 0..arms.size {
+      every j in 0..arms.size {
+        if are_neighbors(arms, i, j) and arms[i] != :lost and arms[j] != :lost {
+          @ticks[i] <= @ticks[j] + 1
+        }
+      }
+    }
+}
+
+spec fn are_neighbors(arms: [Arm], a: Int, b: Int) -> Bool {
+  (a - b).abs() == 1 or (a - b).abs() == arms.size - 1
+}
 
 pub fn Crown.at_rest(arms_per_ray: Size, lost: [Int] = []) -> Crown {
-  Crown {
-    arms: List.filled_by(6 * arms_per_ray, i => if lost.has(i) { Arm.lost } else { :rested }),
+  claim result.arms.size == 6 * arms_per_ray
+  claim every i, arm in result.arms {
+    arm == if lost.has(i) { :lost } else { :rested }
   }
+
+  arms = List.filled_by(6 * arms_per_ray, i => if lost.has(i) { Arm.lost } else { :rested })
+  proof rested_arms_are_in_step(arms)
+  Crown { arms }
 }
 
 // The way that an arm points, which is the way that it pushes.
@@ -69,9 +106,21 @@ pub fn Crown.after(self, twitched: Int?) -> Crown {
   claim every i in 0..count { (result.arms[i] == :tired) == (@arms[i] == :stroking) }
   claim every i in 0..count { (result.arms[i] == :lost) == (@arms[i] == :lost) }
 
-  Crown {
-    arms: List.filled_by(@arms.size, i => next_state(@arms[i], twitched == i or @is_nudged(i))),
-  }
+  arms = List.filled_by(@arms.size, i => next_state(@arms[i], twitched == i or @is_nudged(i)))
+  proof a_turn_stays_in_step(@arms, arms)
+  Crown { arms }
+}
+
+// Whatever was twitched before, a crown that's left alone for more turns than it has arms is at
+// rest.
+pub proof fn waves_die_out(crowns: [Crown]) {
+  require crowns.size > 0 and crowns.size - 1 > crowns[0].arms.size
+  require every turn in 1..crowns.size { crowns[turn] == crowns[turn - 1].after(none) }
+  claim every arm in crowns[crowns.size - 1].arms { arm is :rested | :lost }
+
+  last = crowns.size - 1
+  countdown_reaches(crowns, last)
+  countdown_ends(crowns[last], crowns[0].arms.size + 1 - last)
 }
 
 table next_state(arm: Arm, is_prompted: Bool) -> Arm {
