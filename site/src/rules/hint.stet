@@ -7,6 +7,7 @@ pub data Hint { voyage: Voyage, arm: Int }
 
 pub fn Hint.new(level: Level, so_far: Voyage) -> Hint {
   require level.best_plan.size > 0
+  claim identical(result.voyage.reef, level.reef)
 
   plan = level.best_plan
   var found = 0

@@ -23,10 +23,17 @@ pub type Swim {
 
 pub data Turn { passage: Passage, after: Swim }
 
+// Whether some choice of the player's leads from `before` to this turn.
+pub spec fn Turn.follows(self, before: Swim, reef: Reef) -> Bool {
+  any twitched: Int? { before.next(reef, twitched) returns _ and before.next(reef, twitched) == self }
+}
+
+pub spec fn Swim.is_start_of(self, reef: Reef) -> Bool {
+  @at == reef.start and @crown == reef.crown and @uneaten == range_list(0, reef.food.size) and @turn == 0 and @twitches == 0
+}
+
 pub fn Swim.new(reef: Reef) -> Swim {
-  claim result.at == reef.start and result.crown == reef.crown
-  claim result.uneaten == range_list(0, reef.food.size)
-  claim result.turn == 0 and result.twitches == 0
+  claim result.is_start_of(reef)
 
   Swim { at: reef.start, crown: reef.crown, uneaten: List.filled_by(reef.food.size, i => i) }
 }
