@@ -3,9 +3,9 @@ import extra/undo { History }
 import ./draw/plane { Point, middle }
 import ./draw/star { arm_toward }
 import ./progress
+import ./rules/attempt { Attempt }
 import ./rules/forecast { Forecast }
 import ./rules/hint { Hint }
-import ./rules/voyage { Voyage }
 import ./spot { Spot }
 
 const turns_per_second = 2.4
@@ -14,8 +14,13 @@ const turns_per_second = 2.4
 pub type Aim = nothing | arm(Int) | place(Point)
 
 pub var spot = Spot.from_address()
-pub live level = @spot.level()
-pub var voyage = Voyage(@level.reef)
+live chosen_level = @spot.level()
+var attempt = Attempt(@chosen_level)
+pub live level = @attempt.level
+pub live voyage = @attempt.voyage
+
+// Undo never leads back to a reef that the player has left.
+tested claim @level == @chosen_level
 
 // While the star glides, each turn follows the last by itself.
 pub var is_gliding = false
@@ -26,7 +31,7 @@ pub var playhead = 0.0
 
 var aim = Aim.nothing
 var hint: Hint? = none
-var history = History<Voyage>.new()
+var history = History<Attempt>.new()
 
 pub live swim = @voyage.now()
 pub live is_won = @voyage.is_won()
@@ -36,12 +41,17 @@ pub live can_undo = @history.can_undo()
 live is_picture_behind = @playhead < F64(@swim.turn)
 pub live is_finished = @is_won and not @is_picture_behind
 
+// The picture never shows a turn that hasn't been played, or one that has been taken back.
+tested claim 0.0 <= @playhead <= F64(@swim.turn)
+
 // A hint applies only on the turn that it was given for.
 pub live hinted_arm: Int? = if @hint is some(hint) and hint.voyage == @voyage {
   hint.arm
 } else {
   none
 }
+
+tested claim if @hinted_arm is some(arm) { can_twitch(arm) }
 
 pub live pointed_arm: Int? = match @aim {
   :nothing => @hinted_arm
@@ -63,7 +73,7 @@ pub live choices = @ready_arms.map(arm => Forecast(@level.reef, @swim, arm))
 
 pub fn open(chosen: Spot) {
   @spot = chosen
-  @voyage = Voyage(@level.reef)
+  @attempt = Attempt(@chosen_level)
   @history.clear()
   @hint = none
   @aim = :nothing
@@ -77,12 +87,12 @@ pub fn can_twitch(arm: Int) -> Bool { @is_players_turn and @swim.crown.can_twitc
 
 pub fn twitch(arm: Int) {
   if not can_twitch(arm) { return }
-  @history.change(edit @voyage, it => it.play(arm))
+  @history.change(edit @attempt, it => it.play(arm))
   @is_gliding = not @is_turn_by_turn
 }
 
 pub fn wait_a_turn() {
-  if @is_players_turn { @history.change(edit @voyage, it => it.play(none)) }
+  if @is_players_turn { @history.change(edit @attempt, it => it.play(none)) }
 }
 
 pub fn glide_or_pause() {
@@ -101,23 +111,23 @@ pub fn set_turn_by_turn(is_on: Bool) {
 
 // A glide is taken back together with whatever began it.
 pub fn take_back() {
-  if @history.undo(edit @voyage) { show_at_once() }
+  if @history.undo(edit @attempt) { show_at_once() }
 }
 
 pub fn start_over() {
-  jump_to(Voyage(@level.reef))
+  jump_to(Attempt(@level))
   @hint = none
 }
 
 pub fn show_hint() {
-  given = Hint(@level, @voyage)
-  jump_to(given.voyage)
-  @hint = given
+  var guided = @attempt
+  @hint = guided.follow_hint()
+  jump_to(guided)
   @aim = :nothing
 }
 
-fn jump_to(take other: Voyage) {
-  if other != @voyage { @history.record(replace(edit @voyage, other)) }
+fn jump_to(take other: Attempt) {
+  if other != @attempt { @history.record(replace(edit @attempt, other)) }
   show_at_once()
 }
 
@@ -150,7 +160,7 @@ fn advance(seconds: F64) {
   hurry = max(F64(@swim.turn) - @playhead, if @swim.crown.arms.has(:stroking) { 1.0 } else { 1.6 })
   wanted = @playhead + seconds * turns_per_second * hurry
   if @is_gliding and wanted >= F64(@swim.turn) {
-    if @can_glide { @voyage.play(none) } else { @is_gliding = false }
+    if @can_glide { @attempt.play(none) } else { @is_gliding = false }
   }
 
   @playhead = min(wanted, F64(@swim.turn))
