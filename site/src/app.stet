@@ -2,6 +2,7 @@
 import icons { Icon }
 import ./game
 import ./keys
+import ./progress
 import ./sound
 import ./views/controls { Controls }
 import ./views/dial { Dial }
@@ -10,6 +11,9 @@ import ./views/help { Help }
 import ./views/panel { Brief, Caption, Tally }
 import ./views/reef_list { ReefList }
 import ./views/stage { Stage }
+
+// No handler saves anything but a finish, or whether the sound is on.
+claim never uses Storage.set except [progress.record, sound.toggle]
 
 var shows_reefs = false
 var shows_help = false

@@ -28,3 +28,8 @@ test "no best route ends with the star just sitting on its perch, waiting for fo
   )
   expect idle.map(level => level.name) == List<Text>()
 }
+
+test "no two reefs share the name that their scores are saved under" {
+  expect Set.of(levels.map(level => level.name)).size == levels.size
+  expect not levels.any(level => level.name.starts_with("Wild Reef"))
+}

@@ -139,7 +139,7 @@ fn show_at_once() {
 task record_finish {
   run while @is_won
 
-  progress.record(@level.name, @swim.twitches)
+  progress.record(@attempt)
 }
 
 task move_playhead {

@@ -1,10 +1,11 @@
 // What the player has finished, which is kept in the browser.
 import storage
 import ./atlas { levels }
+import ./rules/attempt { Attempt }
 import ./rules/level { Level }
 import ./rules/records { Records }
 
-live saved = storage.slot("records", Records {})
+live saved = storage.slot("records", Records())
 
 pub live pearls = levels.sum(level => pearls_for(level))
 
@@ -16,4 +17,4 @@ pub fn pearls_for(level: Level) -> Int {
 
 pub fn first_unfinished() -> Int { levels.find_where(level => fewest(level) is none) else 0 }
 
-pub fn record(name: Str, twitches: Int) { @saved.change(it => it.add(name, twitches)) }
+pub fn record(attempt: Attempt) { @saved.change(it => it.add_finish(attempt)) }

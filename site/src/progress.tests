@@ -77,3 +77,28 @@ test "a wild reef's address leads back to it" {
   tab.reload()
   expect tab.texts(css(".brief h2")) == ["Wild Reef {number}"]
 }
+
+test "through Undo, Restart, Hint and a change of reef, only a finish is saved" {
+  set_time_limit(120s)
+  tab = open_game()
+
+  // Each of these cuts short a twitch that would have finished.
+  for button in ["Undo", "Restart", "Hint"] {
+    twitch(tab, 2)
+    wait(1s)
+    tab.click(button)
+    wait(3s)
+  }
+
+  twitch(tab, 2)
+  tab.click("Reefs")
+  tab.click(css("#reef-2"))
+  tab.click("Undo")
+  wait(3s)
+  expect tab.stored(:local, "records") is none
+
+  swim(tab, [8])
+  for button in ["Restart", "Undo", "Hint", "Undo", "Next reef", "Undo"] { tab.click(button) }
+  expect tab.texts(css(".brief h2")) == ["Long Reach"] and tally(tab) == "0 1 0/2 0"
+  expect tab.stored(:local, "records") == `{"fewest":{"Push Off":1}}`
+}
