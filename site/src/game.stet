@@ -35,7 +35,7 @@ var history = History<Attempt>.new()
 
 pub live swim = @voyage.now()
 pub live is_won = @voyage.is_won()
-pub live can_glide = not @is_won and not @swim.crown.is_at_rest()
+pub live can_glide = @swim.can_glide(@level.reef)
 pub live is_players_turn = not @is_won and not @is_gliding
 pub live can_undo = @history.can_undo()
 live is_picture_behind = @playhead < F64(@swim.turn)

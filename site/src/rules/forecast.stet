@@ -1,4 +1,5 @@
 // Looks ahead to where the star will go if it's left to glide.
+import ./glide { glide_turns, is_whole_glide, swim_before, there_is_one_glide }
 import ./hex { Hex }
 import ./reef { Reef }
 import ./swim { Swim, Turn }
@@ -6,20 +7,66 @@ import ./swim { Swim, Turn }
 // `path` begins where the star is now, and `meals` are the cells where food will be caught.
 pub data Forecast { path: List<Hex>, corals: List<Hex> = [], meals: List<Hex> = [], end: Swim }
 
-pub fn Forecast.new(reef: Reef, swim: Swim, twitched: Int?) -> Forecast {
-  var ahead = Forecast { path: [swim.at], end: swim }
-  if twitched is not none { ahead.add(reef, swim.next(reef, twitched)) }
+spec fn Forecast.tells_of(self, reef: Reef, start: Swim, turns: [Turn]) -> Bool {
+  @path == [start.at] + turns.flat_map(cells_entered)
+    and (every cell: Hex {
+      @corals.has(cell) == turns.any(turn => turn.passage.coral == cell)
+    })
+    and @meals == meals_of(reef, start, turns)
+    and @end == swim_before(start, turns, turns.size)
+}
 
-  // A wave moves on by one arm each turn, and the last arm takes two more to rest.
-  for _ in 0..swim.crown.arms.size + 2 {
-    if ahead.end.crown.is_at_rest() or ahead.end.has_settled(reef) { break }
-    ahead.add(reef, ahead.end.next(reef, none))
+spec fn cells_entered(turn: Turn) -> [Hex] {
+  if turn.passage.cells.size == 0 { [] } else { turn.passage.cells[1..] }
+}
+
+// Where each morsel was on the turn that it went.
+spec fn meals_of(reef: Reef, start: Swim, turns: [Turn]) -> [Hex] {
+  last = turns.last() else return []
+  before = swim_before(start, turns, turns.size - 1)
+  meals_of(reef, start, turns[..turns.size - 1]) + meals_among(reef, before.uneaten, last.after)
+}
+
+spec fn meals_among(reef: Reef, morsels: [Int], after: Swim) -> [Hex] {
+  morsels.flat_map(i => if 0 <= i < reef.food.size and not after.uneaten.has(i) {
+    [reef.food[i].at(after.turn)]
+  } else {
+    []
+  })
+}
+
+pub fn Forecast.new(reef: Reef, swim: Swim, twitched: Int?) -> Forecast {
+  claim result.tells_of(reef, swim, glide_turns(reef, swim, twitched))
+
+  turns = glide_turns(reef, swim, twitched)
+  var ahead = Forecast { path: [swim.at], end: swim }
+  for n, turn in turns {
+    invariant ahead.tells_of(reef, swim, turns[..n])
+
+    ahead.add(reef, turn)
+    prove turns[..n + 1][..n] == turns[..n]
   }
 
   ahead
 }
 
+// Whatever plays the glide out, it goes where the forecast said.
+pub proof fn a_forecast_comes_true(reef: Reef, start: Swim, twitched: Int?, played: [Turn]) {
+  require is_whole_glide(reef, start, twitched, played)
+  require glide_turns(reef, start, twitched) returns _ and Forecast(reef, start, twitched) returns _
+  claim Forecast(reef, start, twitched).tells_of(reef, start, played)
+
+  there_is_one_glide(reef, start, twitched, played, glide_turns(reef, start, twitched))
+}
+
 fn Forecast.add(edit self, reef: Reef, turn: Turn) {
+  claim @path == old @path + cells_entered(turn) and @end == turn.after
+  claim every cell: Hex {
+    @corals.has(cell) == ((old @corals).has(cell) or turn.passage.coral == cell)
+  }
+
+  claim @meals == old @meals + meals_among(reef, old @end.uneaten, turn.after)
+
   @path.extend(turn.passage.cells[1..])
   if turn.passage.coral is some(coral) and not @corals.has(coral) { @corals.push(coral) }
   for i in @end.uneaten {

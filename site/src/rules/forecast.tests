@@ -1,6 +1,7 @@
 import ../atlas { levels }
 import ./chart { read_chart }
 import ./crown { Crown }
+import ./voyage { Voyage }
 
 test "a forecast has the path, the coral that's bumped and where the food is caught" {
   reef = read_chart(Crown.at_rest(1), [:tide(:west)], "S . P . . a")
@@ -25,4 +26,32 @@ test "a forecast runs until the star is at rest" (twitches: List<Pick?>, last: P
   expect ahead.end.crown.is_at_rest() or ahead.end.has_settled(reef)
   expect ahead.path.last() == ahead.end.at
   expect ahead.meals.size == swim.uneaten.size - ahead.end.uneaten.size
+}
+
+test "a forecast has the path, bumps and meals of the voyage that's then played" (
+  twitches: List<Pick?>,
+  last: Pick?,
+  level: u8,
+) {
+  reef = levels[level % levels.size].reef
+  var voyage = Voyage(reef)
+  for twitched in twitches { voyage.play(twitched) }
+  if voyage.is_won() { return }
+  start = voyage.now()
+  if last is not none { voyage.play(last) }
+  while not voyage.is_won() and not voyage.now().crown.is_at_rest() { voyage.play(none) }
+
+  var path: List<Hex> = [start.at], corals = Set<Hex>(), meals = List<Hex>()
+  for n in start.turn + 1..voyage.turns.size {
+    turn = voyage.turns[n]
+    path.extend(turn.passage.cells[1..])
+    if turn.passage.coral is some(coral) { corals.add(coral) }
+    for i, morsel in reef.food {
+      was_left = voyage.turns[n - 1].after.uneaten.has(i)
+      if was_left and not turn.after.uneaten.has(i) { meals.push(morsel.at(n)) }
+    }
+  }
+
+  expect Forecast(reef, start, last)
+    == Forecast { path, corals: corals.keys(), meals, end: voyage.now() }
 }

@@ -49,6 +49,13 @@ pub fn Swim.has_settled(self, reef: Reef) -> Bool {
   @uneaten.is_empty() and @at == reef.perch and @crown.is_still()
 }
 
+// The page and its forecasts both go by this, so they end a glide on the same turn.
+pub fn Swim.can_glide(self, reef: Reef) -> Bool {
+  claim result == (not @has_settled(reef) and (@crown.arms.has(:stroking) or @crown.arms.has(:tired)))
+
+  not @has_settled(reef) and not @crown.is_at_rest()
+}
+
 fn is_caught(morsel: Morsel, turn: Int, passage: Passage) -> Bool {
   place = morsel.at(turn)
   passage.cells.any(cell => cell.distance(place) <= reach)

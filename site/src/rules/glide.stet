@@ -1,0 +1,75 @@
+// The turns that follow by themselves, once the player has twitched an arm or chosen to glide.
+import ./crown
+import ./reef { Reef }
+import ./swim { Swim, Turn }
+
+pub spec fn swim_before(start: Swim, turns: [Turn], n: Int) -> Swim {
+  require 0 <= n <= turns.size
+
+  if n == 0 { start } else { turns[n - 1].after }
+}
+
+// Any twitch comes first, and every other turn is played because the star could still glide.
+spec fn is_glide_so_far(reef: Reef, start: Swim, twitched: Int?, turns: [Turn]) -> Bool {
+  every n in 0..turns.size {
+    before = swim_before(start, turns, n)
+    choice = if n == 0 { twitched } else { none }
+    (choice is not none or before.can_glide(reef))
+      and before.next(reef, choice) returns _
+      and turns[n] == before.next(reef, choice)
+  }
+}
+
+pub spec fn is_whole_glide(reef: Reef, start: Swim, twitched: Int?, turns: [Turn]) -> Bool {
+  is_glide_so_far(reef, start, twitched, turns)
+    and (twitched is none or turns.size > 0)
+    and not swim_before(start, turns, turns.size).can_glide(reef)
+}
+
+pub fn glide_turns(reef: Reef, start: Swim, twitched: Int?) -> List<Turn> {
+  claim is_whole_glide(reef, start, twitched, result)
+  claim terminates
+
+  var turns = List<Turn>(), swim = copy start
+  if twitched is not none {
+    turns.push(start.next(reef, twitched))
+    swim = turns[0].after
+  }
+
+  proof crown.countdown_starts(swim.crown)
+  spec var most_left = swim.crown.arms.size + 1
+  while swim.can_glide(reef) {
+    invariant is_glide_so_far(reef, start, twitched, turns) and (twitched is none or turns.size > 0)
+    invariant swim == swim_before(start, turns, turns.size)
+    invariant crown.rests_within(swim.crown.arms, most_left) and most_left >= 0
+    decreases most_left
+
+    turn = swim.next(reef, none)
+    proof crown.countdown_ends(swim.crown, most_left)
+    proof crown.countdown_goes_on(swim.crown, turn.after.crown, most_left)
+    spec most_left -= 1
+    swim = turn.after
+    turns.push(turn)
+  }
+
+  turns
+}
+
+pub proof fn there_is_one_glide(reef: Reef, start: Swim, twitched: Int?, a: [Turn], b: [Turn]) {
+  require is_whole_glide(reef, start, twitched, a) and is_whole_glide(reef, start, twitched, b)
+  claim a == b
+
+  glides_begin_alike(reef, start, twitched, a, b, min(a.size, b.size))
+}
+
+proof fn glides_begin_alike(reef: Reef, start: Swim, twitched: Int?, a: [Turn], b: [Turn], count: Int) {
+  require is_glide_so_far(reef, start, twitched, a) and is_glide_so_far(reef, start, twitched, b)
+  require 0 <= count <= min(a.size, b.size)
+  claim every n in 0..count { a[n] == b[n] }
+
+  if count > 0 {
+    glides_begin_alike(reef, start, twitched, a, b, count - 1)
+    prove swim_before(start, a, count - 1) == swim_before(start, b, count - 1)
+    prove a[count - 1] == b[count - 1]
+  }
+}
