@@ -20,3 +20,8 @@ test "the food repeats once every circuit has come round" {
   expect channel.period() == 1
   expect read_chart(Crown.at_rest(1), [:swirl(:east), :eddy(:west)], "O a b").period() == 6
 }
+
+test "circuits whose sizes don't divide each other still come round together" {
+  food = [4, 6, 5].map(size => Morsel { circuit: List.filled(size, Hex {}) })
+  expect Reef { ..channel, food }.period() == 60
+}

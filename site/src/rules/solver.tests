@@ -1,4 +1,7 @@
+import ../atlas { levels }
 import ./chart { read_chart }
+import ./reef { Morsel }
+import ./wild { wild_level }
 
 test "one push against the coral is enough" {
   reef = read_chart(Crown.at_rest(1), [], "S . P")
@@ -43,5 +46,68 @@ test "the search agrees with trying everything, wherever the perch is" {
   expect (found is not none) == can_settle(reef, Swim(reef), most, 20)
   if found is some(plan) {
     expect plan.size <= most and replay(reef, plan).any(swim => swim.has_settled(reef))
+  }
+}
+
+// The fewest twitches that leave a fed star still on each cell. This tries every arm on every turn,
+// and merges two swims only if they're equal, so it owes nothing to the search's Position or
+// period.
+fn fewest_to_stop(reef: Reef, most_twitches: Int, turns: Int) -> Map<Hex, Int> {
+  var fewest = Map<Hex, Int>(), swims = Set.of([Swim(reef)])
+  for _ in 0..=turns {
+    for swim in replace(edit swims, Set()) {
+      if swim.uneaten.is_empty() and swim.crown.is_still() {
+        fewest[swim.at] = min(swim.twitches, fewest.get(swim.at) else swim.twitches)
+      }
+
+      swims.add(swim.next(reef, none).after)
+      if swim.twitches == most_twitches { continue }
+      for arm in 0..swim.crown.arms.size { swims.add(swim.next(reef, arm).after) }
+    }
+  }
+
+  fewest
+}
+
+// This is long enough to let the food go round twice before and after each whole wave.
+fn turns_for(reef: Reef, twitches: Int) -> Int { 12 + twitches * (reef.crown.arms.size + 14) }
+
+test "trying every move finds no way under a charted reef's par" {
+  set_time_limit(300s)
+  level = levels[each(0..levels.size)]
+  (reef, fewer) = (level.reef, level.par() - 1)
+  expect not fewest_to_stop(reef, fewer, turns_for(reef, fewer)).has(reef.perch)
+}
+
+test "trying every move agrees with a wild reef's par" {
+  set_time_limit(300s)
+  level = wild_level(each(-1, 0, 1, 2, 3, 4, 7, 9999))
+  fewest = fewest_to_stop(level.reef, 2, turns_for(level.reef, 2))
+  expect level.par() == (fewest.get(level.reef.perch) else 3)
+}
+
+const cove = """
+   . a . . . .
+  O . . # . . .
+   . . b . . .
+    . # . . .
+  """
+
+test "the search finds the fewest twitches for every size of star, whole or not, and any perch" {
+  set_time_limit(300s)
+  crown = Crown.at_rest(each(1, 2, 3), lost: [5, 2][..each(0, 1, 2)])
+  var reef = read_chart(crown, [:tide(:east), :swirl(:northeast)], cove)
+
+  // No chart has a circuit of two, but with one the food's period isn't that of its last morsel.
+  reef.food.push(Morsel { circuit: [Hex { q: 0, r: 2 }, Hex { q: 1, r: 2 }] })
+  fewest = fewest_to_stop(reef, 2, turns_for(reef, 2))
+  expect not fewest.is_empty()
+  for perch in reef.water.keys() {
+    reef.perch = perch
+    found = solve(reef, Swim(reef), 2)
+    expect found?.size == fewest.get(perch)
+    if found is some(plan) {
+      expect replay(reef, plan).any(swim => swim.has_settled(reef) and swim.twitches == plan.size)
+    }
   }
 }
