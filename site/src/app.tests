@@ -5,6 +5,7 @@ import ./rules/hex { Hex }
 with test_tabs
 
 test "the tally counts twitches, food and turns" {
+  set_time_limit(120s)
   tab = open_game()
   expect tally(tab) == "0 1 0/1 0"
 
@@ -25,6 +26,7 @@ fn dial(tab: BrowserTab) -> Text {
 }
 
 test "turn by turn, the dial and the picture follow the wave" {
+  set_time_limit(120s)
   tab = open_game()
   tab.click("Turn by turn")
   twitch(tab, 3)

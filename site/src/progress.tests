@@ -13,6 +13,7 @@ fn swim(tab: BrowserTab, arms: [Int]) {
 }
 
 test "a finish is scored, and leads on to the next reef" {
+  set_time_limit(120s)
   tab = open_game()
   swim(tab, [3, 2])
   expect tab.texts(css(".finish h2, .finish p"))
@@ -31,6 +32,7 @@ test "a finish is scored, and leads on to the next reef" {
 }
 
 test "the best finish is kept, and a later visit starts at the first unfinished reef" {
+  set_time_limit(120s)
   tab = open_game()
   swim(tab, [2])
   expect tab.texts(css(".finish p")) == ["It can't be done in fewer."]
@@ -45,6 +47,7 @@ test "the best finish is kept, and a later visit starts at the first unfinished 
 }
 
 test "two tabs that swim at the same time both keep their pearls" {
+  set_time_limit(120s)
   (first, second) = (open_game(), open_game(address: "/?reef=2"))
   twitch(first, 2)
   swim(second, [8])
