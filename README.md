@@ -53,28 +53,44 @@ Where the spec is silent, the page has decided:
 These are proved for every input, short of numbers so large that they overflow and panic:
 
 - An arm strokes exactly when rule 1 allows it, and is tired for just the turn after.
-- The combined push is the sum of the arms' pushes. A stroking arm pushes one cell, no other arm
-  pushes, and opposite arms cancel on stars of all three sizes. That an arm pushes the way that it's
-  drawn is only tested.
-- A move's path is a shortest chain of neighboring cells. The body follows it, and stops short
-  exactly when the next cell is coral. Otherwise it moves by the whole push. That the path is also
-  the straightest one is only tested.
+- Waves always die out. Whatever was twitched, a star that's left alone for one turn more than it
+  has arms is at rest.
+- The combined push is the sum of the arms' pushes. A stroking arm pushes one cell along its own
+  ray, no other arm pushes, and opposite arms cancel on stars of all three sizes. That an arm is
+  drawn along that ray is only tested.
+- A move's path is a shortest chain of neighboring cells, which stays within half a cell of the
+  straight line and keeps right in a tie. The body follows it, and stops short exactly when the next
+  cell is coral. Otherwise it moves by the whole push.
 - A turn moves the star by those rules alone, and a star that starts in water stays in water.
-- Eaten food stays eaten, and a turn counts at most one twitch, of an arm that then strokes.
-- Adding a finish to the records never loses a best score or makes one worse. Saving them is only
-  tested.
+- A swim begins at its reef's start, with all the food left and no twitches. A turn counts one
+  twitch exactly when the arms would have done something else without it.
+- A morsel is caught exactly when it has drifted to within one cell of that turn's path, and it
+  stays eaten. That a current's circuit moves it one cell at a time is only tested.
+- The star has settled exactly when it's fed, on the perch, and no arm is about to stroke.
+- A forecast has the path, bumps, meals and end of the whole glide. That the page's animation plays
+  all of that glide, and no more, is only tested.
+- Whatever the handlers do, in any order, the swim has been played by the rules from the start of
+  its level's reef, and no turn follows a finish. The page takes the reef, the name and the par that
+  it shows from that same level. That it's the level that the player chose is only tested.
+- A score is recorded only for a finish. It's that swim's count of twitches, and goes under its own
+  level's name. No other score changes, and none gets worse. The compiler checks that no handler
+  saves except by recording a finish or switching the sound. That every finish does get saved, and
+  that no two charted reefs share a name, are only tested.
 
 These are only tested:
 
-- When food is caught, when the star has settled, the pearls, and that waves always die out.
-- That each charted reef can be finished in par and in no fewer, by a search that's itself compared
-  with trying every move on a small reef. Wild reefs get their par from the same search, and 25 of
-  them are played through.
-- The forecasts and the hints.
+- That each charted reef can be finished in par and in no fewer. Each par is checked by the search,
+  and again by trying every arm on every turn, for long enough to wait two laps of the food around
+  each wave. The search is compared with that for all three sizes of star, with up to two arms lost,
+  three morsels and a perch on each cell. Wild reefs get their par from the search. Eight of those
+  pars are checked by trying every move, and 25 wild reefs are played through.
+- Reading the charts, the pearls, the captions, and that hints lead to a finish in par.
 - The page. Its tests use the mouse, a finger and the keys, and read back the tally, the dial, the
-  captions and pixels of the canvas.
+  captions, what's saved and pixels of the canvas. After every event, they also check that the level
+  is the one that was chosen, that the picture isn't ahead of the swim, and that a hinted arm can be
+  twitched.
 
-Nothing checks how the notes sound.
+Nothing checks how the notes sound, or that a score which is read back from the browser was earned.
 
 ## The code
 
@@ -83,6 +99,7 @@ All of it is in site/src.
 | | |
 |-|-|
 | rules/ | The rules and their claims, with no vars or views. Start at swim.stet. |
+| rules/proofs/ | Why waves die out. |
 | atlas.stet | The charted reefs. A score is saved under its reef's name, so renaming one loses it. |
 | game.stet | The game's state, and all that the player can do to it. |
 | draw/ | What's painted on the canvas. |
