@@ -16,7 +16,8 @@ pub fn Attempt.new(level: Level) -> Attempt {
 
 pub fn Attempt.play(edit self, twitched: Int?) {
   spec before = old @voyage
-  claim before.is_won() or @voyage.turns == before.turns + [before.now().next(before.reef, twitched)]
+  claim before.is_won()
+    or @voyage.turns == before.turns + [before.now().next(before.reef, twitched)]
 
   @voyage.play(twitched)
 }

@@ -62,7 +62,14 @@ pub proof fn there_is_one_glide(reef: Reef, start: Swim, twitched: Int?, a: [Tur
   glides_begin_alike(reef, start, twitched, a, b, min(a.size, b.size))
 }
 
-proof fn glides_begin_alike(reef: Reef, start: Swim, twitched: Int?, a: [Turn], b: [Turn], count: Int) {
+proof fn glides_begin_alike(
+  reef: Reef,
+  start: Swim,
+  twitched: Int?,
+  a: [Turn],
+  b: [Turn],
+  count: Int,
+) {
   require is_glide_so_far(reef, start, twitched, a) and is_glide_so_far(reef, start, twitched, b)
   require 0 <= count <= min(a.size, b.size)
   claim every n in 0..count { a[n] == b[n] }

@@ -22,7 +22,9 @@ pub fn Records.add_finish(edit self, attempt: Attempt) {
   }
 
   // No other reef gains a score or loses one.
-  claim every other: Text { other == name or @fewest.get(other) == (old @fewest).get(other) }
+  claim every other: Text {
+    other == name or @fewest.get(other) == (old @fewest).get(other)
+  }
 
   if attempt.voyage.is_won() { @add(attempt.level.name, attempt.voyage.now().twitches) }
 }

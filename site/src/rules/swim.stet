@@ -25,11 +25,17 @@ pub data Turn { passage: Passage, after: Swim }
 
 // Whether some choice of the player's leads from `before` to this turn.
 pub spec fn Turn.follows(self, before: Swim, reef: Reef) -> Bool {
-  any twitched: Int? { before.next(reef, twitched) returns _ and before.next(reef, twitched) == self }
+  any twitched: Int? {
+    before.next(reef, twitched) returns _ and before.next(reef, twitched) == self
+  }
 }
 
 pub spec fn Swim.is_start_of(self, reef: Reef) -> Bool {
-  @at == reef.start and @crown == reef.crown and @uneaten == range_list(0, reef.food.size) and @turn == 0 and @twitches == 0
+  @at == reef.start
+    and @crown == reef.crown
+    and @uneaten == range_list(0, reef.food.size)
+    and @turn == 0
+    and @twitches == 0
 }
 
 pub fn Swim.new(reef: Reef) -> Swim {
@@ -51,7 +57,8 @@ pub fn Swim.has_settled(self, reef: Reef) -> Bool {
 
 // The page and its forecasts both go by this, so they end a glide on the same turn.
 pub fn Swim.can_glide(self, reef: Reef) -> Bool {
-  claim result == (not @has_settled(reef) and (@crown.arms.has(:stroking) or @crown.arms.has(:tired)))
+  claim result
+    == (not @has_settled(reef) and (@crown.arms.has(:stroking) or @crown.arms.has(:tired)))
 
   not @has_settled(reef) and not @crown.is_at_rest()
 }
