@@ -120,6 +120,8 @@ pub proof fn waves_die_out(crowns: [Crown]) {
 
   last = crowns.size - 1
   countdown_reaches(crowns, last)
+
+  // By then, the waves have no turns left.
   countdown_ends(crowns[last], crowns[0].arms.size + 1 - last)
 }
 

@@ -44,7 +44,6 @@ pub fn Forecast.new(reef: Reef, swim: Swim, twitched: Int?) -> Forecast {
     invariant ahead.tells_of(reef, swim, turns[..n])
 
     ahead.add(reef, turn)
-    prove turns[..n + 1][..n] == turns[..n]
   }
 
   ahead

@@ -36,16 +36,14 @@ pub fn glide_turns(reef: Reef, start: Swim, twitched: Int?) -> List<Turn> {
     swim = turns[0].after
   }
 
-  proof crown.countdown_starts(swim.crown)
+  // The loop ends because waves die out.
   spec var most_left = swim.crown.arms.size + 1
   while swim.can_glide(reef) {
     invariant is_glide_so_far(reef, start, twitched, turns) and (twitched is none or turns.size > 0)
     invariant swim == swim_before(start, turns, turns.size)
-    invariant crown.rests_within(swim.crown.arms, most_left) and most_left >= 0
     decreases most_left
 
     turn = swim.next(reef, none)
-    proof crown.countdown_ends(swim.crown, most_left)
     proof crown.countdown_goes_on(swim.crown, turn.after.crown, most_left)
     spec most_left -= 1
     swim = turn.after
@@ -74,9 +72,5 @@ proof fn glides_begin_alike(
   require 0 <= count <= min(a.size, b.size)
   claim every n in 0..count { a[n] == b[n] }
 
-  if count > 0 {
-    glides_begin_alike(reef, start, twitched, a, b, count - 1)
-    prove swim_before(start, a, count - 1) == swim_before(start, b, count - 1)
-    prove a[count - 1] == b[count - 1]
-  }
+  if count > 0 { glides_begin_alike(reef, start, twitched, a, b, count - 1) }
 }

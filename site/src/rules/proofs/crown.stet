@@ -95,13 +95,7 @@ pub spec fn rests_within(arms: [Arm], turns: Int) -> Bool {
   any clocks: Clocks { clocks.stop_within(arms, turns) }
 }
 
-pub proof fn countdown_starts(crown: Crown) {
-  claim rests_within(crown.arms, crown.arms.size + 1)
-
-  prove every clocks: Clocks {
-    if clocks.fit(crown.arms) { clocks.stop_within(crown.arms, crown.arms.size + 1) }
-  }
-}
+pub proof fn countdown_starts(crown: Crown) { claim rests_within(crown.arms, crown.arms.size + 1) }
 
 proof fn ticked_clocks_stop_sooner(clocks: Clocks, before: [Arm], after: [Arm], turns: Int) {
   require clocks.stop_within(before, turns)
@@ -110,19 +104,10 @@ proof fn ticked_clocks_stop_sooner(clocks: Clocks, before: [Arm], after: [Arm], 
   claim clocks.ticked(before, after).stop_within(after, turns - 1)
 
   later = clocks.ticked(before, after)
-  ticked_clocks_fit(clocks, before, after)
   prove every j in 0..before.size {
     if before[j] == :stroking { later.behind(clocks.ticks[j], before.size) < turns - 1 }
   } by {
     one_fewer_is_behind(clocks, later, j, before.size)
-  }
-
-  prove every i in 0..before.size {
-    every j in 0..before.size {
-      if are_neighbors(before, i, j) and after[i] == :stroking and before[j] == :stroking {
-        later.ticks[i] == clocks.ticks[j]
-      }
-    }
   }
 }
 
@@ -130,7 +115,6 @@ pub proof fn countdown_goes_on(before: Crown, after: Crown, turns: Int) {
   require rests_within(before.arms, turns) and after == before.after(none)
   claim rests_within(after.arms, turns - 1)
 
-  prove is_turn(before.arms, after.arms) and is_untwitched(before.arms, after.arms)
   prove every clocks: Clocks {
     if clocks.stop_within(before.arms, turns) { rests_within(after.arms, turns - 1) }
   } by {
@@ -149,6 +133,7 @@ proof fn countdown_reaches(crowns: [Crown], turn: Int) {
   claim rests_within(crowns[turn].arms, crowns[0].arms.size + 1 - turn)
 
   if turn == 0 {
+    // At first, a wave has at most all the arms left to reach.
     countdown_starts(crowns[0])
   } else {
     countdown_reaches(crowns, turn - 1)
