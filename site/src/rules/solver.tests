@@ -111,3 +111,19 @@ test "the search finds the fewest twitches for every size of star, whole or not,
     }
   }
 }
+
+// Food that's spread out can be caught in either order, so it matters which morsel is left.
+test "the search finds the fewest twitches wherever two morsels are" {
+  set_time_limit(300s)
+  var reef = read_chart(Crown.at_rest(1), [], pool.replace("S", "O"))
+  cells = reef.water.keys()
+  first = each(0..cells.size)
+  for second in cells[..first] {
+    reef.food = [Morsel { circuit: [cells[first]] }, Morsel { circuit: [second] }]
+    fewest = fewest_to_stop(reef, 3, 20)
+    for perch in cells {
+      reef.perch = perch
+      expect solve(reef, Swim(reef), 3)?.size == fewest.get(perch)
+    }
+  }
+}
