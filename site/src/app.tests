@@ -112,6 +112,22 @@ test "a hint marks an arm at the right moment, and can be undone" {
   expect tally(tab).ends_with(" 1") and tab.count(css(".hinted")) == 0
 }
 
+// This reef's best route stops on the perch, and the last morsel then drifts into reach.
+test "a hint says to wait once the best route has no twitches left" {
+  set_time_limit(120s)
+  tab = open_game(address: "/?wild=14")
+  for key in ["h", "up", "h", "up"] { tab.press(key) }
+  wait(5s)
+  expect tally(tab) == "2 2 2/3 16"
+  tab.click("Hint")
+  expect tally(tab) == "2 2 2/3 16" and tab.count(css(".hinted")) == 0
+  expect tab.texts(css(".caption"))
+    == ["You need no more twitches. Keep waiting, and you'll settle."]
+  for _ in 0..3 { tab.click("Wait") }
+  wait(2s)
+  expect tab.texts(css(".finish h2")) == ["Settled in 2 twitches"]
+}
+
 test "the sound stays muted after a reload" {
   tab = open_game()
   tab.click("Mute")
