@@ -23,7 +23,8 @@ It's written in Stet, whose pages are experimental, and has been tried only in C
   wave, press **Pause** or switch on **Turn by turn**.
 - In open water, a whole star's wave brings it back to where it began. To get anywhere, push against
   coral.
-- **Wait** and **Undo** are free. **Hint** moves you onto a best route and marks its next twitch.
+- **Wait** and **Undo** are free. **Hint** moves you onto a best route and marks its next twitch,
+  or tells you when all that's left is to wait.
 - Par earns three pearls, up to two twitches more earns two, and any other finish earns one. The
   browser keeps your best scores, but not a swim that's under way.
 

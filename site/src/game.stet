@@ -45,11 +45,9 @@ pub live is_finished = @is_won and not @is_picture_behind
 tested claim 0.0 <= @playhead <= F64(@swim.turn)
 
 // A hint applies only on the turn that it was given for.
-pub live hinted_arm: Int? = if @hint is some(hint) and hint.voyage == @voyage {
-  hint.arm
-} else {
-  none
-}
+live is_hinting = @hint is some(hint) and hint.voyage == @voyage
+pub live hinted_arm: Int? = if @is_hinting { @hint?.arm } else { none }
+pub live is_hinted_to_wait = @is_hinting and @hinted_arm is none
 
 tested claim if @hinted_arm is some(arm) { can_twitch(arm) }
 

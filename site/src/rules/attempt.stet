@@ -22,7 +22,7 @@ pub fn Attempt.play(edit self, twitched: Int?) {
   @voyage.play(twitched)
 }
 
-// Moves onto the best route, ready for the twitch that the hint marks.
+// Moves onto the best route, ready for what the hint says to do next.
 pub fn Attempt.follow_hint(edit self) -> Hint {
   claim @voyage == result.voyage
 

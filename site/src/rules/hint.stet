@@ -1,13 +1,18 @@
 // A hint gives away one more twitch of the best route than the player has found.
 import ./level { Level }
+import ./solver { solve }
 import ./voyage { Voyage }
 
-// `voyage` has followed the best route up to the turn on which `arm` should be twitched.
-pub data Hint { voyage: Voyage, arm: Int }
+// `voyage` has followed the best route up to the turn on which `arm` should be twitched. There's
+// no arm if the player needs only to wait.
+pub data Hint { voyage: Voyage, arm: Int? }
 
 pub fn Hint.new(level: Level, so_far: Voyage) -> Hint {
   require level.best_plan.size > 0
+  proved require identical(so_far.reef, level.reef)
   claim identical(result.voyage.reef, level.reef)
+
+  if needs_only_waiting(level, so_far) { return Hint { voyage: so_far, arm: none } }
 
   plan = level.best_plan
   var found = 0
@@ -19,4 +24,11 @@ pub fn Hint.new(level: Level, so_far: Voyage) -> Hint {
   }
 
   Hint { voyage, arm: plan[found].arm }
+}
+
+// Whether the star will settle in par by itself, as its wave runs on or its food drifts by.
+fn needs_only_waiting(level: Level, voyage: Voyage) -> Bool {
+  not voyage.is_won()
+    and voyage.twitched.size == level.par()
+    and solve(level.reef, voyage.now(), 0) is not none
 }

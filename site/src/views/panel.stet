@@ -28,6 +28,8 @@ pub view Caption() {
     } else if game.hinted_arm is not none and game.hinted_arm == game.pointed_arm {
       "Here the best route makes twitch {game.swim.twitches + 1} of {game.level.par()}, "
       "with the marked arm."
+    } else if game.is_hinted_to_wait and game.pointed_arm is none {
+      "You need no more twitches. Keep waiting, and you'll settle."
     } else {
       {narrate(game.voyage, game.pointed_arm)}
     }
