@@ -34,3 +34,20 @@ test "the keys leave the game alone while the help is open" {
   tab.press("down")
   expect tally(tab) == "0 1 0/1 1"
 }
+
+test "with the focus on Glide, the caption tells of the glide" {
+  tab = open_game()
+  for key in ["t", "right", "right", "right", "right", "up"] { tab.press(key) }
+
+  // This passes over the last arm, whose twitch would finish the reef.
+  for _ in 0..10 { tab.press("tab") }
+  expect tab.is_focused("Glide")
+  expect tab.texts(css(".caption"))
+    == ["Left to glide, this wave ends on the perch, with food left."]
+}
+
+test "after a hint, Enter twitches the marked arm" {
+  tab = open_game()
+  for key in ["t", "right", "h", "enter"] { tab.press(key) }
+  expect tab.attribute(css("[data-state=stroking]"), "id") == "arm-2"
+}
