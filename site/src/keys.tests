@@ -1,3 +1,4 @@
+import random
 import test_tabs { css, wait }
 import ./helpers { open_game, tally }
 
@@ -50,4 +51,21 @@ test "after a hint, Enter twitches the marked arm" {
   tab = open_game()
   for key in ["t", "right", "h", "enter"] { tab.press(key) }
   expect tab.attribute(css("[data-state=stroking]"), "id") == "arm-2"
+}
+
+test "whatever keys are pressed, the arm that's shown as aimed is the one with the focus" {
+  set_time_limit(120s)
+  var rng = random.new(each(1, 2, 3))
+  keys = commands.map(command => Text(command.keys)) + ["tab", "shift+tab"]
+  tab = open_game()
+  tab.press("t")
+  for _ in 0..60 {
+    tab.press(keys[rng.below(keys.size)])
+    if tab.count(css(".dial button:focus")) == 0 {
+      expect tab.count(css(".aimed:not(.hinted)")) == 0
+    } else {
+      expect tab.count(css(".aimed:not(:focus)")) == 0
+      expect tab.count(css(".dial button:focus:not(.aimed):not([aria-disabled=true])")) == 0
+    }
+  }
 }
