@@ -81,6 +81,11 @@ pub fn open(chosen: Spot) {
 
 pub fn aim_at(target: Aim) { @aim = target }
 
+// The mouse and the focus can be on different arms, so leaving one keeps an aim at another.
+pub fn stop_aiming_at(arm: Int) {
+  if @aim == :arm(arm) { @aim = :nothing }
+}
+
 pub fn can_twitch(arm: Int) -> Bool { @is_players_turn and @swim.crown.can_twitch(arm) }
 
 pub fn twitch(arm: Int) {

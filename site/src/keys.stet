@@ -38,8 +38,14 @@ pub fn press(event: KeyEvent) {
     :turn_by_turn => game.set_turn_by_turn(not game.is_turn_by_turn)
     :undo => game.take_back()
     :restart => game.start_over()
-    :hint => game.show_hint()
+    :hint => show_hint()
   }
+}
+
+// The focus goes to what the hint says to do, so that Enter does it.
+fn show_hint() {
+  game.show_hint()
+  if game.hinted_arm is some(arm) { aim_at(arm) } else { Window.focus("wait") }
 }
 
 // The arm's button takes the focus too, so that a screen reader names it and Enter twitches it.

@@ -53,6 +53,20 @@ test "after a hint, Enter twitches the marked arm" {
   expect tab.attribute(css("[data-state=stroking]"), "id") == "arm-2"
 }
 
+test "after a hint to wait, Enter waits" {
+  tab = open_game()
+  for key in ["t", "h", "enter", "h", "enter"] { tab.press(key) }
+  expect tally(tab) == "1 1 0/1 2"
+}
+
+test "a finger that goes from an arm to Wait leaves no arm aimed" {
+  tab = open_game()
+  for target in ["Turn by turn", css("#arm-3"), "Wait", "Wait"] { tab.tap(target) }
+  expect tab.count(css(".aimed")) == 0
+  expect tab.texts(css(".caption"))
+    == ["Left to glide, this wave ends on the perch, with food left."]
+}
+
 test "whatever keys are pressed, the arm that's shown as aimed is the one with the focus" {
   set_time_limit(120s)
   var rng = random.new(each(1, 2, 3))

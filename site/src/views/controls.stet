@@ -4,7 +4,7 @@ import ../game
 
 pub view Controls() {
   <div class="controls">
-    <button aria-disabled={not game.is_players_turn} on.click={game.wait_a_turn()}>
+    <button id="wait" aria-disabled={not game.is_players_turn} on.click={game.wait_a_turn()}>
       <Icon name={icons.step_forward}/>"Wait"
     </button>
     <button aria-disabled={not game.can_glide} on.click={game.glide_or_pause()}>

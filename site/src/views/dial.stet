@@ -39,8 +39,9 @@ view ArmButton(crown: Crown, arm: Int) {
     style.top="{50.0 + place.y}%"
     on.click={game.twitch(arm)}
     on.pointerenter={game.aim_at(:arm(arm))}
-    on.pointerleave={game.aim_at(:nothing)}
+    on.pointerleave={game.stop_aiming_at(arm)}
     on.focus={game.aim_at(:arm(arm))}
+    on.blur={game.stop_aiming_at(arm)}
   >
     <svg viewBox="-10 -10 20 20" aria-hidden="true">
       <path
