@@ -60,6 +60,18 @@ test "a finger twitches the arm that it's lifted from, unless the touch is calle
   expect has_food(tab) == (ending != "lifted")
 }
 
+test "lifting a thumb that rested on the reef doesn't spoil another finger's twitch" {
+  tab = open_game()
+  tab.click("Turn by turn")
+  (thumb, finger) = (pixel(tab, middle(below_food)), pixel(tab, middle(toward_food)))
+  tab.finger_down(css("#scene"), thumb.x, thumb.y)
+  tab.finger_down(css("#scene"), finger.x, finger.y, finger: 2)
+  tab.finger_up()
+  tab.finger_up(finger: 2)
+  expect tally(tab) == "1 1 0/1 1"
+  expect tab.attribute(css("[data-state=stroking]"), "id") == "arm-2"
+}
+
 // The two east arms swim mirror images of each other, so only one goes through each of these.
 test "pointing along an arm draws its path, and rings the food that it would catch" {
   tab = open_game()
