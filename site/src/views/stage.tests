@@ -72,6 +72,27 @@ test "lifting a thumb that rested on the reef doesn't spoil another finger's twi
   expect tab.attribute(css("[data-state=stroking]"), "id") == "arm-2"
 }
 
+test "in whatever order three fingers are lifted, only the last to touch aims and twitches" {
+  set_time_limit(120s)
+  order = each([1, 2, 3], [1, 3, 2], [2, 1, 3], [2, 3, 1], [3, 1, 2], [3, 2, 1])
+  tab = open_game()
+  tab.click("Turn by turn")
+  for i, cell in [Hex { q: -1, r: 5 }, below_food, toward_food] {
+    at = pixel(tab, middle(cell))
+    tab.finger_down(css("#scene"), at.x, at.y, finger: i + 1)
+  }
+
+  for i, finger in order {
+    tab.finger_up(finger: finger)
+    if order[..i + 1].has(3) {
+      expect tally(tab) == "1 1 0/1 1"
+      expect tab.attribute(css("[data-state=stroking]"), "id") == "arm-2"
+    } else {
+      expect tally(tab) == "0 1 0/1 0" and tab.count(css("#arm-2.aimed")) == 1
+    }
+  }
+}
+
 // The two east arms swim mirror images of each other, so only one goes through each of these.
 test "pointing along an arm draws its path, and rings the food that it would catch" {
   tab = open_game()
