@@ -41,8 +41,11 @@ fn animate(canvas: HTMLCanvasElement) {
   }
 }
 
+// While one pointer is pressed, the others can't move its aim or call off its twitch.
+fn is_bystander(event: PointerEvent) -> Bool { @pressed is some(id) and id != event.id }
+
 fn follow_pointer(event: PointerEvent) {
-  if @pressed is some(id) and id != event.id { return }
+  if is_bystander(event) { return }
   is_inside = 0.0 <= event.x <= event.width and 0.0 <= event.y <= event.height
   place = @camera.from_screen(Point { x: event.x, y: event.y })
   game.aim_at(if is_inside { :place(place) } else { :nothing })
@@ -61,7 +64,8 @@ fn release(event: PointerEvent) {
   if game.aimed_arm is some(arm) { game.twitch(arm) }
 }
 
-fn lose_pointer() {
+fn lose_pointer(event: PointerEvent) {
+  if is_bystander(event) { return }
   @pressed = none
   game.aim_at(:nothing)
 }
@@ -86,8 +90,8 @@ pub view Stage() {
       on.pointerdown={press(event)}
       on.pointermove={follow_pointer(event)}
       on.pointerup={release(event)}
-      on.pointercancel={lose_pointer()}
-      on.pointerleave={lose_pointer()}
+      on.pointercancel={lose_pointer(event)}
+      on.pointerleave={lose_pointer(event)}
       class.aiming={game.aimed_arm is some(arm) and game.can_twitch(arm)}
     ></canvas>
   </div>

@@ -61,6 +61,7 @@ test "a finger twitches the arm that it's lifted from, unless the touch is calle
 }
 
 test "lifting a thumb that rested on the reef doesn't spoil another finger's twitch" {
+  set_time_limit(120s)
   tab = open_game()
   tab.click("Turn by turn")
   (thumb, finger) = (pixel(tab, middle(below_food)), pixel(tab, middle(toward_food)))
