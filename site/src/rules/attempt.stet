@@ -16,6 +16,7 @@ pub fn Attempt.new(level: Level) -> Attempt {
 
 pub fn Attempt.play(edit self, twitched: Int?) {
   spec before = old @voyage
+  claim if before.is_won() { identical(@voyage, before) }
   claim before.is_won()
     or @voyage.turns == before.turns + [before.now().next(before.reef, twitched)]
 

@@ -39,6 +39,9 @@ pub fn Voyage.play(edit self, twitched: Int?) {
   claim if not old @is_won() { @turns == old @turns + [old @now().next(@reef, twitched)] }
   claim identical(@reef, old @reef)
 
+  // Only the arm that was chosen is added to the list. The type's claim says when it has to be.
+  claim @twitched == old @twitched or (twitched is some(arm) and @twitched == old @twitched + [arm])
+
   if @is_won() { return }
   before = @now()
   @turns.push(before.next(@reef, twitched))
