@@ -14,17 +14,29 @@ It's written in Stet, whose pages are experimental, and has been tried only in C
     stet prove
     stet release        # writes the site to site/dist
 
+## Questions for the owner
+
+- Should a finish that used hints earn pearls? Today it earns as many as any other.
+- Should a swim that's under way outlast a reload, or a change of reef? Today it's lost, with no
+  warning.
+- Should a saved score be checked? One that's edited by hand is believed, even if it's -5. To check
+  it, the page would have to save the moves too.
+- Should scores follow a reef that changes? They're saved by name, so renaming a reef loses its
+  score, and redrawing one, or changing how wild reefs grow, keeps a score from the old reef.
+
 ## How to play
 
 - **Point along an arm** to see the path that it would swim, and **click** to twitch it. With a
-  finger, slide around to look and lift to twitch, or lift on the body to call it off. The ring of
-  buttons does the same, and so do ← → and ↑. "How to play" lists the other keys.
+  finger, slide around to look and lift to twitch, or lift on the body to call it off. Of several
+  fingers, the last to touch is the one that counts.
+- The ring of buttons has one for each arm. ← and → aim, and ↑ twitches. In a wide window, "How to
+  play" lists the other keys.
 - After a twitch, the star **glides** until its arms have rested. To twitch again in the middle of a
   wave, press **Pause** or switch on **Turn by turn**.
 - In open water, a whole star's wave brings it back to where it began. To get anywhere, push against
   coral.
-- **Wait** and **Undo** are free. **Hint** moves you onto a best route and marks its next twitch,
-  or tells you when all that's left is to wait.
+- **Wait** and **Undo** are free, and Undo goes back up to 1,000 steps. **Hint** moves you onto a
+  best route and marks its next twitch, or tells you when all that's left is to wait.
 - Par earns three pearls, up to two twitches more earns two, and any other finish earns one. The
   browser keeps your best scores, but not a swim that's under way.
 
@@ -72,11 +84,13 @@ These are proved for every input, short of numbers so large that they overflow a
   all of that glide, and no more, is only tested.
 - Whatever the handlers do, in any order, the swim has been played by the rules from the start of
   its level's reef, and no turn follows a finish. The page takes the reef, the name and the par that
-  it shows from that same level. That it's the level that the player chose is only tested.
+  it shows from that same level. That the level and the arms are the ones that the player
+  chose is only tested.
 - A score is recorded only for a finish. It's that swim's count of twitches, and goes under its own
-  level's name. No other score changes, and none gets worse. The compiler checks that no handler
-  saves except by recording a finish or switching the sound. That every finish does get saved, and
-  that no two charted reefs share a name, are only tested.
+  level's name. No other score changes, and none gets worse. That proof stops short of the browser's
+  storage. The compiler checks that only the code for a finish and for the sound switch can save,
+  but not what they save. So it's only tested that every finish gets saved, that saving it keeps the
+  other scores, and that no two charted reefs share a name.
 
 These are only tested:
 
@@ -85,8 +99,9 @@ These are only tested:
   each wave. The search is compared with that for all three sizes of star, with up to two arms lost,
   three morsels and a perch on each cell. Wild reefs get their par from the search. Eight of those
   pars are checked by trying every move, and 25 wild reefs are played through.
-- Reading the charts, the pearls, the captions, and that hints lead to a finish in par.
-- The page. Its tests use the mouse, a finger and the keys, and read back the tally, the dial, the
+- That doing what the hints say finishes a charted or a wild reef in par, whatever was played first.
+- Reading the charts, the pearls and the captions.
+- The page. Its tests use the mouse, fingers and the keys, and read back the tally, the dial, the
   captions, what's saved and pixels of the canvas. After every event, they also check that the level
   is the one that was chosen, that the picture isn't ahead of the swim, and that a hinted arm can be
   twitched.
