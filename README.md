@@ -14,16 +14,6 @@ It's written in Stet, whose pages are experimental, and has been tried only in C
     stet prove
     stet release        # writes the site to site/dist
 
-## Questions for the owner
-
-- Should a finish that used hints earn pearls? Today it earns as many as any other.
-- Should a swim that's under way outlast a reload, or a change of reef? Today it's lost, with no
-  warning.
-- Should a saved score be checked? One that's edited by hand is believed, even if it's -5. To check
-  it, the page would have to save the moves too.
-- Should scores follow a reef that changes? They're saved by name, so renaming a reef loses its
-  score, and redrawing one, or changing how wild reefs grow, keeps a score from the old reef.
-
 ## How to play
 
 - **Point along an arm** to see the path that it would swim, and **click** to twitch it. With a
@@ -37,8 +27,11 @@ It's written in Stet, whose pages are experimental, and has been tried only in C
   coral.
 - **Wait** and **Undo** are free, and Undo goes back up to 1,000 steps. **Hint** moves you onto a
   best route and marks its next twitch, or tells you when all that's left is to wait.
-- Par earns three pearls, up to two twitches more earns two, and any other finish earns one. The
-  browser keeps your best scores, but not a swim that's under way.
+- Par earns three pearls, up to two twitches more earns two, and any other finish earns one. A swim
+  on which Hint was pressed is **helped**, and earns one pearl whatever its twitches. **Restart** to
+  swim alone.
+- The browser keeps your pearls, and each reef's unfinished swim. That comes back paused after a
+  reload or a look at another reef, and **Glide** carries on.
 
 ## The rules
 
@@ -60,6 +53,37 @@ Where the spec is silent, the page has decided:
   cell that the body was in during that turn.
 - The star has settled when the food is all eaten, the body is on the perch, and no wave has an arm
   left to reach.
+
+### What must always hold
+
+- A swim that comes back is exactly the one that was left, and is one that the rules can play from
+  that reef's start.
+- A helped swim never earns more than one pearl, whatever is pressed or reloaded along the way.
+- Nothing that's done on the page lowers the pearls that any reef has earned.
+
+### Hints and pearls
+
+- A swim is helped from the moment that Hint is pressed. Undo, a reload and a change of reef never
+  clear that. Restart and "Swim again" do, and undoing one brings a helped swim back as helped.
+- A helped finish earns one pearl and finishes the reef, but is never "Your best".
+- A reef shows the most pearls that any finish there has earned. Pressing Hint after a finish takes
+  nothing from that finish.
+- Scores that were saved before hints had a cost count as unhelped.
+- A saved score below its reef's par counts as no score, and the next finish replaces it. Any other
+  saved score is believed.
+- Scores and swims are saved by their reef's name, so **a reef that's redrawn must get a new name.**
+  That goes for the wild reefs too, if the way that they grow is changed.
+
+### Kept swims
+
+- What's kept is the swim on the screen, also after Undo or Hint. Restart forgets it, and so does a
+  finish. It comes back paused, with nothing to undo and no arm marked.
+- Swims are kept for every charted reef, and for the 20 wild reefs that were most recently moved on.
+  A swim of more than 10,000 turns isn't kept.
+- A kept swim that's damaged, or that its reef's rules couldn't have played, opens at turn 0 and
+  harms nothing else. If the browser won't store anything, the game still plays.
+- Tabs on different reefs never lose each other's swims. On one reef, the last move made is what's
+  kept, and a move in one tab never moves the star in another.
 
 ## What's proved, and what's tested
 
