@@ -9,7 +9,7 @@ live saved = storage.slot("records", Records())
 
 pub live pearls = levels.sum(level => pearls_for(level))
 
-pub fn fewest(level: Level) -> Int? { @saved.value.fewest.get(level.name) }
+pub fn fewest(level: Level) -> Int? { @saved.value.best(level) }
 
 pub fn pearls_for(level: Level) -> Int {
   fewest(level).map(twitches => level.pearls(twitches)) else 0

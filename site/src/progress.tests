@@ -105,3 +105,21 @@ test "through Undo, Restart, Hint and a change of reef, only a finish is saved" 
   expect tab.texts(css(".brief h2")) == ["Long Reach"] and tally(tab) == "0 1 0/2 0"
   expect tab.stored(:local, "records") == `{"fewest":{"Push Off":1}}`
 }
+
+test "a saved score below par counts as none, and the next finish replaces it" {
+  set_time_limit(120s)
+  tab = open_game()
+  tab.store(:local, "records", `{"fewest":{"First Stroke":-5,"Push Off":1}}`)
+  tab.reload()
+  expect tab.texts(css(".brief h2")) == ["First Stroke"]
+  tab.click("Reefs")
+  expect tab.name_of(css("#reef-1 .pearls")) == "0 of 3 pearls"
+  expect tab.name_of(css("#reef-2 .pearls")) == "3 of 3 pearls"
+  tab.click("Close")
+
+  swim(tab, [1, 2])
+  expect tab.name_of(css(".finish .pearls")) == "2 of 3 pearls"
+  expect tab.texts(css(".finish p")) == ["It can be done in 1."]
+  tab.click("Reefs")
+  expect tab.is_visible("5 of 48 pearls")
+}
