@@ -18,6 +18,7 @@ live chosen_level = @spot.level()
 var attempt = Attempt(@chosen_level)
 pub live level = @attempt.level
 pub live voyage = @attempt.voyage
+pub live is_helped = @attempt.is_helped
 
 // Undo never leads back to a reef that the player has left.
 tested claim @level == @chosen_level
@@ -38,6 +39,7 @@ pub live is_won = @voyage.is_won()
 pub live can_glide = @swim.can_glide(@level.reef)
 pub live is_players_turn = not @is_won and not @is_gliding
 pub live can_undo = @history.can_undo()
+pub live can_restart = not @attempt.is_fresh()
 live is_picture_behind = @playhead < F64(@swim.turn)
 pub live is_finished = @is_won and not @is_picture_behind
 
@@ -50,6 +52,9 @@ pub live hinted_arm: Int? = if @is_hinting { @hint?.arm } else { none }
 pub live is_hinted_to_wait = @is_hinting and @hinted_arm is none
 
 tested claim if @hinted_arm is some(arm) { can_twitch(arm) }
+
+// No hint is ever shown for free.
+tested claim if @is_hinting { @is_helped }
 
 pub live pointed_arm: Int? = match @aim {
   :nothing => @hinted_arm
@@ -114,23 +119,25 @@ pub fn set_turn_by_turn(is_on: Bool) {
 
 // A glide is taken back together with whatever began it.
 pub fn take_back() {
-  if @history.undo(edit @attempt) { show_at_once() }
+  var earlier = @attempt
+  if not @history.undo(edit earlier) { return }
+  @attempt = @attempt.back_to(earlier)
+  show_at_once()
 }
 
 pub fn start_over() {
-  jump_to(Attempt(@level))
+  if not @can_restart { return }
+  @history.record(replace(edit @attempt, Attempt(@level)))
   @hint = none
+  show_at_once()
 }
 
+// Undo can't take back the help, so a hint that leaves the star where it was isn't a step.
 pub fn show_hint() {
-  var guided = @attempt
-  @hint = guided.follow_hint()
-  jump_to(guided)
+  before = copy @attempt
+  @hint = @attempt.follow_hint()
+  if @voyage != before.voyage { @history.record(before) }
   @aim = :nothing
-}
-
-fn jump_to(take other: Attempt) {
-  if other != @attempt { @history.record(replace(edit @attempt, other)) }
   show_at_once()
 }
 

@@ -42,3 +42,9 @@ pub fn point_at(tab: BrowserTab, cell: Hex, level: Int = 0) {
 pub fn tally(tab: BrowserTab) -> Text { tab.texts(css(".tally dd")).join(" ") }
 
 pub fn twitch(tab: BrowserTab, arm: Int) { tab.click(css("#arm-{arm}")) }
+
+pub fn is_helped(tab: BrowserTab) -> Bool { tab.count(css(".helped")) == 1 }
+
+pub fn is_offered(tab: BrowserTab, button: Str) -> Bool {
+  tab.attribute(button, "aria-disabled") != "true"
+}

@@ -17,7 +17,7 @@ pub view Controls() {
     <button aria-disabled={not game.can_undo} on.click={game.take_back()}>
       <Icon name={icons.undo_2}/>"Undo"
     </button>
-    <button aria-disabled={game.swim.turn == 0} on.click={game.start_over()}>
+    <button aria-disabled={not game.can_restart} on.click={game.start_over()}>
       <Icon name={icons.rotate_ccw}/>"Restart"
     </button>
     <label>

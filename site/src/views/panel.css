@@ -6,6 +6,9 @@
 h2 { font-size: 1.7rem }
 p { margin: 0.25rem 0 0; color: var(--mist) }
 
+.hint-cost { display: flex; align-items: center; gap: 0.35em; font-size: 0.8rem }
+.helped { color: var(--aim) }
+
 /* This floats over the foot of the stage. */
 .caption {
   z-index: 1;

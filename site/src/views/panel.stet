@@ -1,4 +1,5 @@
 // What the reef asks for, and how the swim is going.
+import icons { Icon }
 import ../game
 import ../narrator { narrate }
 
@@ -7,6 +8,14 @@ pub view Brief() {
     <small>{game.spot.region()}</small>
     <h2>{game.level.name}</h2>
     <p>{game.level.tip}</p>
+    <p class="hint-cost" class.helped={game.is_helped} aria-live="polite">
+      <Icon name={icons.lightbulb}/>
+      if game.is_helped {
+        "Helped: one pearl, unless you restart."
+      } else {
+        "A hint limits this swim to one pearl."
+      }
+    </p>
   </section>
 }
 
