@@ -19,6 +19,8 @@ var attempt = Attempt(@chosen_level)
 pub live level = @attempt.level
 pub live voyage = @attempt.voyage
 pub live is_helped = @attempt.is_helped
+pub live has_finished_alone = @attempt.has_finished_alone
+pub live pearls = @attempt.pearls()
 
 // Undo never leads back to a reef that the player has left.
 tested claim @level == @chosen_level

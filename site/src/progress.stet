@@ -11,10 +11,8 @@ pub live pearls = levels.sum(level => pearls_for(level))
 
 pub fn fewest(level: Level) -> Int? { @saved.value.best(level) }
 
-pub fn pearls_for(level: Level) -> Int {
-  fewest(level).map(twitches => level.pearls(twitches)) else 0
-}
+pub fn pearls_for(level: Level) -> Int { @saved.value.pearls(level) }
 
-pub fn first_unfinished() -> Int { levels.find_where(level => fewest(level) is none) else 0 }
+pub fn first_unfinished() -> Int { levels.find_where(level => pearls_for(level) == 0) else 0 }
 
 pub fn record(attempt: Attempt) { @saved.change(it => it.add_finish(attempt)) }

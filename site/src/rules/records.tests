@@ -10,3 +10,30 @@ test "a saved score is believed from par upward" {
 fn saved_with(level: Level, score: Int) -> Records {
   Records { fewest: Map.of([score], it => (level.name, it)) }
 }
+
+fn finish(level: Level, with_hint: Bool) -> Attempt {
+  var attempt = Attempt(level)
+  if with_hint { _ = attempt.follow_hint() }
+  while not attempt.voyage.is_won() {
+    turn = attempt.voyage.now().turn
+    attempt.play(level.best_plan.first_where(twitch => twitch.turn == turn)?.arm)
+  }
+
+  attempt
+}
+
+test "a helped finish replaces an impossible score, and leaves any other" {
+  (score, left, pearls) = each((1, none, 1), (2, some(2), 3), (4, some(4), 2), (9, some(9), 1))
+  var records = saved_with(levels[3], score)
+  records.add_finish(finish(levels[3], true))
+  expect records.fewest.get("The Pillar") == left and records.pearls(levels[3]) == pearls
+}
+
+test "par earns one pearl with a hint and three alone, on every reef and in either order" {
+  level = levels[each(0..levels.size)]
+  var records = Records()
+  for (with_hint, pearls) in [(true, 1), (false, 3), (true, 3)] {
+    records.add_finish(finish(level, with_hint))
+    expect records.pearls(level) == pearls
+  }
+}

@@ -10,12 +10,15 @@ pub view Finish() {
     <div>
       <h2>
         "Settled in {twitches.with_noun("twitch", "twitches")}"
-        <Pearls count={game.level.pearls(twitches)}/>
+        <Pearls count={game.pearls}/>
       </h2>
       <p>
         if twitches <= par { "It can't be done in fewer." } else { "It can be done in {par}." }
         if progress.fewest(game.level) is some(best) and best < twitches { " Your best is {best}." }
       </p>
+      if not game.has_finished_alone {
+        <p>"Hints were used. Swimming it again alone can earn more pearls."</p>
+      }
     </div>
     <div class="row">
       <button on.click={game.start_over()}>"Swim again"</button>

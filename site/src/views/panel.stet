@@ -10,7 +10,9 @@ pub view Brief() {
     <p>{game.level.tip}</p>
     <p class="hint-cost" class.helped={game.is_helped} aria-live="polite">
       <Icon name={icons.lightbulb}/>
-      if game.is_helped {
+      if game.is_helped and game.has_finished_alone {
+        "Helped since this finish, which keeps its pearls."
+      } else if game.is_helped {
         "Helped: one pearl, unless you restart."
       } else {
         "A hint limits this swim to one pearl."
