@@ -14,9 +14,9 @@ pub fn Hint.new(level: Level, so_far: Voyage) -> Hint {
 
   if needs_only_waiting(level, so_far) { return Hint { voyage: so_far, arm: none } }
 
-  plan = level.best_plan
+  (plan, twitched) = (level.best_plan, so_far.twitched())
   var found = 0
-  while found < plan.size - 1 and so_far.twitched.get(found) == plan[found].arm { found += 1 }
+  while found < plan.size - 1 and twitched.get(found) == plan[found].arm { found += 1 }
 
   var voyage = Voyage(level.reef)
   for turn in 0..plan[found].turn {
@@ -29,6 +29,6 @@ pub fn Hint.new(level: Level, so_far: Voyage) -> Hint {
 // Whether the star will settle in par by itself, as its wave runs on or its food drifts by.
 fn needs_only_waiting(level: Level, voyage: Voyage) -> Bool {
   not voyage.is_won()
-    and voyage.twitched.size == level.par()
+    and voyage.now().twitches == level.par()
     and solve(level.reef, voyage.now(), 0) is not none
 }

@@ -36,7 +36,7 @@ pub fn Records.pearls(self, level: Level) -> Int {
 
 pub fn Records.add_finish(edit self, attempt: Attempt) {
   spec level = attempt.level
-  spec score = attempt.voyage.twitched.size
+  spec score = attempt.voyage.moves.count(move => move is not none)
   spec has_settled = attempt.voyage.now().has_settled(level.reef)
   claim if not has_settled { identical(self, old self) }
 

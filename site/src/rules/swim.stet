@@ -23,11 +23,11 @@ pub type Swim {
 
 pub data Turn { passage: Passage, after: Swim }
 
-// Whether some choice of the player's leads from `before` to this turn.
-pub spec fn Turn.follows(self, before: Swim, reef: Reef) -> Bool {
-  any twitched: Int? {
-    before.next(reef, twitched) returns _ and before.next(reef, twitched) == self
-  }
+// Whether the player could make this move, and it leads from `before` to this turn.
+pub spec fn Turn.follows(self, before: Swim, reef: Reef, move: Int?) -> Bool {
+  (if move is some(arm) { before.crown.can_twitch(arm) })
+    and before.next(reef, move) returns _
+    and before.next(reef, move) == self
 }
 
 pub spec fn Swim.is_start_of(self, reef: Reef) -> Bool {

@@ -2,21 +2,23 @@
 import ./reef { Passage, Reef }
 import ./swim { Swim, Turn }
 
-// `turns[n]` is turn n. Turn 0 goes nowhere, and just puts the star at the start. `twitched`
-// has the arms that the player chose, in order.
+// `turns[n]` is turn n. Turn 0 goes nowhere, and just puts the star at the start. `moves[n]` is
+// the arm that the player twitched after turn n, or none for a wait.
 pub type Voyage {
   pub readonly reef: Reef,
   pub readonly turns: List<Turn>,
-  pub readonly twitched: List<Int> = [],
+  pub readonly moves: List<Int?> = [],
 }
   claim @turns.size > 0 and @turns[0].after.is_start_of(@reef)
-  // Each turn follows from the one before it, by the rules of this reef.
-  claim every n in 1..@turns.size { @turns[n].follows(@turns[n - 1].after, @reef) }
+  claim @turns[0].passage == standing_at(@reef)
+  // Each turn follows from the one before it and its move, by the rules of this reef.
+  claim @moves.size == @turns.size - 1
+  claim every n, move in @moves { @turns[n + 1].follows(@turns[n].after, @reef, move) }
   claim every n, turn in @turns { turn.after.turn == n }
   // No turn follows a finish.
   claim every n in 0..@turns.size - 1 { not @turns[n].after.has_settled(@reef) }
   // The score is how many arms the player chose.
-  claim @turns[@turns.size - 1].after.twitches == @twitched.size
+  claim @turns[@turns.size - 1].after.twitches == @moves.count(move => move is not none)
   // However it's played, a star that starts in water stays in water.
   claim if @reef.water.has(@reef.start) {
     every turn in @turns { @reef.water.has(turn.after.at) }
@@ -25,13 +27,17 @@ pub type Voyage {
 pub fn Voyage.new(reef: Reef) -> Voyage {
   claim identical(result.reef, reef) and result.turns.size == 1
 
-  passage = Passage { cells: [reef.start], coral: none }
-  Voyage { reef, turns: [Turn { passage, after: Swim(reef) }] }
+  Voyage { reef, turns: [Turn { passage: standing_at(reef), after: Swim(reef) }] }
 }
+
+fn standing_at(reef: Reef) -> Passage { Passage { cells: [reef.start], coral: none } }
 
 pub fn Voyage.now(self) -> Swim { @turns[@turns.size - 1].after }
 
 pub fn Voyage.is_won(self) -> Bool { @now().has_settled(@reef) }
+
+// The arms that the player chose, in order.
+pub fn Voyage.twitched(self) -> List<Int> { @moves.filter_map(move => move) }
 
 // A star that has settled stays put.
 pub fn Voyage.play(edit self, twitched: Int?) {
@@ -39,11 +45,14 @@ pub fn Voyage.play(edit self, twitched: Int?) {
   claim if not old @is_won() { @turns == old @turns + [old @now().next(@reef, twitched)] }
   claim identical(@reef, old @reef)
 
-  // Only the arm that was chosen is added to the list. The type's claim says when it has to be.
-  claim @twitched == old @twitched or (twitched is some(arm) and @twitched == old @twitched + [arm])
+  // The arm that was chosen is added to the list, unless twitching it made no difference.
+  spec is_taken = twitched is some(arm) and old @now().crown.can_twitch(arm)
+  claim if not old @is_won() {
+    @moves == old @moves + [if is_taken { twitched } else { none }]
+  }
 
   if @is_won() { return }
   before = @now()
   @turns.push(before.next(@reef, twitched))
-  if twitched is some(arm) and before.crown.can_twitch(arm) { @twitched.push(arm) }
+  @moves.push(if twitched is some(arm) and before.crown.can_twitch(arm) { arm } else { none })
 }
