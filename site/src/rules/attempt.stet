@@ -52,6 +52,12 @@ pub fn Attempt.pearls(self) -> Int {
 // Whether it's just as a new attempt would be, so that there's nothing to restart.
 pub fn Attempt.is_fresh(self) -> Bool { @voyage.now().turn == 0 and not @is_helped }
 
+pub fn Attempt.mark_helped(edit self) {
+  claim identical(self, Attempt { ..old self, is_helped: true })
+
+  @is_helped = true
+}
+
 // Moves onto the best route, ready for what the hint says to do next.
 pub fn Attempt.follow_hint(edit self) -> Hint {
   claim @voyage == result.voyage and @is_helped

@@ -1,0 +1,49 @@
+// What's kept of an unfinished swim. It has only the player's moves, and they're played again from
+// the reef's start, so nothing that's saved can put the star where the rules couldn't.
+import json { Json }
+import ./attempt { Attempt }
+import ./level { Level }
+
+const most_turns = 10_000
+
+pub data Logbook { moves: List<Int?>, is_helped: Bool }
+pub Logbook is Json { is_saved = true }
+
+// There's none for a swim that isn't kept.
+pub fn Logbook.of(attempt: Attempt) -> Logbook? {
+  spec turn = attempt.voyage.now().turn
+  claim (result is not none)
+    == (not attempt.voyage.is_won() and turn <= 10_000 and (turn > 0 or attempt.is_helped))
+  claim if result is some(logbook) { logbook.tells_of(attempt) }
+
+  moves = attempt.voyage.moves
+  if attempt.is_fresh() or attempt.voyage.is_won() or moves.size > most_turns { return none }
+  Logbook { moves, is_helped: attempt.is_helped }
+}
+
+spec fn Logbook.tells_of(self, attempt: Attempt) -> Bool {
+  @moves == attempt.voyage.moves and @is_helped == attempt.is_helped
+}
+
+// Gives none unless these are the moves of an unfinished swim on this reef.
+pub fn Logbook.replay(self, level: Level) -> Attempt? {
+  claim if result is some(attempt) {
+    identical(attempt.level, level)
+      and @tells_of(attempt)
+      and not attempt.voyage.is_won()
+      and attempt.voyage.now().turn <= 10_000
+  }
+
+  // Every swim that's kept comes back, exactly as it was left.
+  claim every left: Attempt {
+    if identical(left.level, level) and Logbook.of(left) == self { result == left }
+  }
+
+  if @moves.size > most_turns { return none }
+  var attempt = Attempt(level)
+  if @is_helped { attempt.mark_helped() }
+  for move in @moves { attempt.play(move) }
+
+  // A twitch that the rules refuse is listed as a wait, and a move after a finish isn't listed.
+  if attempt.voyage.moves == @moves and not attempt.voyage.is_won() { attempt } else { none }
+}

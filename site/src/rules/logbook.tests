@@ -1,0 +1,54 @@
+import ../atlas { levels }
+
+fn played(level: Level, moves: [Int?]) -> Attempt {
+  var attempt = Attempt(level)
+  for move in moves { attempt.play(move) }
+
+  attempt
+}
+
+test "any unfinished swim comes back from its saved text" (
+  number: u8,
+  with_hint: Bool,
+  moves: List<u8?>,
+) {
+  level = levels[number % levels.size]
+  var left = Attempt(level)
+  if with_hint { _ = left.follow_hint() }
+  for move in moves { left.play(move.map(arm => arm % 20)) }
+
+  if left.voyage.is_won() or (moves.is_empty() and not with_hint) {
+    expect Logbook.of(left) is none
+  } else {
+    logbook = Logbook.of(left) else panic("the swim wasn't kept")
+    expect json.try_decode<Logbook>(json.encode(logbook))?.replay(level) == left
+  }
+}
+
+// On the first reef, arm 2 finishes on turn 7.
+test "moves that the rules couldn't have played, or that finish, don't come back" {
+  waits: List<Int?> = List.filled(5, none)
+  expect Logbook { moves: [2] + waits, is_helped: false }.replay(levels[0]) is not none
+
+  impossible: List<List<Int?>> = [
+    [12],
+    [-1],
+    [Int.max_value()],
+    [2, 2],
+    [2, 3],
+    [2] + waits + [none],
+    [2] + waits + [none, none],
+  ]
+
+  for moves in impossible {
+    expect Logbook { moves, is_helped: false }.replay(levels[0]) is none
+  }
+}
+
+test "a swim of 10,000 turns is kept, and a longer one isn't" {
+  var attempt = played(levels[0], List.filled(10_000, none))
+  expect Logbook.of(attempt)?.replay(levels[0]) == attempt
+  attempt.play(none)
+  expect Logbook.of(attempt) is none
+  expect Logbook { moves: attempt.voyage.moves, is_helped: false }.replay(levels[0]) is none
+}
