@@ -4,6 +4,7 @@ import ./game
 import ./keys
 import ./progress
 import ./sound
+import ./swims
 import ./views/controls { Controls }
 import ./views/dial { Dial }
 import ./views/finish { Finish }
@@ -12,8 +13,8 @@ import ./views/panel { Brief, Caption, Tally }
 import ./views/reef_list { ReefList }
 import ./views/stage { Stage }
 
-// No handler saves anything but a finish, or whether the sound is on.
-claim never uses Storage.set except [progress.record, sound.toggle]
+// No handler saves anything but a finish, a swim, or whether the sound is on.
+claim never uses Storage.set except [progress.record, swims.keep, sound.toggle]
 
 var shows_reefs = false
 var shows_help = false

@@ -1,5 +1,5 @@
-import test_tabs { BrowserTab, css, wait }
-import ./helpers { is_star_at, open_game, tally, twitch }
+import test_tabs { css, wait }
+import ./helpers { dial, is_star_at, open_game, tally, twitch }
 import ./rules/hex { Hex }
 
 with test_tabs
@@ -16,13 +16,6 @@ test "the tally counts twitches, food and turns" {
   twitch(tab, 2)
   wait(5s)
   expect tally(tab) == "2 1 1/1 16"
-}
-
-// The first letter of each arm's state: rested, next, stroking or tired.
-fn dial(tab: BrowserTab) -> Text {
-  List
-    .filled_by(12, arm => Text((tab.attribute(css("#arm-{arm}"), "data-state") else "?")[..1]))
-    .join("")
 }
 
 test "turn by turn, the dial and the picture follow the wave" {

@@ -7,6 +7,7 @@ import ./rules/attempt { Attempt }
 import ./rules/forecast { Forecast }
 import ./rules/hint { Hint }
 import ./spot { Spot }
+import ./swims
 
 const turns_per_second = 2.4
 
@@ -15,7 +16,7 @@ pub type Aim = nothing | arm(Int) | place(Point)
 
 pub var spot = Spot.from_address()
 live chosen_level = @spot.level()
-var attempt = Attempt(@chosen_level)
+var attempt = swims.resume(@chosen_level)
 pub live level = @attempt.level
 pub live voyage = @attempt.voyage
 pub live is_helped = @attempt.is_helped
@@ -30,7 +31,7 @@ pub var is_gliding = false
 pub var is_turn_by_turn = false
 
 // The rules take a turn at once, and this is how many turns the picture has shown so far.
-pub var playhead = 0.0
+pub var playhead = F64(@voyage.now().turn)
 
 var aim = Aim.nothing
 var hint: Hint? = none
@@ -78,7 +79,7 @@ pub live choices = @ready_arms.map(arm => Forecast(@level.reef, @swim, arm))
 
 pub fn open(chosen: Spot) {
   @spot = chosen
-  @attempt = Attempt(@chosen_level)
+  @attempt = swims.resume(@chosen_level)
   @history.clear()
   @hint = none
   @aim = :nothing
@@ -98,11 +99,14 @@ pub fn can_twitch(arm: Int) -> Bool { @is_players_turn and @swim.crown.can_twitc
 pub fn twitch(arm: Int) {
   if not can_twitch(arm) { return }
   @history.change(edit @attempt, it => it.play(arm))
+  keep_swim()
   @is_gliding = not @is_turn_by_turn
 }
 
 pub fn wait_a_turn() {
-  if @is_players_turn { @history.change(edit @attempt, it => it.play(none)) }
+  if not @is_players_turn { return }
+  @history.change(edit @attempt, it => it.play(none))
+  keep_swim()
 }
 
 pub fn glide_or_pause() {
@@ -124,12 +128,14 @@ pub fn take_back() {
   var earlier = @attempt
   if not @history.undo(edit earlier) { return }
   @attempt = @attempt.back_to(earlier)
+  keep_swim()
   show_at_once()
 }
 
 pub fn start_over() {
   if not @can_restart { return }
   @history.record(replace(edit @attempt, Attempt(@level)))
+  keep_swim()
   @hint = none
   show_at_once()
 }
@@ -139,9 +145,12 @@ pub fn show_hint() {
   before = copy @attempt
   @hint = @attempt.follow_hint()
   if @voyage != before.voyage { @history.record(before) }
+  keep_swim()
   @aim = :nothing
   show_at_once()
 }
+
+fn keep_swim() { swims.keep(@attempt) }
 
 fn show_at_once() {
   @is_gliding = false
@@ -172,7 +181,12 @@ fn advance(seconds: F64) {
   hurry = max(F64(@swim.turn) - @playhead, if @swim.crown.arms.has(:stroking) { 1.0 } else { 1.6 })
   wanted = @playhead + seconds * turns_per_second * hurry
   if @is_gliding and wanted >= F64(@swim.turn) {
-    if @can_glide { @attempt.play(none) } else { @is_gliding = false }
+    if @can_glide {
+      @attempt.play(none)
+      keep_swim()
+    } else {
+      @is_gliding = false
+    }
   }
 
   @playhead = min(wanted, F64(@swim.turn))

@@ -48,3 +48,15 @@ pub fn is_helped(tab: BrowserTab) -> Bool { tab.count(css(".helped")) == 1 }
 pub fn is_offered(tab: BrowserTab, button: Str) -> Bool {
   tab.attribute(button, "aria-disabled") != "true"
 }
+
+// The first letter of each arm's state: rested, next, stroking or tired.
+pub fn dial(tab: BrowserTab) -> Text {
+  List
+    .filled_by(12, arm => Text((tab.attribute(css("#arm-{arm}"), "data-state") else "?")[..1]))
+    .join("")
+}
+
+pub fn choose_reef(tab: BrowserTab, number: Int) {
+  tab.click("Reefs")
+  tab.click(css("#reef-{number}"))
+}

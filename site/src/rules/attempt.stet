@@ -4,8 +4,8 @@ import ./hint { Hint }
 import ./level { Level, helped_pearls }
 import ./voyage { Voyage }
 
-// Undo can lead back to a finish that came before the first hint. The attempt is then helped, though
-// it `has_finished_alone`.
+// Undo can lead back to a finish that came before the first hint. The attempt is then helped,
+// though it `has_finished_alone`.
 pub type Attempt {
   pub readonly level: Level,
   pub readonly voyage: Voyage,
@@ -17,9 +17,13 @@ pub type Attempt {
   claim if @voyage.is_won() and not @is_helped { @has_finished_alone }
   claim every method { identical(@level, old @level) }
   // Only a new attempt is free of help again.
-  claim every method { if old @is_helped { @is_helped } }
+  claim every method {
+    if old @is_helped { @is_helped }
+  }
   // Whatever is done with a helped swim, it doesn't come to a finish that counts as made alone.
-  claim every method { if @is_helped and not old @has_finished_alone { not @has_finished_alone } }
+  claim every method {
+    if @is_helped and not old @has_finished_alone { not @has_finished_alone }
+  }
 
 pub fn Attempt.new(level: Level) -> Attempt {
   claim identical(result.level, level) and result.voyage.turns.size == 1 and not result.is_helped

@@ -1,0 +1,155 @@
+import test_tabs { css, wait }
+import ./atlas { levels }
+import ./helpers { choose_reef, dial, is_helped, is_offered, is_star_at, open_game, tally, twitch }
+
+with test_tabs
+
+test "a swim outlasts a reload, and is forgotten once it's finished" {
+  set_time_limit(120s)
+  tab = open_game(address: "/?reef=4")
+  tab.click("Turn by turn")
+  twitch(tab, 6)
+  for _ in 0..2 { tab.click("Wait") }
+  tab.reload()
+  wait(2s)
+  expect tally(tab) == "1 2 0/2 3" and dial(tab) == "rrrnstrtsnrr" and not is_offered(tab, "Undo")
+
+  for _ in 0..3 { tab.click("Wait") }
+  twitch(tab, 8)
+  wait(6s)
+  expect tally(tab) == "2 2 2/2 13" and tab.name_of(css(".finish .pearls")) == "3 of 3 pearls"
+  tab.reload()
+  expect tally(tab) == "0 2 0/2 0"
+}
+
+test "each reef keeps its own swim, until it's restarted" {
+  set_time_limit(120s)
+  tab = open_game(address: "/?reef=4")
+  twitch(tab, 0)
+  wait(5s)
+  expect tally(tab) == "1 2 2/2 9"
+  choose_reef(tab, 2)
+  expect tally(tab) == "0 1 0/1 0"
+  choose_reef(tab, 4)
+  expect tally(tab) == "1 2 2/2 9"
+  tab.click("Restart")
+  tab.reload()
+  expect tally(tab) == "0 2 0/2 0"
+}
+
+test "a star that was gliding comes back paused and on its cell, and Glide carries on" {
+  set_time_limit(120s)
+  tab = open_game()
+  twitch(tab, 2)
+  expect test_tabs.becomes_true(3s, () => tally(tab) == "1 1 0/1 2")
+  tab.reload()
+  wait(250ms)
+  var left = Attempt(levels[0])
+  left.play(2)
+  left.play(none)
+  expect is_star_at(tab, left.voyage.now().at)
+  wait(2s)
+  expect tally(tab) == "1 1 0/1 2"
+  tab.click("Glide")
+  wait(4s)
+  expect tally(tab) == "1 1 1/1 7"
+}
+
+test "a swim is still helped after Undo, a reload and a change of reef" {
+  set_time_limit(120s)
+  tab = open_game()
+  twitch(tab, 1)
+  wait(5s)
+  for button in ["Hint", "Undo"] { tab.click(button) }
+  expect tally(tab) == "1 1 0/1 9"
+  tab.reload()
+  choose_reef(tab, 2)
+  expect not is_helped(tab)
+  choose_reef(tab, 1)
+  twitch(tab, 2)
+  wait(5s)
+  expect tally(tab) == "2 1 1/1 16" and tab.name_of(css(".finish .pearls")) == "1 of 3 pearls"
+}
+
+test "a hint at turn 0 outlasts a reload, and a later helped finish leaves the reef's pearls" {
+  set_time_limit(120s)
+  tab = open_game()
+  tab.click("Hint")
+  tab.reload()
+  expect is_helped(tab) and is_offered(tab, "Restart") and tab.count(css(".hinted")) == 0
+  tab.click("Restart")
+  twitch(tab, 2)
+  wait(4s)
+  expect tab.name_of(css(".finish .pearls")) == "3 of 3 pearls"
+
+  for button in ["Swim again", "Hint"] { tab.click(button) }
+  twitch(tab, 2)
+  wait(4s)
+  expect tab.name_of(css(".finish .pearls")) == "1 of 3 pearls"
+  tab.click("Reefs")
+  expect tab.name_of(css("#reef-1 .pearls")) == "3 of 3 pearls"
+}
+
+test "a damaged or impossible swim opens at turn 0, and harms nothing else" {
+  set_time_limit(120s)
+  tab = open_game(address: "/?reef=2")
+  tab.click("Wait")
+  tab.store(:local, "records", `{"fewest":{"Push Off":1}}`)
+  for (text, turn) in [
+    (`{"moves":[3,null],"is_helped":false}`, 2),
+    (`{"moves":[3,nu`, 0),
+    (`{"moves":[3,null]}`, 0),
+    (`{"moves":[3,1.5],"is_helped":false}`, 0),
+    (`{"moves":[3,3],"is_helped":true}`, 0),
+    (`{"moves":[9223372036854775807],"is_helped":false}`, 0),
+    (`{"moves":[2,null,null,null,null,null,null],"is_helped":false}`, 0),
+  ] {
+    tab.store(:local, "swim/First Stroke", text)
+    tab.visit("/?reef=1")
+    expect tally(tab).ends_with(" {turn}") and not is_helped(tab)
+  }
+
+  choose_reef(tab, 2)
+  expect tally(tab) == "0 1 0/1 1"
+  expect tab.stored(:local, "records") == `{"fewest":{"Push Off":1}}`
+}
+
+test "with no room to store it, a swim plays on, and its state before a hint doesn't come back" {
+  set_time_limit(120s)
+  tab = open_game()
+  tab.click("Wait")
+  tab.set_storage_full(true)
+  for button in ["Hint", "Wait", "Wait"] { tab.click(button) }
+  expect tally(tab) == "0 1 0/1 2" and is_helped(tab)
+  tab.reload()
+  expect tally(tab) == "0 1 0/1 0"
+  twitch(tab, 2)
+  wait(4s)
+  expect tab.texts(css(".finish h2")) == ["Settled in 1 twitch"]
+}
+
+test "two tabs that glide at the same time on different reefs both keep their swims" {
+  set_time_limit(120s)
+  (first, second) = (open_game(), open_game(address: "/?reef=4"))
+  twitch(first, 3)
+  twitch(second, 0)
+  wait(5s)
+  choose_reef(first, 4)
+  choose_reef(second, 1)
+  expect tally(first) == "1 2 2/2 9" and tally(second) == "1 1 0/1 9"
+}
+
+test "on one reef, the last move is kept, and moves no other tab's star" {
+  set_time_limit(120s)
+  (first, second, idle) = (open_game(), open_game(), open_game())
+  for _ in 0..3 { first.click("Wait") }
+  second.click("Wait")
+  wait(1s)
+  expect [first, second, idle].map(tally) == ["0 1 0/1 3", "0 1 0/1 1", "0 1 0/1 0"]
+
+  // None of these is a move.
+  for button in ["Restart", "Undo", "Glide"] { idle.click(button) }
+  choose_reef(first, 2)
+  first.visit("/")
+  expect tally(first) == "0 1 0/1 1"
+}
