@@ -4,8 +4,12 @@ import json
 import ./rules/attempt { Attempt }
 import ./rules/level { Level }
 import ./rules/logbook { Logbook }
+import ./rules/recency { Shelf }
+import ./rules/wild { wild_name }
 
 const key_prefix = "swim/"
+const wild_prefix = key_prefix + wild_name
+const order_key = "swim order"
 
 pub fn resume(level: Level) -> Attempt {
   text = Storage.get(:local, key_prefix + level.name) else return Attempt(level)
@@ -19,4 +23,16 @@ pub fn keep(attempt: Attempt) {
 
   // If there's no room, an earlier state mustn't come back instead. It may be from before a hint.
   if not Storage.set(:local, key, text) { _ = Storage.set(:local, key, none) }
+  if key.starts_with(wild_prefix) { drop_old_wild_swims(key) }
+}
+
+fn drop_old_wild_swims(moved_on: Text) {
+  keys = Storage.keys(:local).filter(key => key.starts_with(wild_prefix))
+
+  // An order that's lost or damaged costs no swim. It only changes which goes first.
+  order = json.try_decode<List<Text>>(Storage.get(:local, order_key) else "[]") else []
+  shelf = Shelf(keys, order, moved_on)
+  for key in shelf.dropped { _ = Storage.set(:local, key, none) }
+
+  _ = Storage.set(:local, order_key, json.encode(shelf.kept))
 }

@@ -1,4 +1,4 @@
-import test_tabs { css, wait }
+import test_tabs { BrowserTab, css, wait }
 import ./atlas { levels }
 import ./helpers { choose_reef, dial, is_helped, is_offered, is_star_at, open_game, tally, twitch }
 
@@ -152,4 +152,34 @@ test "on one reef, the last move is kept, and moves no other tab's star" {
   choose_reef(first, 2)
   first.visit("/")
   expect tally(first) == "0 1 0/1 1"
+}
+
+fn opening_turn(tab: BrowserTab, address: Str) -> Text {
+  tab.visit(address)
+  tab.texts(css(".tally dd"))[3]
+}
+
+fn wait_on_wild(tab: BrowserTab, number: Int) {
+  tab.visit("/?wild={number}")
+  tab.click("Wait")
+}
+
+test "only the 20 wild reefs that were last moved on keep their swims, and charted reefs always do" {
+  set_time_limit(300s)
+  tab = open_game()
+  tab.click("Wait")
+  for number in 1..=21 { wait_on_wild(tab, number) }
+
+  expect [2, 21, 1].map(number => opening_turn(tab, "/?wild={number}")) == ["1", "1", "0"]
+
+  // A move makes a reef recent again, and a look doesn't.
+  wait_on_wild(tab, 2)
+  tab.visit("/?wild=3")
+  wait_on_wild(tab, 22)
+  expect [2, 3, 4].map(number => opening_turn(tab, "/?wild={number}")) == ["2", "0", "1"]
+
+  tab.store(:local, "swim order", "[oops")
+  wait_on_wild(tab, 22)
+  expect tab.stored_keys(:local).count(key => key.starts_with("swim/Wild Reef ")) == 20
+  expect opening_turn(tab, "/?reef=1") == "1"
 }

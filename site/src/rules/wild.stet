@@ -11,6 +11,7 @@ import ./swim { Swim }
 
 const route_twitches = 3
 const morsels = 3
+pub const wild_name = "Wild Reef "
 
 pub fn wild_level(number: Int) -> Level {
   var rng = random.new(number)
@@ -19,7 +20,7 @@ pub fn wild_level(number: Int) -> Level {
     best_plan = solve(reef, Swim(reef), route.size - 1) else route
     if best_plan.size < 2 { continue }
     tip = "No one has charted this one, but it can be done. Share the page's address to let a friend try it."
-    return Level { name: "Wild Reef {number}", tip, reef, best_plan }
+    return Level { name: "{wild_name}{number}", tip, reef, best_plan }
   }
 }
 
