@@ -6,7 +6,7 @@ import ./progress
 import ./rules/attempt { Attempt }
 import ./rules/forecast { Forecast }
 import ./rules/hint { Hint }
-import ./spot { Spot }
+import ./spot { Spot, hold_address, put_in_address }
 import ./swims
 
 const turns_per_second = 2.4
@@ -84,7 +84,7 @@ pub fn open(chosen: Spot) {
   @hint = none
   @aim = :nothing
   show_at_once()
-  chosen.put_in_address()
+  put_in_address(chosen)
 }
 
 pub fn aim_at(target: Aim) { @aim = target }
@@ -150,7 +150,10 @@ pub fn show_hint() {
   show_at_once()
 }
 
-fn keep_swim() { swims.keep(@attempt) }
+fn keep_swim() {
+  swims.keep(@attempt)
+  hold_address(@spot, @can_restart and not @is_won)
+}
 
 fn show_at_once() {
   @is_gliding = false

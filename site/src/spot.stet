@@ -7,6 +7,9 @@ import ./rules/wild { wild_level }
 
 pub type Spot = charted(Int) | wild(Int)
 
+// Whether the address names a reef only for the sake of a swim that's under way.
+var is_held = false
+
 pub fn Spot.any_wild() -> Spot { :wild(1 + Random.below(9999)) }
 
 pub fn Spot.from_address() -> Spot {
@@ -18,10 +21,23 @@ pub fn Spot.from_address() -> Spot {
   :charted(progress.first_unfinished())
 }
 
-pub fn Spot.put_in_address(self) {
-  match self {
+pub fn put_in_address(spot: Spot) {
+  @is_held = false
+  match spot {
     :charted(i) => router.replace("?reef={i + 1}")
     :wild(number) => router.replace("?wild={number}")
+  }
+}
+
+// An address with no reef leads to the first unfinished one. A reload mustn't take the player there
+// from a swim on a reef that's been finished, so the address names that reef until the swim is over.
+pub fn hold_address(spot: Spot, is_under_way: Bool) {
+  if is_under_way and Spot.from_address() != spot {
+    put_in_address(spot)
+    @is_held = true
+  } else if @is_held and not is_under_way {
+    router.replace("/")
+    @is_held = false
   }
 }
 

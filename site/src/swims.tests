@@ -183,3 +183,28 @@ test "only the 20 wild reefs that were last moved on keep their swims, and chart
   expect tab.stored_keys(:local).count(key => key.starts_with("swim/Wild Reef ")) == 20
   expect opening_turn(tab, "/?reef=1") == "1"
 }
+
+test "with no reef in the address, a reload comes back to a second swim on a finished reef" {
+  set_time_limit(120s)
+  tab = open_game()
+  twitch(tab, 2)
+  wait(4s)
+  for button in ["Swim again", "Wait"] { tab.click(button) }
+  expect tab.address() == "/?reef=1"
+  tab.click("Restart")
+  expect tab.address() == "/"
+  tab.click("Undo")
+  tab.reload()
+  expect tab.texts(css(".brief h2")) == ["First Stroke"] and tally(tab) == "0 1 0/1 1"
+}
+
+test "a reef that was chosen stays in the address when its swim is over" {
+  set_time_limit(120s)
+  tab = open_game()
+  twitch(tab, 2)
+  wait(4s)
+  for button in ["Swim again", "Wait"] { tab.click(button) }
+  choose_reef(tab, 4)
+  for button in ["Wait", "Restart"] { tab.click(button) }
+  expect tab.address() == "/?reef=4"
+}
