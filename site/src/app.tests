@@ -135,6 +135,8 @@ test "the whole game fits a phone, either way up" {
   tab.resize(width, height)
   expect not tab.overflows_horizontally(css("html"))
   expect tab.bounding_box(css(".game")).height == F64(height)
+  tab.click("Hint")
+  expect tab.bounding_box(css(".game")).height == F64(height)
 }
 
 test "clicking and typing at random breaks nothing" {
@@ -148,4 +150,11 @@ test "switching to turn by turn stops a glide" {
   tab.click("Turn by turn")
   wait(2s)
   expect tally(tab) == "1 1 0/1 1"
+}
+
+test "the help tells of what a hint costs, and of kept swims" {
+  tab = open_game()
+  tab.click("How to play")
+  expect tab.has_text(css(".help"), "the swim is helped and earns one pearl")
+  expect tab.has_text(css(".help"), "your swim will be waiting, paused")
 }

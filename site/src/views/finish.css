@@ -17,6 +17,7 @@
 
 h2 { display: flex; align-items: center; gap: 0.6em; color: #ffdfa8; font-size: 1.4rem }
 p { color: var(--mist) }
+p + p { margin-top: 0 }
 
 @media (prefers-reduced-motion: no-preference) {
   .finish { animation: surface 0.5s ease-out }
@@ -34,4 +35,6 @@ p { color: var(--mist) }
     background: var(--deep);
     text-align: center;
   }
+
+  h2 { justify-content: center }
 }

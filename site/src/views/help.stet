@@ -32,6 +32,16 @@ pub view Help(on.close) {
           "Point along an arm, or hold a finger on the water, to see its path. A blue outline is "
           "where you'll stop, a green ring is a catch, and a pink outline is coral that you'll bump."
         </p>
+        <h3>"Hints cost pearls"</h3>
+        <p>
+          "Once you press Hint, the swim is helped and earns one pearl, even if you undo. Restart "
+          "to swim alone. A reef never loses the pearls that it has earned."
+        </p>
+        <h3>"Your swim is kept"</h3>
+        <p>
+          "Reload, or look at another reef, and your swim will be waiting, paused. Glide carries "
+          "on. Restart forgets it, and so does a finish."
+        </p>
       </div>
       <div class="wide-only"><shortcuts.Sheet commands={keys.commands}/></div>
     </div>
