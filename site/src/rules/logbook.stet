@@ -42,7 +42,16 @@ pub fn Logbook.replay(self, level: Level) -> Attempt? {
   if @moves.size > most_turns { return none }
   var attempt = Attempt(level)
   if @is_helped { attempt.mark_helped() }
-  for move in @moves { attempt.play(move) }
+  for n, move in @moves {
+    invariant identical(attempt.level, level) and attempt.is_helped == @is_helped
+    invariant every left: Attempt {
+      if identical(left.level, level) and left.voyage.moves == @moves {
+        attempt.voyage.turns == left.voyage.turns[..n + 1] and attempt.voyage.moves == @moves[..n]
+      }
+    }
+
+    attempt.play(move)
+  }
 
   // A twitch that the rules refuse is listed as a wait, and a move after a finish isn't listed.
   if attempt.voyage.moves == @moves and not attempt.voyage.is_won() { attempt } else { none }
