@@ -30,7 +30,8 @@ pub fn put_in_address(spot: Spot) {
 }
 
 // An address with no reef leads to the first unfinished one. A reload mustn't take the player there
-// from a swim on a reef that's been finished, so the address names that reef until the swim is over.
+// from a swim on a reef that's been finished, so the address names that reef until the swim is
+// over.
 pub fn hold_address(spot: Spot, is_under_way: Bool) {
   if is_under_way and Spot.from_address() != spot {
     put_in_address(spot)

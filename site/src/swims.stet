@@ -12,12 +12,21 @@ const wild_prefix = key_prefix + wild_name
 const order_key = "swim order"
 
 pub fn resume(level: Level) -> Attempt {
+  claim identical(result.level, level)
+
   text = Storage.get(:local, key_prefix + level.name) else return Attempt(level)
   json.try_decode<Logbook>(text)?.replay(level) else Attempt(level)
 }
 
 // Call this only for a move. A tab that merely shows a reef has to leave another tab's swim alone.
 pub fn keep(attempt: Attempt) {
+  // It leaves the scores alone, and the swims of all other charted reefs.
+  claim before Storage.set(_, written, _) {
+    written == "swim/" + attempt.level.name
+      or written.starts_with("swim/Wild Reef ")
+      or written == "swim order"
+  }
+
   key = key_prefix + attempt.level.name
   text = Logbook.of(attempt).map(logbook => json.encode(logbook))
 

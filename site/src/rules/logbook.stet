@@ -56,3 +56,7 @@ pub fn Logbook.replay(self, level: Level) -> Attempt? {
   // A twitch that the rules refuse is listed as a wait, and a move after a finish isn't listed.
   if attempt.voyage.moves == @moves and not attempt.voyage.is_won() { attempt } else { none }
 }
+
+pub proof fn a_logbook_reads_back(logbook: Logbook) {
+  claim json.try_decode<Logbook>(json.encode(logbook)) == logbook
+}
