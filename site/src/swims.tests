@@ -208,3 +208,19 @@ test "a reef that was chosen stays in the address when its swim is over" {
   for button in ["Wait", "Restart"] { tab.click(button) }
   expect tab.address() == "/?reef=4"
 }
+
+test "a swim is kept up to 10,000 turns, and no earlier state stands in for a longer one" {
+  set_time_limit(120s)
+  (presses, turn) =
+    each((["down"], "10000"), (["down", "down"], "0"), (["down", "down", "z"], "10000"))
+  tab = open_game()
+  tab.store(:local, "swim/First Stroke", json.encode(Logbook {
+    moves: List.filled(9999, none),
+    is_helped: false,
+  }))
+
+  tab.reload()
+  for key in presses { tab.press(key) }
+
+  expect opening_turn(tab, "/") == turn
+}
