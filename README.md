@@ -67,7 +67,8 @@ Where the spec is silent, the page has decided:
   clear that. Restart and "Swim again" do, and undoing one brings a helped swim back as helped.
 - A helped finish earns one pearl and finishes the reef, but is never "Your best".
 - A reef shows the most pearls that any finish there has earned. Pressing Hint after a finish takes
-  nothing from that finish.
+  nothing from that finish. If Undo leads back to it, its card is as it was, but the swim is helped
+  from there on.
 - Scores that were saved before hints had a cost count as unhelped.
 - A saved score below its reef's par counts as no score, and the next finish replaces it. Any other
   saved score is believed.
@@ -84,6 +85,16 @@ Where the spec is silent, the page has decided:
   harms nothing else. If the browser won't store anything, the game still plays.
 - Tabs on different reefs never lose each other's swims. On one reef, the last move made is what's
   kept, and a move in one tab never moves the star in another.
+
+Where the owner hasn't said, the page has decided:
+
+- A twitch, a wait, each turn of a glide, Undo, Hint and Restart are moves. A look at a reef isn't.
+  A wild reef with no swim to keep takes none of the 20 places.
+- Help belongs to a swim. So when a swim isn't kept, its reef opens at turn 0 and unhelped, as after
+  a Restart, and a hint in one tab doesn't mark the swim in another.
+- If there's no room for a swim, it's lost without a notice, and no earlier state of it comes back.
+- An address with no reef opens the first unfinished one. If a swim is under way on any other, the
+  address names that reef until the swim is over, so that a reload comes back to it.
 
 ## What's proved, and what's tested
 
@@ -110,11 +121,24 @@ These are proved for every input, short of numbers so large that they overflow a
   its level's reef, and no turn follows a finish. The page takes the reef, the name and the par that
   it shows from that same level. That the level and the arms are the ones that the player
   chose is only tested.
-- A score is recorded only for a finish. It's that swim's count of twitches, and goes under its own
-  level's name. No other score changes, and none gets worse. That proof stops short of the browser's
-  storage. The compiler checks that only the code for a finish and for the sound switch can save,
-  but not what they save. So it's only tested that every finish gets saved, that saving it keeps the
-  other scores, and that no two charted reefs share a name.
+- Every unfinished swim of up to 10,000 turns can be written down, and comes back from that text
+  with the same turns and the same help. Whatever the text is, a swim that comes back was played by
+  the rules from its reef's start, and isn't finished. That the page writes it after every move, and
+  reads it from the same place, is only tested.
+- Keeping a swim never writes to the scores, or to another charted reef's swim. Of the wild swims
+  that it's given, the choice keeps 20, or all if there are fewer, with the one just moved on first.
+  That the others are the most recent is only tested.
+- A hint marks the swim as helped, and no turn or step back clears that. A finish that's reached
+  while helped earns one pearl, and never becomes a best. That Undo takes that step back, and that
+  only Restart, a finish or a swim that isn't kept leads to an unhelped swim, is only tested.
+- A best score is recorded only for a finish that was made alone. It's that swim's count of
+  twitches, and goes under its own level's name. A saved score counts exactly when it's at least
+  par. A finish in par or more leaves its reef with the greater of the pearls that it had and those
+  just earned. No finish lowers a reef's pearls, makes its best worse or changes another reef's.
+  That proof stops short of the browser's storage. The compiler checks that only the code for a
+  finish, a swim and the sound switch can save, but not what a finish saves. So it's only tested
+  that every finish gets saved, that saving it keeps the other scores, and that no two charted reefs
+  share a name.
 
 These are only tested:
 
@@ -124,13 +148,16 @@ These are only tested:
   three morsels and a perch on each cell. Wild reefs get their par from the search. Eight of those
   pars are checked by trying every move, and 25 wild reefs are played through.
 - That doing what the hints say finishes a charted or a wild reef in par, whatever was played first.
-- Reading the charts, the pearls and the captions.
+- Reading the charts, the captions, and the pearls that the page shows.
+- Reloads, two tabs, and damaged or full storage. Random runs of twitches, Wait, Hint, Undo, Restart,
+  reloads and changes of reef are compared with a plain model, on the first reef.
 - The page. Its tests use the mouse, fingers and the keys, and read back the tally, the dial, the
   captions, what's saved and pixels of the canvas. After every event, they also check that the level
-  is the one that was chosen, that the picture isn't ahead of the swim, and that a hinted arm can be
-  twitched.
+  is the one that was chosen, that the picture isn't ahead of the swim, that a hinted arm can be
+  twitched, and that a hint is shown only on a helped swim.
 
-Nothing checks how the notes sound, or that a score which is read back from the browser was earned.
+Nothing checks how the notes sound, or that what's read back from the browser was earned. A score of
+par or more is believed, and so is a kept swim that's been edited into another that could be played.
 
 ## The code
 
@@ -140,8 +167,9 @@ All of it is in site/src.
 |-|-|
 | rules/ | The rules and their claims, with no vars or views. Start at swim.stet. |
 | rules/proofs/ | Why waves die out. |
-| atlas.stet | The charted reefs. A score is saved under its reef's name, so renaming one loses it. |
+| atlas.stet | The charted reefs. Renaming one loses its score and its swim, and one that's redrawn must get a new name. |
 | game.stet | The game's state, and all that the player can do to it. |
+| progress.stet, swims.stet | What's kept in the browser: the scores, and the unfinished swims. |
 | draw/ | What's painted on the canvas. |
 | views/ | The markup and its styles. |
 

@@ -1,4 +1,5 @@
 // The reefs to play, in order. rules/chart.stet says how to read their charts.
+// Scores and swims are saved by name, so a reef that's redrawn must get a new name.
 import ./rules/chart { read_chart }
 import ./rules/crown { Crown }
 import ./rules/level { Level }
