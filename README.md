@@ -125,9 +125,9 @@ These are proved for every input, short of numbers so large that they overflow a
   with the same turns and the same help. Whatever the text is, a swim that comes back was played by
   the rules from its reef's start, and isn't finished. That the page writes it after every move, and
   reads it from the same place, is only tested.
-- Keeping a swim never writes to the scores, or to another charted reef's swim. Of the wild swims
-  that it's given, the choice keeps 20, or all if there are fewer, with the one just moved on first.
-  That the others are the most recent is only tested.
+- Keeping a swim never writes to the scores, or to another charted reef's swim. Of a list of
+  wild swims, 20 are chosen to stay, or all if there are fewer, and the one just moved on is among
+  them. That the list is right, and that the others are the most recent, is only tested.
 - A hint marks the swim as helped, and no turn or step back clears that. A finish that's reached
   while helped earns one pearl, and never becomes a best. That Undo takes that step back, and that
   only Restart, a finish or a swim that isn't kept leads to an unhelped swim, is only tested.

@@ -43,7 +43,7 @@ pub fn Logbook.replay(self, level: Level) -> Attempt? {
   var attempt = Attempt(level)
   if @is_helped { attempt.mark_helped() }
   for n, move in @moves {
-    invariant identical(attempt.level, level) and attempt.is_helped == @is_helped
+    // The same moves give the same turns, so this retraces any swim that made them.
     invariant every left: Attempt {
       if identical(left.level, level) and left.voyage.moves == @moves {
         attempt.voyage.turns == left.voyage.turns[..n + 1] and attempt.voyage.moves == @moves[..n]

@@ -71,6 +71,7 @@ spec fn Clocks.behind(self, tick: Int, count: Int) -> Int {
   @behind(tick, count - 1) + if @ticks[count - 1] <= tick { 1 } else { 0 }
 }
 
+// The prover can find this by itself, but it's why the count goes down.
 proof fn one_fewer_is_behind(before: Clocks, after: Clocks, arm: Int, count: Int) {
   require 0 <= count <= before.ticks.size and after.ticks.size == before.ticks.size
   require 0 <= arm < before.ticks.size and before.ticks[arm] < after.ticks[arm]
