@@ -16,17 +16,22 @@ It's written in Stet, whose pages are experimental, and has been tried only in C
 
 ## How to play
 
-- **Point along an arm** to see the path that it would swim, and **click** to twitch it. With a
-  finger, slide around to look and lift to twitch, or lift on the body to call it off. Of several
-  fingers, the last to touch is the one that counts.
+- **Point along an arm** to see the path that it would swim, with its direction and its turns, and
+  **click** to twitch it. With a finger, slide around to look and lift to twitch, or lift on the
+  body to call it off. Of several fingers, the last to touch is the one that counts.
 - The ring of buttons has one for each arm. ← and → aim, and ↑ twitches. In a wide window, "How to
   play" lists the other keys.
 - After a twitch, the star **glides** until its arms have rested. To twitch again in the middle of a
   wave, press **Pause** or switch on **Turn by turn**.
 - In open water, a whole star's wave brings it back to where it began. To get anywhere, push against
   coral.
-- **Wait** and **Undo** are free, and Undo goes back up to 1,000 steps. **Hint** moves you onto a
-  best route and marks its next twitch, or tells you when all that's left is to wait.
+- The **timeline** has every turn of your swim, with the twitches in gold. Pick a turn on its strip
+  or its slider, step **Back** and **Forward**, or **Play** the later turns. Do something else on
+  any turn, and the swim goes on from there.
+- **My best** puts the swim behind your best score on the timeline, to watch or to change.
+- **Wait** and **Undo** are free, and Undo goes back up to 1,000 steps. **Hint** keeps as much of
+  your swim as can still make par, and marks the next twitch, or tells you when all that's left is
+  to wait.
 - Par earns three pearls, up to two twitches more earns two, and any other finish earns one. A swim
   on which Hint was pressed is **helped**, and earns one pearl whatever its twitches. **Restart** to
   swim alone.
@@ -60,11 +65,55 @@ Where the spec is silent, the page has decided:
   that reef's start.
 - A helped swim never earns more than one pearl, whatever is pressed or reloaded along the way.
 - Nothing that's done on the page lowers the pearls that any reef has earned.
+- Any turn that's picked is exactly as it was when it was played. Picking, stepping and Play never
+  change the timeline, a score or a best swim.
+- A best swim that's offered is played by the rules, and finishes in exactly the best score.
+- Hint goes back no further than par needs, and doing what it says finishes in par.
+
+### The timeline
+
+- Picking a turn, Back and Forward pause the star there. The later turns stay, dimmed, and Play runs
+  through them, twitches included, until it's paused or they end.
+- A twitch or a wait, even within a glide, just moves forward if it repeats what was played on that
+  turn. Any other drops the later turns, and dropped twitches don't count.
+- Picking, stepping and Play aren't steps for Undo. Undo restores the whole timeline, and the turn
+  that was shown, from before the step that it takes back.
+- Going back from a finish hides its card. Coming forward to it shows the same card, and earns
+  nothing new.
+
+Where the owner hasn't said, the page has decided:
+
+- A twitch is marked on the turn that it was made from, so that's the turn to pick to change it.
+- A twitch or a wait is a step for Undo even when it only moves forward.
+- Play takes no twitch, Wait or Glide until it's paused. "Turn by turn" doesn't stop it.
+
+### My best
+
+- Every reef, wild ones too, keeps the swim behind its best score: fewest twitches, then fewest
+  turns, then the first swum. Helped finishes never count. A score with no swim gets one when a
+  finish equals or beats it.
+- "My best" puts that swim on the timeline, paused at turn 0. Undo brings back the swim that it
+  replaced. So does a reload, unless the timeline has since been changed or Hint pressed.
+- It isn't offered if that swim is missing, damaged, over 10,000 turns, or doesn't finish in the
+  saved score. The score stays.
+
+Where the owner hasn't said, the page has decided:
+
+- If "My best" is pressed on a helped swim, the best swim's card is as it was, but any other finish
+  that's made from it is helped.
+- Undoing a change to the best swim doesn't make a reload bring back the swim that it replaced.
+  Undoing "My best" itself does.
 
 ### Hints and pearls
 
-- A swim is helped from the moment that Hint is pressed. Undo, a reload and a change of reef never
-  clear that. Restart and "Swim again" do, and undoing one brings a helped swim back as helped.
+- Hint goes back to the latest turn, up to the one shown, from which par can still be reached by any
+  route, says so if that's an earlier one, and drops the later turns. It then waits only as long as
+  par needs, and marks an arm that keeps par, or says that only waiting is left. If several arms
+  would do, it marks the one with the lowest number.
+- Hint answers within two seconds, and isn't offered while a finish in par is shown.
+- A swim is helped from the moment that Hint is pressed. Undo, the timeline, "My best", a reload and
+  a change of reef never clear that. Restart and "Swim again" do, and undoing one brings a helped
+  swim back as helped.
 - A helped finish earns one pearl and finishes the reef, but is never "Your best".
 - A reef shows the most pearls that any finish there has earned. Pressing Hint after a finish takes
   nothing from that finish. If Undo leads back to it, its card is as it was, but the swim is helped
@@ -77,10 +126,12 @@ Where the spec is silent, the page has decided:
 
 ### Kept swims
 
-- What's kept is the swim on the screen, also after Undo or Hint. Restart forgets it, and so does a
-  finish. It comes back paused, with nothing to undo and no arm marked.
+- What's kept is the swim on the screen, also after Undo or Hint. Restart forgets it, and a timeline
+  that ends in a finish isn't kept. It comes back with its whole timeline, paused on the turn that
+  was shown, with nothing to undo and no arm marked. One that was kept before there was a timeline
+  comes back on its last turn.
 - Swims are kept for every charted reef, and for the 20 wild reefs that were most recently moved on.
-  A swim of more than 10,000 turns isn't kept.
+  A swim whose whole timeline has more than 10,000 turns isn't kept.
 - A kept swim that's damaged, or that its reef's rules couldn't have played, opens at turn 0 and
   harms nothing else. If the browser won't store anything, the game still plays.
 - Tabs on different reefs never lose each other's swims. On one reef, the last move made is what's
@@ -88,8 +139,9 @@ Where the spec is silent, the page has decided:
 
 Where the owner hasn't said, the page has decided:
 
-- A twitch, a wait, each turn of a glide, Undo, Hint and Restart are moves. A look at a reef isn't.
-  A wild reef with no swim to keep takes none of the 20 places.
+- A twitch, a wait, each turn of a glide, Undo, Hint and Restart are moves, and so is going to
+  another turn of an unfinished swim. A look at a reef isn't, and nor is "My best" or looking through
+  a finished swim. A wild reef with no swim to keep takes none of the 20 places.
 - Help belongs to a swim. So when a swim isn't kept, its reef opens at turn 0 and unhelped, as after
   a Restart, and a hint in one tab doesn't mark the swim in another.
 - If there's no room for a swim, it's lost without a notice, and no earlier state of it comes back.
