@@ -2,17 +2,21 @@
 // back as one, so no handler can put a swim on another level's reef.
 import ./hint { Hint }
 import ./level { Level, helped_pearls }
+import ./swim { Swim }
 import ./voyage { Voyage }
 
-// Undo can lead back to a finish that came before the first hint. The attempt is then helped,
-// though it `has_finished_alone`.
+// `voyage` is the whole timeline, and the star is on its turn `shown`. Undo can lead back to a
+// finish that came before the first hint. The attempt is then helped, though it
+// `has_finished_alone`.
 pub type Attempt {
   pub readonly level: Level,
   pub readonly voyage: Voyage,
+  pub readonly shown: Int = 0,
   pub readonly is_helped: Bool = false,
   pub readonly has_finished_alone: Bool = false,
 }
   claim identical(@voyage.reef, @level.reef)
+  claim 0 <= @shown <= @voyage.moves.size
   claim if @has_finished_alone { @voyage.is_won() }
   claim if @voyage.is_won() and not @is_helped { @has_finished_alone }
   claim every method { identical(@level, old @level) }
@@ -32,18 +36,56 @@ pub fn Attempt.new(level: Level) -> Attempt {
   Attempt { level, has_finished_alone: voyage.is_won(), voyage }
 }
 
-pub fn Attempt.play(edit self, twitched: Int?) {
-  spec before = old @voyage
-  claim if before.is_won() { identical(@voyage, before) }
-  claim before.is_won()
-    or @voyage.turns == before.turns + [before.now().next(before.reef, twitched)]
-  claim @is_helped == old @is_helped
+// The star on the turn that's shown.
+pub fn Attempt.swim(self) -> Swim {
+  claim result == @voyage.turns[@shown].after and result.turn == @shown
 
-  if @voyage.is_won() { return }
-  @voyage.play(twitched)
-  @has_finished_alone = @voyage.is_won() and not @is_helped
+  @voyage.turns[@shown].after
 }
 
+pub fn Attempt.shows_finish(self) -> Bool { @swim().has_settled(@level.reef) }
+
+pub fn Attempt.pick(edit self, turn: Int) {
+  require 0 <= turn <= @voyage.moves.size
+  claim identical(self, Attempt { ..old self, shown: turn })
+
+  @shown = turn
+}
+
+// Whether this is what was played on the turn that's shown. A twitch that the rules refuse is a
+// wait.
+pub fn Attempt.repeats(self, twitched: Int?) -> Bool {
+  move = if twitched is some(arm) and @swim().crown.can_twitch(arm) { twitched } else { none }
+  @shown < @voyage.moves.size and @voyage.moves[@shown] == move
+}
+
+pub fn Attempt.play(edit self, twitched: Int?) {
+  spec before = old self
+  claim if before.shows_finish() { identical(self, before) }
+  claim before.shows_finish() or @shown == before.shown + 1
+  claim before.shows_finish()
+    or @voyage.turns[@shown] == before.swim().next(before.level.reef, twitched)
+  claim @is_helped == before.is_helped
+
+  // A repeat just moves forward. Any other move drops the later turns, and keeps the earlier ones.
+  claim if before.repeats(twitched) {
+    identical(self, Attempt { ..before, shown: @shown })
+  } else {
+    before.shows_finish()
+      or @voyage.turns == before.voyage.turns[..@shown] + [@voyage.turns[@shown]]
+  }
+
+  if @shows_finish() { return }
+  if not @repeats(twitched) {
+    if @shown < @voyage.moves.size { @voyage = @voyage.until(@shown) }
+    @voyage.play(twitched)
+    @has_finished_alone = @voyage.is_won() and not @is_helped
+  }
+
+  @shown += 1
+}
+
+// What the finish at the end of the timeline earned, whichever turn is shown.
 pub fn Attempt.pearls(self) -> Int {
   claim if not @voyage.is_won() { result == 0 }
   claim if @voyage.is_won() and not @has_finished_alone { result == 1 }
@@ -66,8 +108,9 @@ pub fn Attempt.mark_helped(edit self) {
 pub fn Attempt.follow_hint(edit self) -> Hint {
   claim @voyage == result.voyage and @is_helped
 
-  hint = Hint(@level, @voyage)
+  hint = Hint(@level, @voyage.until(@shown))
   @voyage = copy hint.voyage
+  @shown = @voyage.moves.size
   @is_helped = true
   @has_finished_alone = false
   hint

@@ -6,7 +6,8 @@ import ./level { Level }
 
 const most_turns = 10_000
 
-pub data Logbook { moves: List<Int?>, is_helped: Bool }
+// `shown` is missing from swims that were kept before there was a timeline.
+pub data Logbook { moves: List<Int?>, is_helped: Bool, shown: Int? = none }
 pub Logbook is Json { is_saved = true }
 
 // There's none for a swim that isn't kept.
@@ -18,11 +19,13 @@ pub fn Logbook.of(attempt: Attempt) -> Logbook? {
 
   moves = attempt.voyage.moves
   if attempt.is_fresh() or attempt.voyage.is_won() or moves.size > most_turns { return none }
-  Logbook { moves, is_helped: attempt.is_helped }
+  Logbook { moves, is_helped: attempt.is_helped, shown: attempt.shown }
 }
 
 spec fn Logbook.tells_of(self, attempt: Attempt) -> Bool {
-  @moves == attempt.voyage.moves and @is_helped == attempt.is_helped
+  @moves == attempt.voyage.moves
+    and @is_helped == attempt.is_helped
+    and (@shown else @moves.size) == attempt.shown
 }
 
 // Gives none unless these are the moves of an unfinished swim on this reef.
@@ -39,7 +42,8 @@ pub fn Logbook.replay(self, level: Level) -> Attempt? {
     if identical(left.level, level) and Logbook.of(left) == self { result == left }
   }
 
-  if @moves.size > most_turns { return none }
+  shown = @shown else @moves.size
+  if @moves.size > most_turns or not 0 <= shown <= @moves.size { return none }
   var attempt = Attempt(level)
   if @is_helped { attempt.mark_helped() }
   for n, move in @moves {
@@ -54,7 +58,9 @@ pub fn Logbook.replay(self, level: Level) -> Attempt? {
   }
 
   // A twitch that the rules refuse is listed as a wait, and a move after a finish isn't listed.
-  if attempt.voyage.moves == @moves and not attempt.voyage.is_won() { attempt } else { none }
+  if attempt.voyage.moves != @moves or attempt.voyage.is_won() { return none }
+  attempt.pick(shown)
+  attempt
 }
 
 pub proof fn a_logbook_reads_back(logbook: Logbook) {

@@ -11,11 +11,13 @@ test "any unfinished swim comes back from its saved text" (
   number: u8,
   with_hint: Bool,
   moves: List<u8?>,
+  picked: u8,
 ) {
   level = levels[number % levels.size]
   var left = Attempt(level)
   if with_hint { _ = left.follow_hint() }
   for move in moves { left.play(move.map(arm => arm % 20)) }
+  left.pick(picked % left.voyage.turns.size)
 
   if left.voyage.is_won() or (moves.is_empty() and not with_hint) {
     expect Logbook.of(left) is none
@@ -51,4 +53,25 @@ test "a swim of 10,000 turns is kept, and a longer one isn't" {
   attempt.play(none)
   expect Logbook.of(attempt) is none
   expect Logbook { moves: attempt.voyage.moves, is_helped: false }.replay(levels[0]) is none
+}
+
+test "the 10,000 turns count the whole timeline, whichever turn is shown" {
+  var attempt = played(levels[0], List.filled(10_001, none))
+  attempt.pick(3)
+  expect Logbook.of(attempt) is none
+  attempt.play(0)
+  expect Logbook.of(attempt)?.moves == [none, none, none, 0]
+}
+
+test "a swim comes back on the turn that was shown, or on its last if none was written down" {
+  (field, turn) = each(
+    ("", some(2)),
+    (`,"shown":0`, some(0)),
+    (`,"shown":2`, some(2)),
+    (`,"shown":3`, none),
+    (`,"shown":-1`, none),
+  )
+
+  text = `{"moves":[3,null],"is_helped":false` + field + "}"
+  expect json.try_decode<Logbook>(text)?.replay(levels[0])?.shown == turn
 }
