@@ -26,6 +26,7 @@ dialog h2 { font-size: 1.6rem }
     "stage tally" auto
     "stage dial" 1fr
     "stage controls" auto
+    "timeline controls" auto
     / minmax(0, 1fr) 21rem;
   min-height: 100dvh;
   background: var(--deep);
@@ -49,7 +50,8 @@ h1 { flex: 1; color: #ffdfa8; font-size: 1.4rem; font-style: italic; font-weight
     grid-template:
       "header header" auto
       "brief brief" auto
-      "stage stage" minmax(19rem, 1fr)
+      "stage stage" minmax(15rem, 1fr)
+      "timeline timeline" auto
       "tally tally" auto
       "dial controls" auto
       / minmax(0, 1fr) minmax(0, 1fr);
@@ -70,6 +72,7 @@ h1 { flex: 1; color: #ffdfa8; font-size: 1.4rem; font-style: italic; font-weight
       "stage brief brief" auto
       "stage tally tally" auto
       "stage dial controls" 1fr
+      "timeline dial controls" auto
       / minmax(0, 1fr) 11.5rem 12rem;
   }
 }

@@ -12,6 +12,7 @@ import ./views/help { Help }
 import ./views/panel { Brief, Caption, Tally }
 import ./views/reef_list { ReefList }
 import ./views/stage { Stage }
+import ./views/timeline { Timeline }
 
 // No handler saves anything but a finish, a swim, or whether the sound is on.
 claim never uses Storage.set except [progress.record, swims.keep, sound.toggle]
@@ -47,6 +48,7 @@ view Page() {
     <Stage/>
     <Caption/>
     if game.is_finished { <Finish/> }
+    <Timeline/>
     <Tally/>
     <Dial/>
     <Controls/>

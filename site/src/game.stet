@@ -26,21 +26,30 @@ pub live pearls = @attempt.pearls()
 // Undo never leads back to a reef that the player has left.
 tested claim @level == @chosen_level
 
-// While the star glides, each turn follows the last by itself.
-pub var is_gliding = false
+// Unless the star is paused, each turn follows the last by itself. A glide waits on each, and Play
+// does what the timeline has.
+type Motion = paused | gliding | playing
+
+var motion = Motion.paused
+pub live is_gliding = @motion == :gliding
+pub live is_playing = @motion == :playing
 pub var is_turn_by_turn = false
 
 // The rules take a turn at once, and this is how many turns the picture has shown so far.
-pub var playhead = F64(@voyage.now().turn)
+pub var playhead = F64(@attempt.shown)
+
+// Whether the star came to its turn along the timeline, and not by a twitch or a wait.
+pub var is_browsing = false
 
 var aim = Aim.nothing
 var hint: Hint? = none
 var history = History<Attempt>.new()
 
-pub live swim = @voyage.now()
-pub live is_won = @voyage.is_won()
-pub live can_glide = @swim.can_glide(@level.reef)
-pub live is_players_turn = not @is_won and not @is_gliding
+pub live swim = @attempt.swim()
+pub live is_won = @attempt.shows_finish()
+pub live has_later_turns = @swim.turn < @voyage.moves.size
+pub live can_glide = @swim.can_glide(@level.reef) and not @is_playing
+pub live is_players_turn = not @is_won and @motion == :paused
 pub live can_undo = @history.can_undo()
 pub live can_restart = not @attempt.is_fresh()
 live is_picture_behind = @playhead < F64(@swim.turn)
@@ -50,7 +59,7 @@ pub live is_finished = @is_won and not @is_picture_behind
 tested claim 0.0 <= @playhead <= F64(@swim.turn)
 
 // A hint applies only on the turn that it was given for.
-live is_hinting = @hint is some(hint) and hint.voyage == @voyage
+live is_hinting = @hint is some(hint) and not @has_later_turns and hint.voyage == @voyage
 pub live hinted_arm: Int? = if @is_hinting { @hint?.arm } else { none }
 pub live is_hinted_to_wait = @is_hinting and @hinted_arm is none
 
@@ -98,37 +107,72 @@ pub fn can_twitch(arm: Int) -> Bool { @is_players_turn and @swim.crown.can_twitc
 
 pub fn twitch(arm: Int) {
   if not can_twitch(arm) { return }
-  @history.change(edit @attempt, it => it.play(arm))
-  keep_swim()
-  @is_gliding = not @is_turn_by_turn
+  @history.record(@attempt)
+  play_turn(arm)
+  if not @is_turn_by_turn { @motion = :gliding }
 }
 
 pub fn wait_a_turn() {
   if not @is_players_turn { return }
-  @history.change(edit @attempt, it => it.play(none))
+  @history.record(@attempt)
+  play_turn(none)
+}
+
+// A finish earns something only as it's first swum.
+fn play_turn(twitched: Int?) {
+  is_repeat = @attempt.repeats(twitched)
+  @attempt.play(twitched)
+  @is_browsing = false
+  if is_repeat { return keep_place() }
   keep_swim()
+  if @is_won { progress.record(@attempt) }
 }
 
 pub fn glide_or_pause() {
   if @is_gliding {
-    @is_gliding = false
+    @motion = :paused
   } else if @can_glide {
     wait_a_turn()
-    @is_gliding = true
+    @motion = :gliding
   }
+}
+
+pub fn pick(turn: Int) {
+  move_along(turn)
+  show_at_once()
+}
+
+pub fn step(turns: Int) {
+  turn = @swim.turn + turns
+  if 0 <= turn <= @voyage.moves.size { pick(turn) }
+}
+
+pub fn play_or_pause() {
+  if @is_playing { @motion = :paused } else if @has_later_turns { @motion = :playing }
+}
+
+// Picking, stepping and Play all go by this.
+fn move_along(turn: Int) {
+  claim never uses Storage.set except [swims.keep]
+
+  if turn == @swim.turn { return }
+  @attempt.pick(turn)
+  @is_browsing = true
+  keep_place()
 }
 
 pub fn set_turn_by_turn(is_on: Bool) {
   @is_turn_by_turn = is_on
-  if is_on { @is_gliding = false }
+  if is_on and @is_gliding { @motion = :paused }
 }
 
 // A glide is taken back together with whatever began it.
 pub fn take_back() {
   var earlier = @attempt
   if not @history.undo(edit earlier) { return }
+  is_same_timeline = earlier.voyage.moves == @voyage.moves
   @attempt = @attempt.back_to(earlier)
-  keep_swim()
+  if is_same_timeline { keep_place() } else { keep_swim() }
   show_at_once()
 }
 
@@ -144,7 +188,7 @@ pub fn start_over() {
 pub fn show_hint() {
   before = copy @attempt
   @hint = @attempt.follow_hint()
-  if @voyage != before.voyage { @history.record(before) }
+  if @voyage != before.voyage or @swim.turn != before.shown { @history.record(before) }
   keep_swim()
   @aim = :nothing
   show_at_once()
@@ -152,22 +196,22 @@ pub fn show_hint() {
 
 fn keep_swim() {
   swims.keep(@attempt)
-  hold_address(@spot, @can_restart and not @is_won)
+  hold_address(@spot, @can_restart and not @voyage.is_won())
+}
+
+// This is for when only the turn that's shown has changed. A timeline that ends in a finish isn't
+// kept, and looking through one leaves whatever is.
+fn keep_place() {
+  if not @voyage.is_won() { keep_swim() }
 }
 
 fn show_at_once() {
-  @is_gliding = false
+  @motion = :paused
   @playhead = F64(@swim.turn)
 }
 
-task record_finish {
-  run while @is_won
-
-  progress.record(@attempt)
-}
-
 task move_playhead {
-  run while @is_picture_behind or @is_gliding
+  run while @is_picture_behind or @motion != :paused
 
   var last_frame = await Window.next_frame()
   loop {
@@ -183,12 +227,11 @@ fn advance(seconds: F64) {
   // The picture hurries if it has fallen behind, and through turns in which nothing strokes.
   hurry = max(F64(@swim.turn) - @playhead, if @swim.crown.arms.has(:stroking) { 1.0 } else { 1.6 })
   wanted = @playhead + seconds * turns_per_second * hurry
-  if @is_gliding and wanted >= F64(@swim.turn) {
-    if @can_glide {
-      @attempt.play(none)
-      keep_swim()
-    } else {
-      @is_gliding = false
+  if wanted >= F64(@swim.turn) {
+    match @motion {
+      :gliding if @can_glide => play_turn(none)
+      :playing if @has_later_turns => move_along(@swim.turn + 1)
+      else => @motion = :paused
     }
   }
 

@@ -60,3 +60,22 @@ pub fn choose_reef(tab: BrowserTab, number: Int) {
   tab.click("Reefs")
   tab.click(css("#reef-{number}"))
 }
+
+// Twitches each arm, and lets it glide until the picture has caught up.
+pub fn swim_with(tab: BrowserTab, arms: [Int]) {
+  for arm in arms {
+    twitch(tab, arm)
+    run_to_end(tab)
+  }
+}
+
+pub fn run_to_end(tab: BrowserTab) {
+  while tab.is_visible("Pause") { wait(250ms) }
+}
+
+pub fn pick(tab: BrowserTab, turn: Int) { tab.click(css("#turn-{turn}")) }
+
+// The turn on which the timeline ends.
+pub fn last_turn(tab: BrowserTab) -> Int? { tab.attribute("Turn shown", "max")?.to_int() }
+
+pub fn card_pearls(tab: BrowserTab) -> Text { tab.name_of(css(".finish .pearls")) }

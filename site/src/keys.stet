@@ -9,6 +9,9 @@ pub type Shortcut =
   | wait
   | glide
   | turn_by_turn
+  | back
+  | forward
+  | play
   | undo
   | restart
   | hint
@@ -20,6 +23,9 @@ pub const commands: List<Command<Shortcut>> = [
   Command { id: :wait, label: "Wait a turn", keys: "down" },
   Command { id: :glide, label: "Glide or pause", keys: "g" },
   Command { id: :turn_by_turn, label: "Turn by turn", keys: "t" },
+  Command { id: :back, label: "Back a turn", keys: "b" },
+  Command { id: :forward, label: "Forward a turn", keys: "f" },
+  Command { id: :play, label: "Play or pause", keys: "p" },
   Command { id: :undo, label: "Undo", keys: "z" },
   Command { id: :restart, label: "Restart", keys: "r" },
   Command { id: :hint, label: "Hint", keys: "h" },
@@ -36,6 +42,9 @@ pub fn press(event: KeyEvent) {
     :wait => game.wait_a_turn()
     :glide => game.glide_or_pause()
     :turn_by_turn => game.set_turn_by_turn(not game.is_turn_by_turn)
+    :back => game.step(-1)
+    :forward => game.step(1)
+    :play => game.play_or_pause()
     :undo => game.take_back()
     :restart => game.start_over()
     :hint => show_hint()

@@ -1,18 +1,18 @@
 // Puts the picture into words: where a twitch would lead, and what's left to do.
 import ./rules/crown { Arm }
 import ./rules/forecast { Forecast }
-import ./rules/voyage { Voyage }
+import ./rules/reef { Reef }
+import ./rules/swim { Swim }
 
-pub fn narrate(voyage: Voyage, pointed_arm: Int?) -> Text {
-  swim = voyage.now()
-  if voyage.is_won() { return "Settled on the perch." }
+pub fn narrate(reef: Reef, swim: Swim, pointed_arm: Int?) -> Text {
+  if swim.has_settled(reef) { return "Settled on the perch." }
   if pointed_arm is some(arm) and swim.crown.arms.get(arm) is some(state) {
     if not swim.crown.can_twitch(arm) { return excuse(state) }
-    return "This twitch {outcome(voyage, arm)}"
+    return "This twitch {outcome(reef, swim, arm)}"
   }
 
   if not swim.crown.is_still() {
-    "Left to glide, this wave {outcome(voyage, none)}"
+    "Left to glide, this wave {outcome(reef, swim, none)}"
   } else if swim.uneaten.is_empty() {
     "All fed. Now come to rest on the perch."
   } else if swim.twitches == 0 {
@@ -29,8 +29,8 @@ table excuse(state: Arm) -> Str {
   :lost     => "That arm is gone."
 }
 
-fn outcome(voyage: Voyage, twitched: Int?) -> Text {
-  ahead = Forecast(voyage.reef, voyage.now(), twitched)
+fn outcome(reef: Reef, swim: Swim, twitched: Int?) -> Text {
+  ahead = Forecast(reef, swim, twitched)
   var events = List<Text>()
   if not ahead.meals.is_empty() {
     events.push("catches {ahead.meals.size.with_noun("morsel", "morsels")}")
@@ -38,19 +38,19 @@ fn outcome(voyage: Voyage, twitched: Int?) -> Text {
 
   if not ahead.corals.is_empty() { events.push("bumps coral") }
   if events.is_empty() {
-    ending(voyage, ahead)
+    ending(reef, swim, ahead)
   } else {
-    "{events.join(", ")} and {ending(voyage, ahead)}"
+    "{events.join(", ")} and {ending(reef, swim, ahead)}"
   }
 }
 
-fn ending(voyage: Voyage, ahead: Forecast) -> Text {
-  gap = ahead.end.at.distance(voyage.reef.perch)
-  if ahead.end.has_settled(voyage.reef) {
+fn ending(reef: Reef, swim: Swim, ahead: Forecast) -> Text {
+  gap = ahead.end.at.distance(reef.perch)
+  if ahead.end.has_settled(reef) {
     "settles on the perch!"
   } else if gap == 0 {
     "ends on the perch, with food left."
-  } else if ahead.end.at == voyage.now().at {
+  } else if ahead.end.at == swim.at {
     "ends back here."
   } else {
     "ends {gap.with_noun("cell", "cells")} from the perch."

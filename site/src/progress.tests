@@ -1,5 +1,5 @@
 import test_tabs { BrowserTab, css, wait }
-import ./helpers { is_helped, is_star_at, open_game, tally, twitch }
+import ./helpers { card_pearls, is_helped, is_star_at, open_game, tally, twitch }
 import ./rules/hex { Hex }
 
 with test_tabs
@@ -125,8 +125,6 @@ test "a saved score below par counts as none, and the next finish replaces it" {
 }
 
 const hints_were_used = "Hints were used. Swimming it again alone can earn more pearls."
-
-fn card_pearls(tab: BrowserTab) -> Text { tab.name_of(css(".finish .pearls")) }
 
 fn first_reef_pearls(tab: BrowserTab) -> Text {
   tab.click("Reefs")

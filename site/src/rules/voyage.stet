@@ -18,7 +18,9 @@ pub type Voyage {
   // No turn follows a finish.
   claim every n in 0..@turns.size - 1 { not @turns[n].after.has_settled(@reef) }
   // The score is how many arms the player chose.
-  claim every n, turn in @turns { turn.after.twitches == @moves[..n].count(move => move is not none) }
+  claim every n, turn in @turns {
+    turn.after.twitches == @moves[..n].count(move => move is not none)
+  }
   // However it's played, a star that starts in water stays in water.
   claim if @reef.water.has(@reef.start) {
     every turn in @turns { @reef.water.has(turn.after.at) }
@@ -37,12 +39,14 @@ pub fn Voyage.now(self) -> Swim { @turns[@turns.size - 1].after }
 pub fn Voyage.is_won(self) -> Bool { @now().has_settled(@reef) }
 
 // The voyage as it was when this turn had just been played.
-pub fn Voyage.until(self, turn: Int) -> Voyage {
+pub fn Voyage.until(take self, turn: Int) -> Voyage {
   require 0 <= turn <= @moves.size
-  claim identical(result.reef, @reef)
-  claim result.turns == @turns[..turn + 1] and result.moves == @moves[..turn]
+  claim identical(result.reef, old @reef)
+  claim result.turns == (old @turns)[..turn + 1] and result.moves == (old @moves)[..turn]
 
-  Voyage { reef: @reef, turns: @turns[..turn + 1], moves: @moves[..turn] }
+  @turns.truncate(turn + 1)
+  @moves.truncate(turn)
+  self
 }
 
 // The arms that the player chose, in order.

@@ -22,7 +22,14 @@ pub view Finish() {
     </div>
     <div class="row">
       <button on.click={game.start_over()}>"Swim again"</button>
-      <button class="primary" autofocus on.click={game.open(game.spot.next())}>"Next reef"</button>
+      // Someone who's working the timeline keeps the focus there.
+      <button
+        class="primary"
+        autofocus={not game.is_browsing}
+        on.click={game.open(game.spot.next())}
+      >
+        "Next reef"
+      </button>
     </div>
   </section>
 }

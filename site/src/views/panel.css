@@ -52,5 +52,6 @@ dd { margin: 0; font-size: 1.5rem; font-variant-numeric: tabular-nums; line-heig
   h2, dd { font-size: 1.2rem }
   p { margin: 0; font-size: 0.85rem }
   .caption { margin: 0.25rem; font-size: 0.8rem; line-height: 1.25 }
-  .tally { padding: 0.25rem 0 }
+  .tally { display: flex; justify-content: space-around; margin-bottom: 0.5rem; padding: 0.1rem 0 }
+  .tally div { display: flex; align-items: baseline; gap: 0.4em }
 }

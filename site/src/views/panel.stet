@@ -10,7 +10,7 @@ pub view Brief() {
     <p>{game.level.tip}</p>
     <p class="hint-cost" class.helped={game.is_helped} aria-live="polite">
       <Icon name={icons.lightbulb}/>
-      if game.is_helped and game.has_finished_alone {
+      if game.is_helped and game.is_won and game.has_finished_alone {
         "Helped since this finish, which keeps its pearls."
       } else if game.is_helped {
         "Helped: one pearl, unless you restart."
@@ -36,13 +36,15 @@ pub view Caption() {
   <p class="caption" class.sr-only={game.is_finished} role="status">
     if game.is_gliding {
       "Gliding…"
+    } else if game.is_playing {
+      "Playing…"
     } else if game.hinted_arm is not none and game.hinted_arm == game.pointed_arm {
       "Here the best route makes twitch {game.swim.twitches + 1} of {game.level.par()}, "
       "with the marked arm."
     } else if game.is_hinted_to_wait and game.pointed_arm is none {
       "You need no more twitches. Keep waiting, and you'll settle."
     } else {
-      {narrate(game.voyage, game.pointed_arm)}
+      {narrate(game.level.reef, game.swim, game.pointed_arm)}
     }
   </p>
 }
