@@ -1,5 +1,6 @@
 // A puzzle in which a feather star swims through a reef, one twitch at a time.
 import icons { Icon }
+import ./bests
 import ./game
 import ./keys
 import ./progress
@@ -15,7 +16,7 @@ import ./views/stage { Stage }
 import ./views/timeline { Timeline }
 
 // No handler saves anything but a finish, a swim, or whether the sound is on.
-claim never uses Storage.set except [progress.record, swims.keep, sound.toggle]
+claim never uses Storage.set except [progress.record, bests.record, swims.keep, sound.toggle]
 
 var shows_reefs = false
 var shows_help = false

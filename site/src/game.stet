@@ -1,5 +1,6 @@
 // The game that's being played, and all that the player can do to it.
 import extra/undo { History }
+import ./bests
 import ./draw/plane { Point, middle }
 import ./draw/star { arm_toward }
 import ./progress
@@ -52,6 +53,8 @@ pub live can_glide = @swim.can_glide(@level.reef) and not @is_playing
 pub live is_players_turn = not @is_won and @motion == :paused
 pub live can_undo = @history.can_undo()
 pub live can_restart = not @attempt.is_fresh()
+live best = bests.offered(@level)
+pub live has_best = @best is not none
 live is_picture_behind = @playhead < F64(@swim.turn)
 pub live is_finished = @is_won and not @is_picture_behind
 
@@ -125,7 +128,10 @@ fn play_turn(twitched: Int?) {
   @is_browsing = false
   if is_repeat { return keep_place() }
   keep_swim()
-  if @is_won { progress.record(@attempt) }
+  if @is_won {
+    progress.record(@attempt)
+    bests.record(@attempt)
+  }
 }
 
 pub fn glide_or_pause() {
@@ -184,6 +190,15 @@ pub fn start_over() {
   show_at_once()
 }
 
+// This saves nothing, so a reload brings back the swim that it replaces.
+pub fn show_best() {
+  claim never uses Storage.set
+
+  shown = @attempt.back_to(@best else return)
+  @history.change(edit @attempt, it => it = copy shown)
+  show_at_once()
+}
+
 // Undo can't take back the help, so a hint that leaves the star where it was isn't a step.
 pub fn show_hint() {
   before = copy @attempt
@@ -200,7 +215,7 @@ fn keep_swim() {
 }
 
 // This is for when only the turn that's shown has changed. A timeline that ends in a finish isn't
-// kept, and looking through one leaves whatever is.
+// kept, and looking through one leaves whatever is, such as the swim that "My best" replaced.
 fn keep_place() {
   if not @voyage.is_won() { keep_swim() }
 }

@@ -12,6 +12,7 @@ pub type Shortcut =
   | back
   | forward
   | play
+  | best
   | undo
   | restart
   | hint
@@ -26,6 +27,7 @@ pub const commands: List<Command<Shortcut>> = [
   Command { id: :back, label: "Back a turn", keys: "b" },
   Command { id: :forward, label: "Forward a turn", keys: "f" },
   Command { id: :play, label: "Play or pause", keys: "p" },
+  Command { id: :best, label: "My best", keys: "m" },
   Command { id: :undo, label: "Undo", keys: "z" },
   Command { id: :restart, label: "Restart", keys: "r" },
   Command { id: :hint, label: "Hint", keys: "h" },
@@ -45,6 +47,7 @@ pub fn press(event: KeyEvent) {
     :back => game.step(-1)
     :forward => game.step(1)
     :play => game.play_or_pause()
+    :best => game.show_best()
     :undo => game.take_back()
     :restart => game.start_over()
     :hint => show_hint()

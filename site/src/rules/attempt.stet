@@ -5,7 +5,7 @@ import ./level { Level, helped_pearls }
 import ./swim { Swim }
 import ./voyage { Voyage }
 
-// `voyage` is the whole timeline, and the star is on its turn `shown`. Undo can lead back to a
+// `voyage` is the whole timeline, and the star is on its turn `shown`. Undo or "My best" can lead back to a
 // finish that came before the first hint. The attempt is then helped, though it
 // `has_finished_alone`.
 pub type Attempt {
@@ -116,7 +116,7 @@ pub fn Attempt.follow_hint(edit self) -> Hint {
   hint
 }
 
-// Where Undo leads. A hint can't be unseen, so help that either attempt has had still counts.
+// Where Undo or "My best" leads. A hint can't be unseen, so help that either attempt has had still counts.
 pub fn Attempt.back_to(self, take earlier: Attempt) -> Attempt {
   claim identical(result, Attempt { ..earlier, is_helped: result.is_helped })
   claim result.is_helped == (@is_helped or earlier.is_helped)

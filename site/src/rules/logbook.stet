@@ -4,7 +4,7 @@ import json { Json }
 import ./attempt { Attempt }
 import ./level { Level }
 
-const most_turns = 10_000
+pub const most_turns = 10_000
 
 // `shown` is missing from swims that were kept before there was a timeline.
 pub data Logbook { moves: List<Int?>, is_helped: Bool, shown: Int? = none }
@@ -42,15 +42,37 @@ pub fn Logbook.replay(self, level: Level) -> Attempt? {
     if identical(left.level, level) and Logbook.of(left) == self { result == left }
   }
 
+  var attempt = try retrace(level, @moves, @is_helped)
   shown = @shown else @moves.size
-  if @moves.size > most_turns or not 0 <= shown <= @moves.size { return none }
+  if attempt.voyage.is_won() or not 0 <= shown <= @moves.size { return none }
+  attempt.pick(shown)
+  attempt
+}
+
+// Plays saved moves from the reef's start. Gives none if there are too many, or if the rules
+// couldn't have played them.
+pub fn retrace(level: Level, moves: [Int?], is_helped: Bool) -> Attempt? {
+  claim if result is some(attempt) {
+    identical(attempt.level, level)
+      and attempt.voyage.moves == moves
+      and attempt.is_helped == is_helped
+      and moves.size <= 10_000
+  }
+
+  claim every left: Attempt {
+    if identical(left.level, level) and left.voyage.moves == moves and moves.size <= 10_000 {
+      result?.voyage == left.voyage
+    }
+  }
+
+  if moves.size > most_turns { return none }
   var attempt = Attempt(level)
-  if @is_helped { attempt.mark_helped() }
-  for n, move in @moves {
+  if is_helped { attempt.mark_helped() }
+  for n, move in moves {
     // The same moves give the same turns, so this retraces any swim that made them.
     invariant every left: Attempt {
-      if identical(left.level, level) and left.voyage.moves == @moves {
-        attempt.voyage.turns == left.voyage.turns[..n + 1] and attempt.voyage.moves == @moves[..n]
+      if identical(left.level, level) and left.voyage.moves == moves {
+        attempt.voyage.turns == left.voyage.turns[..n + 1] and attempt.voyage.moves == moves[..n]
       }
     }
 
@@ -58,9 +80,7 @@ pub fn Logbook.replay(self, level: Level) -> Attempt? {
   }
 
   // A twitch that the rules refuse is listed as a wait, and a move after a finish isn't listed.
-  if attempt.voyage.moves != @moves or attempt.voyage.is_won() { return none }
-  attempt.pick(shown)
-  attempt
+  if attempt.voyage.moves == moves { attempt } else { none }
 }
 
 pub proof fn a_logbook_reads_back(logbook: Logbook) {

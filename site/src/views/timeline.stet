@@ -30,6 +30,7 @@ pub view Timeline() {
       <Icon name={icons.chevron_right}/>
     </StepButton>
     <Slider/>
+    <button aria-disabled={not game.has_best} on.click={game.show_best()}>"My best"</button>
   </section>
 }
 
