@@ -63,7 +63,7 @@ pub fn Swim.can_glide(self, reef: Reef) -> Bool {
   not @has_settled(reef) and not @crown.is_at_rest()
 }
 
-fn is_caught(morsel: Morsel, turn: Int, passage: Passage) -> Bool {
+pub fn is_caught(morsel: Morsel, turn: Int, passage: Passage) -> Bool {
   place = morsel.at(turn)
   passage.cells.any(cell => cell.distance(place) <= reach)
 }
