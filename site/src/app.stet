@@ -32,7 +32,7 @@ view Page() {
   >
     <header>
       <h1>"Swimming With Every Arm"</h1>
-      <HeaderButton label="Hint" on.press={game.show_hint()}>
+      <HeaderButton label="Hint" is_offered={game.can_hint} on.press={game.show_hint()}>
         <Icon name={icons.lightbulb}/>
       </HeaderButton>
       <HeaderButton label="Reefs" on.press={@shows_reefs = true}>
@@ -59,8 +59,8 @@ view Page() {
 }
 
 // A phone has room only for the icon.
-view HeaderButton(label: Str, children: view(), on.press) {
-  <button class="ghost" aria-label={label} on.click={on.press()}>
+view HeaderButton(label: Str, is_offered: Bool = true, children: view(), on.press) {
+  <button class="ghost" aria-label={label} aria-disabled={not is_offered} on.click={on.press()}>
     children()
     <span class="wide-only">{label}</span>
   </button>

@@ -99,8 +99,7 @@ test "a hint marks an arm at the right moment, and can be undone" {
   wait(1s)
   expect tally(tab).starts_with("1 2 ") and tally(tab).ends_with(" 4")
   expect tab.attribute(css(".hinted"), "id") == "arm-4"
-  expect tab.texts(css(".caption"))
-    == ["Here the best route makes twitch 2 of 2, with the marked arm."]
+  expect tab.texts(css(".caption")) == ["The marked arm keeps par, as twitch 2 of 2."]
   tab.click("Undo")
   expect tally(tab).ends_with(" 1") and tab.count(css(".hinted")) == 0
 }

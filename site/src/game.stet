@@ -53,6 +53,7 @@ pub live can_glide = @swim.can_glide(@level.reef) and not @is_playing
 pub live is_players_turn = not @is_won and @motion == :paused
 pub live can_undo = @history.can_undo()
 pub live can_restart = not @attempt.is_fresh()
+pub live can_hint = @attempt.can_hint()
 live best = bests.offered(@level)
 pub live has_best = @best is not none
 live is_picture_behind = @playhead < F64(@swim.turn)
@@ -64,6 +65,13 @@ tested claim 0.0 <= @playhead <= F64(@swim.turn)
 // A hint applies only on the turn that it was given for.
 live is_hinting = @hint is some(hint) and not @has_later_turns and hint.voyage == @voyage
 pub live hinted_arm: Int? = if @is_hinting { @hint?.arm } else { none }
+
+pub live hint_went_back_to: Int? = if @is_hinting and @hint?.has_gone_back == true {
+  @hint?.kept
+} else {
+  none
+}
+
 pub live is_hinted_to_wait = @is_hinting and @hinted_arm is none
 
 tested claim if @hinted_arm is some(arm) { can_twitch(arm) }
@@ -201,6 +209,7 @@ pub fn show_best() {
 
 // Undo can't take back the help, so a hint that leaves the star where it was isn't a step.
 pub fn show_hint() {
+  if not @can_hint { return }
   before = copy @attempt
   @hint = @attempt.follow_hint()
   if @voyage != before.voyage or @swim.turn != before.shown { @history.record(before) }

@@ -1,6 +1,8 @@
-import test_tabs { css, wait }
+import test_tabs { BrowserTab, css, wait }
 import ./atlas { levels }
-import ./helpers { is_helped, is_offered, is_star_at, open_game, tally }
+import ./helpers {
+  card_pearls, is_helped, is_offered, is_star_at, last_turn, open_game, swim_with, tally,
+}
 import ./rules/glide { glide_turns }
 import ./rules/swim { Swim }
 
@@ -19,10 +21,9 @@ test "the page plays each turn of the glide that it forecast, and no more" {
   tab.click("Pause")
   wait(1s)
   tab.hover(css("#arm-{second}"))
-  caption = tab.texts(css(".caption")).join("")
-  expect caption.starts_with("This twitch")
-  expect caption.contains("bumps coral") == not ahead.corals.is_empty()
-  expect caption.contains("catches {ahead.meals.size} morsel") == not ahead.meals.is_empty()
+  expect caption(tab).starts_with("This twitch")
+  expect caption(tab).contains("bumps coral") == not ahead.corals.is_empty()
+  expect caption(tab).contains("catches {ahead.meals.size} morsel") == not ahead.meals.is_empty()
 
   helpers.twitch(tab, second)
   var seen = Set<Text>()
@@ -65,9 +66,67 @@ test "Restart clears the help, and Undo brings it back with the swim" {
 
 test "Undo never clears the help, even by going back past the hint and a restart" {
   tab = open_game()
-  for button in ["Wait", "Wait", "Restart", "Wait", "Hint"] { tab.click(button) }
-  for turn in [1, 0, 2, 1, 0] {
+  for button in ["Wait", "Wait", "Restart", css("#arm-3"), "Hint"] { tab.click(button) }
+  tab.click("Undo")
+  expect tally(tab) == "1 1 0/1 1" and is_helped(tab)
+  for turn in [0, 2, 1, 0] {
     tab.click("Undo")
     expect tally(tab) == "0 1 0/1 {turn}" and is_helped(tab)
   }
+}
+
+fn marked_arm(tab: BrowserTab) -> Text? { tab.attribute(css(".hinted"), "id") }
+
+fn caption(tab: BrowserTab) -> Text { tab.texts(css(".caption")).join("") }
+
+test "a hint keeps a swim that's on course for par, by whatever route" {
+  set_time_limit(120s)
+  tab = open_game(address: "/?reef=5")
+  swim_with(tab, [2])
+  tab.click("Hint")
+  expect tally(tab) == "1 2 2/2 6" and marked_arm(tab) == "arm-0"
+  expect caption(tab) == "The marked arm keeps par, as twitch 2 of 2."
+  swim_with(tab, [0])
+  expect tally(tab) == "2 2 2/2 10" and card_pearls(tab) == "1 of 3 pearls"
+  helpers.pick(tab, 0)
+  expect is_helped(tab)
+}
+
+test "a hint goes back only as far as par needs, says so, and can be undone" {
+  set_time_limit(120s)
+  tab = open_game(address: "/?reef=7")
+  swim_with(tab, [3])
+  tab.click("Hint")
+  expect tally(tab) == "1 2 1/3 4" and last_turn(tab) == 4 and marked_arm(tab) == "arm-4"
+  expect caption(tab) == "Gone back to turn 4. The marked arm keeps par, as twitch 2 of 2."
+  tab.click("Undo")
+  expect tally(tab) == "1 2 2/3 9" and is_helped(tab)
+}
+
+test "a hint starts from the turn that's shown, and waits only as long as par needs" {
+  set_time_limit(120s)
+  tab = open_game(address: "/?reef=4")
+  swim_with(tab, [6, 0])
+  expect tally(tab).ends_with(" 18")
+  tab.click("Hint")
+  expect tally(tab).starts_with("1 2 ")
+    and tally(tab).ends_with(" 9")
+    and marked_arm(tab) == "arm-8"
+  helpers.pick(tab, 3)
+  expect tab.count(css(".hinted")) == 0
+  tab.click("Hint")
+  expect tally(tab).ends_with(" 6") and last_turn(tab) == 6 and marked_arm(tab) == "arm-8"
+  expect caption(tab) == "The marked arm keeps par, as twitch 2 of 2."
+}
+
+test "Hint isn't offered while a finish in par is shown" {
+  set_time_limit(120s)
+  tab = open_game()
+  swim_with(tab, [2])
+  tab.click("Hint")
+  tab.press("h")
+  expect not is_offered(tab, "Hint") and not is_helped(tab) and tally(tab) == "1 1 1/1 7"
+  for button in ["Back", "Hint"] { tab.click(button) }
+  expect is_helped(tab) and tally(tab) == "1 1 1/1 6" and last_turn(tab) == 6
+  expect caption(tab) == "You need no more twitches. Keep waiting, and you'll settle."
 }

@@ -56,6 +56,7 @@ pub fn press(event: KeyEvent) {
 
 // The focus goes to what the hint says to do, so that Enter does it.
 fn show_hint() {
+  if not game.can_hint { return }
   game.show_hint()
   if game.hinted_arm is some(arm) { aim_at(arm) } else { Window.focus("wait") }
 }

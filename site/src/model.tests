@@ -36,7 +36,7 @@ fn Model.step(edit self, step: Step) {
     :right_arm => @play(2)
     :wrong_arm => @play(3)
     :wait => @play(none)
-    :hint => {
+    :hint => if not @now.voyage.is_won() or @now.voyage.now().twitches > 1 {
       voyage = Hint(levels[0], @now.voyage).voyage
       if voyage != @now.voyage { @past.push(@now) }
       @now = Moment { voyage, is_helped: true }

@@ -101,7 +101,10 @@ test "through Undo, Restart, Hint and a change of reef, only a finish is saved" 
   expect tab.stored(:local, "records") is none
 
   swim(tab, [8])
-  for button in ["Restart", "Undo", "Hint", "Undo", "Next reef", "Undo"] { tab.click(button) }
+  for button in ["Restart", "Undo", "Back", "Hint", "Undo", "Forward", "Next reef", "Undo"] {
+    tab.click(button)
+  }
+
   expect tab.texts(css(".brief h2")) == ["Long Reach"] and tally(tab) == "0 1 0/2 0"
   expect tab.stored(:local, "records") == `{"fewest":{"Push Off":1}}`
 }

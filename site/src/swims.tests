@@ -120,7 +120,7 @@ test "with no room to store it, a swim plays on, and its state before a hint doe
   tab.click("Wait")
   tab.set_storage_full(true)
   for button in ["Hint", "Wait", "Wait"] { tab.click(button) }
-  expect tally(tab) == "0 1 0/1 2" and is_helped(tab)
+  expect tally(tab) == "0 1 0/1 3" and is_helped(tab)
   tab.reload()
   expect tally(tab) == "0 1 0/1 0"
   twitch(tab, 2)

@@ -5,8 +5,8 @@ import ./level { Level, helped_pearls }
 import ./swim { Swim }
 import ./voyage { Voyage }
 
-// `voyage` is the whole timeline, and the star is on its turn `shown`. Undo or "My best" can lead back to a
-// finish that came before the first hint. The attempt is then helped, though it
+// `voyage` is the whole timeline, and the star is on its turn `shown`. Undo or "My best" can lead
+// back to a finish that came before the first hint. The attempt is then helped, though it
 // `has_finished_alone`.
 pub type Attempt {
   pub readonly level: Level,
@@ -104,9 +104,12 @@ pub fn Attempt.mark_helped(edit self) {
   @is_helped = true
 }
 
-// Moves onto the best route, ready for what the hint says to do next.
+pub fn Attempt.can_hint(self) -> Bool { not @shows_finish() or @swim().twitches > @level.par() }
+
+// Goes to the turn that the hint is for, and drops any later ones.
 pub fn Attempt.follow_hint(edit self) -> Hint {
-  claim @voyage == result.voyage and @is_helped
+  require @can_hint()
+  claim @voyage == result.voyage and @shown == @voyage.moves.size and @is_helped
 
   hint = Hint(@level, @voyage.until(@shown))
   @voyage = copy hint.voyage
@@ -116,7 +119,8 @@ pub fn Attempt.follow_hint(edit self) -> Hint {
   hint
 }
 
-// Where Undo or "My best" leads. A hint can't be unseen, so help that either attempt has had still counts.
+// Where Undo or "My best" leads. A hint can't be unseen, so help that either attempt has had still
+// counts.
 pub fn Attempt.back_to(self, take earlier: Attempt) -> Attempt {
   claim identical(result, Attempt { ..earlier, is_helped: result.is_helped })
   claim result.is_helped == (@is_helped or earlier.is_helped)

@@ -30,7 +30,7 @@ pub type Pilot {
   cells: Map<Hex, Int>,
   perch: Int,
   poses: List<Pose> = [],
-  crowns: Map<Crown, Int> = Map(),
+  crowns: Map<Int, Int> = Map(),
   hops: List<List<Hop>> = [],
   pushes: Map<Hex, Int> = Map(),
   tried: List<Set<Int>> = [],
@@ -71,12 +71,10 @@ fn Pilot.search(edit self, start: State, twitches: Int) -> List<Int?>? {
   loop {
     is_still = @poses[state.crown].is_still
     if is_still and state.cell == @perch and state.uneaten == 0 { return List.filled(waits, none) }
-    if twitches == 0 and is_still and state.cell != @perch { return none }
-
-    // The last wave will die out by itself, and there are too many of those to remember.
-    if (twitches > 0 or is_still) and not @tried[twitches].add(@number_of(state)) { return none }
+    if not @tried[twitches].add(@number_of(state)) { return none }
     if twitches > 0 {
       for (arm, crown) in @after_twitches(state.crown) {
+        if twitches == 1 and @landing(state.cell, crown) != @perch { continue }
         rest = @search(@next(state, crown), twitches - 1) else continue
         return List.filled(waits, none) + [some(arm)] + rest
       }
@@ -84,6 +82,17 @@ fn Pilot.search(edit self, start: State, twitches: Int) -> List<Int?>? {
 
     state = @next(state, @after_wait(state.crown))
     waits += 1
+  }
+}
+
+// The cell where the star stops, if its arms go to `first` and are then left alone. This rules out
+// nearly every last twitch, whatever the food does.
+fn Pilot.landing(edit self, from: Int, first: Int) -> Int {
+  var cell = from, pose = first
+  loop {
+    cell = @hops[@poses[pose].push][cell].end
+    if @poses[pose].is_still { return cell }
+    pose = @after_wait(pose)
   }
 }
 
@@ -120,9 +129,13 @@ fn Pilot.after_twitches(edit self, pose: Int) -> List<(Int, Int)> {
 }
 
 fn Pilot.pose_of(edit self, crown: Crown) -> Int {
-  if @crowns.get(crown) is some(known) { return known }
+  // A number is quicker to look up than a list. An arm that's lost is lost in every crown.
+  var digits = 0
+  for arm in crown.arms { digits = digits * 3 + Int(arm) % 3 }
+
+  if @crowns.get(digits) is some(known) { return known }
   push = @push_of(crown.push())
-  @crowns[crown] = @poses.size
+  @crowns[digits] = @poses.size
   @poses.push(Pose { crown, push, is_still: crown.is_still() })
   @poses.size - 1
 }

@@ -49,9 +49,6 @@ pub fn Voyage.until(take self, turn: Int) -> Voyage {
   self
 }
 
-// The arms that the player chose, in order.
-pub fn Voyage.twitched(self) -> List<Int> { @moves.filter_map(move => move) }
-
 // A star that has settled stays put.
 pub fn Voyage.play(edit self, twitched: Int?) {
   claim if old @is_won() { identical(self, old self) }

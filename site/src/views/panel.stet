@@ -33,15 +33,22 @@ pub view Tally() {
 }
 
 pub view Caption() {
+  gone_back = match game.hint_went_back_to {
+    none => ""
+    some(turn) if turn == game.swim.turn => "Gone back to turn {turn}. "
+    some(turn) => "Gone back to turn {turn}, and waited. "
+  }
+
   <p class="caption" class.sr-only={game.is_finished} role="status">
     if game.is_gliding {
       "Gliding…"
     } else if game.is_playing {
       "Playing…"
     } else if game.hinted_arm is not none and game.hinted_arm == game.pointed_arm {
-      "Here the best route makes twitch {game.swim.twitches + 1} of {game.level.par()}, "
-      "with the marked arm."
+      {gone_back}
+      "The marked arm keeps par, as twitch {game.swim.twitches + 1} of {game.level.par()}."
     } else if game.is_hinted_to_wait and game.pointed_arm is none {
+      {gone_back}
       "You need no more twitches. Keep waiting, and you'll settle."
     } else {
       {narrate(game.level.reef, game.swim, game.pointed_arm)}
