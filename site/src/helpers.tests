@@ -16,7 +16,7 @@ pub fn open_game(address: Str = "/") -> BrowserTab {
 // Where a point of a level's reef is on the stage, in pixels.
 pub fn pixel(tab: BrowserTab, point: Point, level: Int = 0) -> Point {
   box = tab.bounding_box(css(".stage"))
-  Camera(levels[level].reef, Point { x: box.width, y: box.height }).to_screen(point)
+  Camera.for_stage(levels[level].reef, Point { x: box.width, y: box.height }).to_screen(point)
 }
 
 pub fn color(tab: BrowserTab, canvas: Str, point: Point, level: Int = 0) -> TestColor {

@@ -4,7 +4,7 @@ import ../rules/forecast { Forecast }
 import ../rules/voyage { Voyage }
 import ./frame { Frame }
 import ./plane { Point, middle, polar, sixth }
-import ./shapes { Pen, add_segment, disc, ink, ring, trace_hexagon }
+import ./shapes { Pen, add_segment, disc, ink, ring, trace_hexagon, trace_line }
 
 // Starts a flowing path through these points. It keeps a little to the right of them, so that the
 // way out doesn't hide the way back.
@@ -14,7 +14,7 @@ fn trace_route(pen: Pen, points: [Point]) {
   var here = points[0], last_step = Point {}
   for i, corner in points {
     step = (points.get(i + 1) else corner) - corner
-    next = corner + step / 2.0 + Point { x: -step.y, y: step.x } * 0.12
+    next = halfway(corner, step)
 
     // A sharper turn needs longer handles, or it would cut its corner's cell out.
     handle = 0.33 + 0.024 * (step - last_step).length().powi(4)
@@ -23,6 +23,11 @@ fn trace_route(pen: Pen, points: [Point]) {
     here = next
     last_step = step
   }
+}
+
+// Where a route passes the middle of one step.
+pub fn halfway(corner: Point, step: Point) -> Point {
+  corner + step / 2.0 + Point { x: -step.y, y: step.x } * 0.12
 }
 
 pub fn draw_wake(pen: Pen, voyage: Voyage, frame: Frame) {
@@ -56,7 +61,8 @@ fn draw_landing(pen: Pen, ahead: Forecast) {
   }
 }
 
-pub fn draw_course(pen: Pen, ahead: Forecast, seconds: F64) {
+// `pixel` is the width of one of the screen's.
+pub fn draw_course(pen: Pen, ahead: Forecast, pixel: F64, seconds: F64) {
   draw_landing(pen, ahead)
   trace_route(pen, ahead.path.map(middle))
   ink(pen, 0.13, "rgb(4 22 44 / 0.55)")
@@ -68,6 +74,18 @@ pub fn draw_course(pen: Pen, ahead: Forecast, seconds: F64) {
   pen.set_line_dash(List<F64>())
 
   for meal in ahead.meals { ring(pen, middle(meal), 0.32, 0.05, "#c8ff8c") }
+  for i in 1..ahead.path.size {
+    draw_arrowhead(pen, middle(ahead.path[i - 1]), middle(ahead.path[i]), max(0.12, 4.0 * pixel))
+  }
+}
+
+fn draw_arrowhead(pen: Pen, from: Point, to: Point, size: F64) {
+  (center, angle) = (halfway(from, to - from), (to - from).angle())
+  trace_line(pen, [0.0, 2.4, -2.4].map(turn => center + polar(angle + turn, size)))
+  pen.close_path()
+  ink(pen, size * 0.4, "rgb(4 22 44 / 0.8)")
+  pen.fill_style = "#ffffff"
+  pen.fill()
 }
 
 // Sparks fly from the coral that stops the star.

@@ -24,8 +24,11 @@ pub fn middle(cell: Hex) -> Point {
 // `focus` is shown at the center of a screen of this `size`, with `zoom` pixels to a unit.
 pub data Camera { focus: Point, zoom: F64, size: Point }
 
+// The caption may cover this many pixels at the foot of the stage.
+pub const caption_height = 48.0
+
 // Shows all of a reef's water, and a rim of its coral.
-pub fn Camera.new(reef: Reef, size: Point) -> Camera {
+pub fn Camera.new(reef: Reef, size: Point, rim: Point = Point { x: 1.1, y: 1.4 }) -> Camera {
   var low = middle(reef.start), high = low
   for cell in reef.water {
     point = middle(cell)
@@ -33,8 +36,15 @@ pub fn Camera.new(reef: Reef, size: Point) -> Camera {
     high = Point { x: max(high.x, point.x), y: max(high.y, point.y) }
   }
 
-  span = high - low + Point { x: 2.2, y: 2.8 }
+  span = high - low + rim * 2.0
   Camera { focus: low.toward(high, 0.5), zoom: min(size.x / span.x, size.y / span.y), size }
+}
+
+// On the stage, the water stays above the caption.
+pub fn Camera.for_stage(reef: Reef, size: Point) -> Camera {
+  if size.y <= caption_height { return Camera(reef, size) }
+  above = Camera(reef, size - Point { y: caption_height }, rim: Point { x: 1.1, y: 0.8 })
+  Camera { ..above, focus: above.from_screen(size / 2.0), size }
 }
 
 pub fn Camera.to_screen(self, point: Point) -> Point { (point - @focus) * @zoom + @size / 2.0 }

@@ -5,16 +5,24 @@ import ../rules/forecast { Forecast }
 import ../rules/voyage { Voyage }
 import ./frame { Frame }
 import ./goals { draw_circuit, draw_food, draw_perch, outline_perch }
+import ./numbers { Label, draw_turns }
 import ./paths
-import ./plane { Point, middle, polar }
+import ./plane { Camera, Point, middle, polar }
 import ./shapes { Pen, disc, glow }
 import ./star
 
-// `course` is where the star is headed, and `choices` are where each twitch would send it.
-pub data Scene { voyage: Voyage, aimed_arm: Int?, course: Forecast?, choices: List<Forecast> }
+// `course` is where the star is headed, `labels` number its turns, and `choices` are where each
+// twitch would send the star.
+pub data Scene {
+  voyage: Voyage,
+  aimed_arm: Int?,
+  course: Forecast?,
+  labels: List<Label>,
+  choices: List<Forecast>,
+}
 
 // `seconds` drives only the idle swaying, and has no bearing on where anything is.
-pub fn draw_scene(pen: Pen, scene: Scene, playhead: F64, seconds: F64) {
+pub fn draw_scene(pen: Pen, scene: Scene, camera: Camera, playhead: F64, seconds: F64) {
   reef = scene.voyage.reef
   frame = Frame(scene.voyage, playhead)
   draw_marine_snow(pen, middle(reef.start), seconds)
@@ -28,7 +36,8 @@ pub fn draw_scene(pen: Pen, scene: Scene, playhead: F64, seconds: F64) {
 
   star.draw_arms(pen, frame, scene.aimed_arm, seconds)
   outline_perch(pen, middle(reef.perch))
-  if scene.course is some(course) { paths.draw_course(pen, course, seconds) }
+  if scene.course is some(course) { paths.draw_course(pen, course, 1.0 / camera.zoom, seconds) }
+  draw_turns(pen, scene.labels, camera)
   star.draw_body(pen, frame.body())
   paths.draw_bump(pen, frame)
   draw_food(pen, reef, frame, seconds)

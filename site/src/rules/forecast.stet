@@ -4,11 +4,19 @@ import ./hex { Hex }
 import ./reef { Reef }
 import ./swim { Swim, Turn }
 
-// `path` begins where the star is now, and `meals` are the cells where food will be caught.
-pub data Forecast { path: List<Hex>, corals: List<Hex> = [], meals: List<Hex> = [], end: Swim }
+// `path` begins where the star is now, `stops` has its cell after each turn, and `meals` are the
+// cells where food will be caught.
+pub data Forecast {
+  path: List<Hex>,
+  stops: List<Hex> = [],
+  corals: List<Hex> = [],
+  meals: List<Hex> = [],
+  end: Swim,
+}
 
 spec fn Forecast.tells_of(self, reef: Reef, start: Swim, turns: [Turn]) -> Bool {
   @path == [start.at] + turns.flat_map(cells_entered)
+    and @stops == turns.map(turn => turn.after.at)
     and (every cell: Hex {
       @corals.has(cell) == turns.any(turn => turn.passage.coral == cell)
     })
@@ -60,6 +68,7 @@ pub proof fn a_forecast_comes_true(reef: Reef, start: Swim, twitched: Int?, play
 
 fn Forecast.add(edit self, reef: Reef, turn: Turn) {
   claim @path == old @path + cells_entered(turn) and @end == turn.after
+  claim @stops == old @stops + [turn.after.at]
   claim every cell: Hex {
     @corals.has(cell) == ((old @corals).has(cell) or turn.passage.coral == cell)
   }
@@ -67,6 +76,7 @@ fn Forecast.add(edit self, reef: Reef, turn: Turn) {
   claim @meals == old @meals + meals_among(reef, old @end.uneaten, turn.after)
 
   @path.extend(turn.passage.cells[1..])
+  @stops.push(turn.after.at)
   if turn.passage.coral is some(coral) and not @corals.has(coral) { @corals.push(coral) }
   for i in @end.uneaten {
     if not turn.after.uneaten.has(i) { @meals.push(reef.food[i].at(turn.after.turn)) }

@@ -52,6 +52,11 @@ test "a forecast has the path, bumps and meals of the voyage that's then played"
     }
   }
 
-  expect Forecast(reef, start, last)
-    == Forecast { path, corals: corals.keys(), meals, end: voyage.now() }
+  expect Forecast(reef, start, last) == Forecast {
+    path,
+    stops: voyage.turns[start.turn + 1..].map(turn => turn.after.at),
+    corals: corals.keys(),
+    meals,
+    end: voyage.now(),
+  }
 }

@@ -1,6 +1,7 @@
 // The reef. What never moves has a canvas of its own, so that it isn't painted for every frame.
 import browser
 import ../draw/backdrop { draw_backdrop }
+import ../draw/numbers { lay_out_turns }
 import ../draw/plane { Camera, Point }
 import ../draw/scene { Scene, draw_scene }
 import ../draw/shapes { fresh_pen }
@@ -12,12 +13,14 @@ var size = Point {}
 var pressed: Int? = none
 
 live reef = game.level.reef
-live camera = Camera(@reef, @size)
+live camera = Camera.for_stage(@reef, @size)
+live landmarks = game.swim.uneaten.map(i => @reef.food[i].at(game.swim.turn)) + [@reef.perch]
 
 live scene = Scene {
   voyage: game.voyage,
   aimed_arm: game.aimed_arm,
   course: game.course,
+  labels: if game.course is some(course) { lay_out_turns(course, @landmarks, @camera) } else { [] },
   choices: game.choices,
 }
 
@@ -37,7 +40,9 @@ fn animate(canvas: HTMLCanvasElement) {
       now / 1000.0
     }
 
-    if fresh_pen(canvas, @camera) is some(pen) { draw_scene(pen, @scene, game.playhead, seconds) }
+    if fresh_pen(canvas, @camera) is some(pen) {
+      draw_scene(pen, @scene, @camera, game.playhead, seconds)
+    }
   }
 }
 

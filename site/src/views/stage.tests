@@ -2,7 +2,9 @@ import test_tabs { BrowserTab, TestColor, css, wait }
 import ../atlas { levels }
 import ../draw/plane { Point, middle }
 import ../helpers { color, is_food_at, is_star_at, open_game, pixel, point_at, tally }
+import ../rules/forecast { Forecast }
 import ../rules/hex { Hex }
+import ../rules/swim { Swim }
 
 with test_tabs
 
@@ -140,4 +142,30 @@ test "food drifts the way that its arrow points" {
   tab.click("Wait")
   wait(1s)
   expect is_food_at(tab, next) and not is_food_at(tab, now)
+}
+
+test "a preview has arrowheads and numbers, which go on from the turn that's shown" {
+  tab = open_game()
+  for _ in 0..3 { tab.click("Wait") }
+  helpers.pick(tab, 1)
+  tab.hover(css("#arm-2"))
+  wait(500ms)
+
+  // The path goes east along this step, and west again above it. A dash is too thin to reach these.
+  between = middle(Hex { q: 3, r: 2 }).toward(middle(Hex { q: 4, r: 2 }), 0.5)
+  for (x, y) in [(-0.06, 0.165), (0.06, -0.165)] {
+    expect color(tab, "#scene", between + Point { x, y }).r > 200
+  }
+
+  box = tab.bounding_box(css(".stage"))
+  first = levels[0].reef
+  ahead = Forecast(first, Swim(first).next(first, none).after, 2)
+  fitted = Camera.for_stage(first, Point { x: box.width, y: box.height })
+  labels = lay_out_turns(ahead, [first.food[0].at(1), first.perch], fitted)
+  expect labels.map(label => label.text) == ["2", "3", "4–5", "6", "7", "8"]
+  for label in labels {
+    at = label.patch.center - Point { x: label.patch.half.x - 2.0 }
+    seen = tab.color_at(css("#scene"), at.x, at.y)
+    expect seen.a == 255 and seen.r < 100
+  }
 }
