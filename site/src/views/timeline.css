@@ -77,14 +77,15 @@ input {
   margin: 0;
   padding: 0;
   background: none;
-  accent-color: #fff;
   appearance: none;
   cursor: pointer;
   touch-action: none;
 }
 
+input:focus-visible { border-radius: 6px; outline: 2px solid var(--aim) }
 input::-webkit-slider-runnable-track { height: 16px; background: none }
 input::-moz-range-track { background: none }
+input::-moz-range-thumb { background: #fff; box-shadow: none }
 
 input::-webkit-slider-thumb {
   width: 16px;
@@ -93,6 +94,7 @@ input::-webkit-slider-thumb {
   border: 0;
   border-radius: 50%;
   background: #fff;
+  box-shadow: none;
   appearance: none;
 }
 
