@@ -4,52 +4,59 @@ import math { tau }
 import ../rules/reef { Morsel, Reef }
 import ./frame { Frame }
 import ./plane { Point, middle, polar }
-import ./shapes { Pen, add_segment, disc, glow, ink, trace_hexagon, trace_line }
+import ./shapes { Pen, add_segment, disc, glow, ink, trace_line }
 
 // The perch lights up once all the food has been eaten.
-pub fn draw_perch(pen: Pen, center: Point, is_ready: Bool, seconds: F64) {
+pub fn light_perch(pen: Pen, center: Point, is_ready: Bool, seconds: F64) {
   strength = if is_ready { 0.75 + 0.2 * (seconds * 2.5).sin() } else { 0.3 }
   glow(pen, center, 1.15, "190 245 255", strength)
+}
 
-  // It's a scallop's shell, whose ribs fan out from the hinge.
-  hinge = center + Point { y: 0.24 }
+// The perch is a scallop's shell, whose ribs fan out from the hinge. It goes over the star's arms and
+// reaches well beyond its body, so that it's still a shell with the star on it.
+pub fn draw_shell(pen: Pen, center: Point) {
+  hinge = center + Point { y: 0.36 }
+  ribs = [-4.0, 4.0, -3.0, 3.0, -2.0, 2.0, -1.0, 1.0, 0.0]
+  tips = ribs.map(rib => hinge + polar(rib * 0.225 - tau / 4.0, 0.86 - 0.012 * rib * rib))
   pen.begin_path()
-  add_segment(pen, hinge + Point { x: -0.11, y: 0.03 }, hinge + Point { x: 0.11, y: 0.03 })
-  ink(pen, 0.11, "#b9c4dc")
-  for rib in [-3.0, 3.0, -2.0, 2.0, -1.0, 1.0, 0.0] {
+  add_segment(pen, hinge + Point { x: -0.18, y: 0.04 }, hinge + Point { x: 0.18, y: 0.04 })
+  ink(pen, 0.22, "#0b2138")
+  ink(pen, 0.15, "#b9c4dc")
+  pen.begin_path()
+  for tip in tips { add_segment(pen, hinge, tip) }
+  ink(pen, 0.27, "#0b2138")
+  for tip in tips {
     pen.begin_path()
-    add_segment(pen, hinge, hinge + polar(rib * 0.28 - tau / 4.0, 0.48 - 0.013 * rib * rib))
-    ink(pen, 0.15, "#8fa3c4")
-    ink(pen, 0.115, "#f4f1fa")
+    add_segment(pen, hinge, tip)
+    ink(pen, 0.2, "#8fa3c4")
+    ink(pen, 0.155, "#f4f1fa")
   }
 }
 
-// This goes over the star's arms, which would otherwise hide a perch that's close by.
-pub fn outline_perch(pen: Pen, center: Point) {
-  trace_hexagon(pen, center, 0.96)
-  ink(pen, 0.1, "rgb(4 22 44 / 0.4)")
-  ink(pen, 0.04, "#f4f1fa")
-}
-
-pub fn draw_circuit(pen: Pen, morsel: Morsel) {
+// `pixel` is the width of one of the screen's, so that this is never too thin to see on a phone.
+pub fn draw_circuit(pen: Pen, morsel: Morsel, pixel: F64) {
   stops = morsel.circuit.map(middle)
+  width = max(0.035, 1.6 * pixel)
   trace_line(pen, stops)
   pen.close_path()
-  ink(pen, 0.11, "rgb(170 255 170 / 0.09)")
-  for stop in stops { disc(pen, stop, 0.04, "rgb(190 255 160 / 0.45)") }
+  ink(pen, width * 2.2, "rgb(4 22 44 / 0.35)")
+  ink(pen, width, "rgb(156 240 90 / 0.7)")
+  for stop in stops { disc(pen, stop, width * 1.3, "#8fdc66") }
 }
 
-pub fn draw_food(pen: Pen, reef: Reef, frame: Frame, seconds: F64) {
+pub fn draw_food(pen: Pen, reef: Reef, frame: Frame, pixel: F64, seconds: F64) {
+  // On a phone, a morsel has to stand out from the stops on its circuit.
+  size = max(1.0, 34.0 * pixel)
   for i in frame.before.uneaten {
     morsel = reef.food[i]
     place = frame.place_of(morsel)
     if frame.turn.after.uneaten.has(i) {
       heading = middle(morsel.at(frame.turn.after.turn + 1)) - place
-      if frame.part == 1.0 { draw_heading(pen, place, heading.angle()) }
-      draw_morsel(pen, place, 1.0, seconds + F64(i))
+      if frame.part == 1.0 { draw_heading(pen, place, heading.angle(), size) }
+      draw_morsel(pen, place, size, seconds + F64(i))
     } else if frame.part < 1.0 {
       swallowed = frame.part.powi(3)
-      draw_morsel(pen, place.toward(frame.body(), swallowed), 1.0 - 0.7 * swallowed, seconds)
+      draw_morsel(pen, place.toward(frame.body(), swallowed), size * (1.0 - 0.7 * swallowed), seconds)
     }
   }
 }
@@ -68,9 +75,9 @@ fn draw_morsel(pen: Pen, center: Point, size: F64, seconds: F64) {
 }
 
 // An arrowhead that shows where a morsel drifts next.
-fn draw_heading(pen: Pen, place: Point, angle: F64) {
-  tip = place + polar(angle, 0.52)
+fn draw_heading(pen: Pen, place: Point, angle: F64, size: F64) {
+  tip = place + polar(angle, 0.4 + 0.18 * size)
   pen.begin_path()
-  for side in [-0.7, 0.7] { add_segment(pen, tip, tip - polar(angle + side, 0.13)) }
-  ink(pen, 0.035, "rgb(200 255 160 / 0.85)")
+  for side in [-0.7, 0.7] { add_segment(pen, tip, tip - polar(angle + side, 0.15 * size)) }
+  ink(pen, 0.045 * size, "#e4ffcc")
 }

@@ -49,11 +49,16 @@ pub fn draw_choice(pen: Pen, ahead: Forecast) {
   disc(pen, middle(ahead.end.at), 0.065, "rgb(190 240 255 / 0.6)")
 }
 
-// Marks the cell where the star will come to rest, and the coral that it will bump on the way.
-fn draw_landing(pen: Pen, ahead: Forecast) {
+pub fn shade_landing(pen: Pen, ahead: Forecast) {
   trace_hexagon(pen, middle(ahead.end.at), 0.8)
   pen.fill_style = "rgb(6 30 52 / 0.45)"
   pen.fill()
+}
+
+// Marks the cell where the star will come to rest, and the coral that it will bump on the way.
+fn draw_landing(pen: Pen, ahead: Forecast) {
+  trace_hexagon(pen, middle(ahead.end.at), 0.8)
+  ink(pen, 0.1, "rgb(4 22 44 / 0.55)")
   ink(pen, 0.05, "#8ff3ff")
   for coral in ahead.corals {
     trace_hexagon(pen, middle(coral), 0.96)

@@ -4,7 +4,7 @@ import random
 import ../rules/forecast { Forecast }
 import ../rules/voyage { Voyage }
 import ./frame { Frame }
-import ./goals { draw_circuit, draw_food, draw_perch, outline_perch }
+import ./goals { draw_circuit, draw_food, draw_shell, light_perch }
 import ./numbers { Label, draw_turns }
 import ./paths
 import ./plane { Camera, Point, middle, polar }
@@ -24,23 +24,25 @@ pub data Scene {
 // `seconds` drives only the idle swaying, and has no bearing on where anything is.
 pub fn draw_scene(pen: Pen, scene: Scene, camera: Camera, playhead: F64, seconds: F64) {
   reef = scene.voyage.reef
+  pixel = 1.0 / camera.zoom
   frame = Frame(scene.voyage, playhead)
   draw_marine_snow(pen, middle(reef.start), seconds)
-  for i in frame.turn.after.uneaten { draw_circuit(pen, reef.food[i]) }
+  for i in frame.turn.after.uneaten { draw_circuit(pen, reef.food[i], pixel) }
   paths.draw_wake(pen, scene.voyage, frame)
   for choice in scene.choices { paths.draw_choice(pen, choice) }
-  draw_perch(pen, middle(reef.perch), frame.turn.after.uneaten.is_empty(), seconds)
+  light_perch(pen, middle(reef.perch), frame.turn.after.uneaten.is_empty(), seconds)
   if frame.part == 1.0 and frame.turn.after.has_settled(reef) {
     draw_halo(pen, frame.body(), seconds)
   }
 
   star.draw_arms(pen, frame, scene.aimed_arm, seconds)
-  outline_perch(pen, middle(reef.perch))
-  if scene.course is some(course) { paths.draw_course(pen, course, 1.0 / camera.zoom, seconds) }
+  if scene.course is some(course) { paths.shade_landing(pen, course) }
+  draw_shell(pen, middle(reef.perch))
+  if scene.course is some(course) { paths.draw_course(pen, course, pixel, seconds) }
   draw_turns(pen, scene.labels, camera)
   star.draw_body(pen, frame.body())
   paths.draw_bump(pen, frame)
-  draw_food(pen, reef, frame, seconds)
+  draw_food(pen, reef, frame, pixel, seconds)
 }
 
 // Golden motes spiral out from a star that has settled.

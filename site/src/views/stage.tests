@@ -169,3 +169,19 @@ test "a preview has arrowheads and numbers, which go on from the turn that's sho
     expect seen.a == 255 and seen.r < 100
   }
 }
+
+test "the shell shows round a star that's on its perch" {
+  tab = open_game()
+  for (x, y) in [(0.0, -0.45), (-0.33, -0.32), (0.33, -0.32)] {
+    expect color(tab, "#scene", middle(start) + Point { x, y })
+      == TestColor { r: 244, g: 241, b: 250, a: 255 }
+  }
+}
+
+test "on a phone, the food's circuit stands out from the water" {
+  tab = open_game()
+  tab.resize(375, 720, pixel_ratio: 2.0)
+  wait(500ms)
+  seen = color(tab, "#scene", middle(Hex { q: 6, r: 1 }).toward(middle(Hex { q: 5, r: 2 }), 0.5))
+  expect seen.a > 180 and seen.g > 180 and seen.g > seen.b + 80
+}
