@@ -1,45 +1,101 @@
-// A plain model of hints, pearls and kept swims on the first reef, to compare the page with. It
-// shares only the star's movement and the hint's route with the page's code.
+// A plain model of the timeline, hints, pearls, and kept and best swims on the first reef, to
+// compare the page with. It shares only the star's movement and the hint's route with the page's
+// code.
 import random
 import test_tabs { BrowserTab, css, wait }
 import ./atlas { levels }
-import ./helpers { choose_reef, is_helped, is_offered, open_game, tally, twitch }
+import ./helpers {
+  choose_reef, is_helped, is_offered, last_turn, open_game, run_to_end, tally, twitch,
+}
 import ./rules/hint { Hint }
+import ./rules/swim { Swim }
 import ./rules/voyage { Voyage }
 
 with test_tabs
 
-type Step = right_arm | wrong_arm | wait | hint | undo | restart | reload | look_away
+type Step =
+  | right_arm
+  | wrong_arm
+  | wait
+  | hint
+  | undo
+  | restart
+  | reload
+  | look_away
+  | back
+  | forward
+  | first_turn
+  | play
+  | best
 
-// `earned` is what the swim earned at the moment that it finished.
-data Moment { voyage: Voyage = Voyage(levels[0].reef), is_helped: Bool = false, earned: Int = 0 }
-data Model { now: Moment = Moment {}, past: List<Moment> = [], pearls: Int = 0 }
+fn voyage_of(moves: [Int?]) -> Voyage {
+  var voyage = Voyage(levels[0].reef)
+  for move in moves { voyage.play(move) }
 
-fn Model.can_restart(self) -> Bool { @now.voyage.now().turn > 0 or @now.is_helped }
+  voyage
+}
+
+// `earned` is what the timeline's finish earned at the moment that it was first swum.
+data Moment { moves: List<Int?> = [], shown: Int = 0, is_helped: Bool = false, earned: Int = 0 }
+
+fn Moment.swim(self) -> Swim { voyage_of(@moves[..@shown]).now() }
+
+fn Moment.card(self) -> Int {
+  if @shown == @moves.size { @earned } else { 0 }
+}
+
+// `replaced` is what a reload brings back while the best swim is being watched.
+data Model {
+  now: Moment = Moment {},
+  past: List<Moment> = [],
+  pearls: Int = 0,
+  best: Moment? = none,
+  replaced: Moment? = none,
+}
+
+fn Model.can_restart(self) -> Bool { @now.moves.size > 0 or @now.is_helped }
+
+fn Model.can_hint(self) -> Bool { @now.card() == 0 or @now.swim().twitches > 1 }
+
+fn Model.kept(self) -> Moment {
+  @replaced else if @now.earned > 0 { Moment {} } else { @now }
+}
+
+fn cost(moves: [Int?]) -> (Int, Int) { (moves.count(move => move is not none), moves.size) }
 
 fn Model.play(edit self, arm: Int?) {
-  if @now.voyage.is_won() { return }
-  if arm is some(chosen) and not @now.voyage.now().crown.can_twitch(chosen) { return }
+  if @now.card() > 0 { return }
+  if arm is some(chosen) and not @now.swim().crown.can_twitch(chosen) { return }
   @past.push(@now)
-  @now.voyage.play(arm)
-  while arm is not none and @now.voyage.now().can_glide(levels[0].reef) { @now.voyage.play(none) }
+  @play_turn(arm)
+  while arm is not none and @now.swim().can_glide(levels[0].reef) { @play_turn(none) }
+}
 
-  if @now.voyage.is_won() {
-    twitches = @now.voyage.now().twitches
-    @now.earned = if @now.is_helped or twitches > 3 { 1 } else if twitches > 1 { 2 } else { 3 }
-    @pearls = max(@pearls, @now.earned)
-  }
+fn Model.play_turn(edit self, move: Int?) {
+  @now.shown += 1
+  if @now.shown <= @now.moves.size and @now.moves[@now.shown - 1] == move { return }
+  @now.moves.truncate(@now.shown - 1)
+  @now.moves.push(move)
+  @now.earned = 0
+  if not voyage_of(@now.moves).is_won() { return }
+
+  twitches = @now.swim().twitches
+  @now.earned = if @now.is_helped or twitches > 3 { 1 } else if twitches > 1 { 2 } else { 3 }
+  @pearls = max(@pearls, @now.earned)
+  is_beaten = @best is some(best) and cost(best.moves) <= cost(@now.moves)
+  if not @now.is_helped and not is_beaten { @best = @now }
 }
 
 fn Model.step(edit self, step: Step) {
+  timeline = copy @now.moves
   match step {
     :right_arm => @play(2)
     :wrong_arm => @play(3)
     :wait => @play(none)
-    :hint => if not @now.voyage.is_won() or @now.voyage.now().twitches > 1 {
-      voyage = Hint(levels[0], @now.voyage).voyage
-      if voyage != @now.voyage { @past.push(@now) }
-      @now = Moment { voyage, is_helped: true }
+    :hint => if @can_hint() {
+      moves = Hint(levels[0], voyage_of(@now.moves[..@now.shown])).voyage.moves
+      if moves != @now.moves or moves.size != @now.shown { @past.push(@now) }
+      @now = Moment { shown: moves.size, moves, is_helped: true }
     }
     :undo => if @past.pop() is some(earlier) {
       @now = Moment { ..earlier, is_helped: earlier.is_helped or @now.is_helped }
@@ -47,9 +103,20 @@ fn Model.step(edit self, step: Step) {
     :restart => if @can_restart() { @past.push(replace(edit @now, Moment {})) }
     :reload | :look_away => {
       @past = []
-      if @now.voyage.is_won() { @now = Moment {} }
+      @now = @kept()
+    }
+    :back => @now.shown = max(@now.shown - 1, 0)
+    :forward => @now.shown = min(@now.shown + 1, @now.moves.size)
+    :first_turn => @now.shown = 0
+    :play => @now.shown = @now.moves.size
+    :best => if @best is some(best) {
+      watched = Moment { ..best, shown: 0, is_helped: @now.is_helped }
+      @replaced = @kept()
+      if watched != @now { @past.push(replace(edit @now, watched)) }
     }
   }
+
+  if step is not :best and @now.moves != timeline { @replaced = none }
 }
 
 fn perform(tab: BrowserTab, step: Step) {
@@ -62,9 +129,14 @@ fn perform(tab: BrowserTab, step: Step) {
     :restart => tab.click("Restart")
     :reload => tab.reload()
     :look_away => for number in [2, 1] { choose_reef(tab, number) }
+    :back => tab.click("Back")
+    :forward => tab.click("Forward")
+    :first_turn => tab.press_in("Turn shown", "home")
+    :play => tab.click("Play")
+    :best => tab.click("My best")
   }
 
-  while tab.is_visible("Pause") { wait(250ms) }
+  run_to_end(tab)
 
   // A wait can finish the reef, and the card comes once that turn has been shown.
   if step is :wait { wait(1s) }
@@ -72,21 +144,27 @@ fn perform(tab: BrowserTab, step: Step) {
 
 test "through any presses and reloads, the swim, its help and its pearls agree with the model" {
   set_time_limit(300s)
-  var rng = random.new(each(1, 2, 3)), model = Model {}
-  steps = List.filled(2, Step.undo) + Step.all
+  seed = each(1..=6)
+  var rng = random.new(seed), model = Model {}
+  choices = List.filled(2, Step.undo) + Step.all
+
+  // Half of the runs begin with a best swim, which can be improved on.
+  opening: List<Step> = if seed % 2 == 0 { [:wrong_arm, :right_arm] } else { [] }
   tab = open_game(address: "/?reef=1")
-  for _ in 0..40 {
-    step = steps[rng.below(steps.size)]
+  for step in opening + List.filled_by(40, _ => choices[rng.below(choices.size)]) {
     model.step(step)
     perform(tab, step)
 
-    swim = model.now.voyage.now()
+    swim = model.now.swim()
     expect tally(tab) == "{swim.twitches} 1 {1 - swim.uneaten.size}/1 {swim.turn}"
+    expect last_turn(tab) == model.now.moves.size
     expect is_helped(tab) == model.now.is_helped
     expect is_offered(tab, "Undo") == not model.past.is_empty()
     expect is_offered(tab, "Restart") == model.can_restart()
-    expect tab.count(css(".finish .won")) == model.now.earned
-    if model.now.earned > 0 or step is :reload {
+    expect is_offered(tab, "Hint") == model.can_hint()
+    expect is_offered(tab, "My best") == (model.best is not none)
+    expect tab.count(css(".finish .won")) == model.now.card()
+    if model.now.card() > 0 or step is :reload {
       tab.click("Reefs")
       expect tab.is_visible("{model.pearls} of 48 pearls")
       tab.click("Close")
