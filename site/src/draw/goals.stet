@@ -12,8 +12,8 @@ pub fn light_perch(pen: Pen, center: Point, is_ready: Bool, seconds: F64) {
   glow(pen, center, 1.15, "190 245 255", strength)
 }
 
-// The perch is a scallop's shell, whose ribs fan out from the hinge. It goes over the star's arms and
-// reaches well beyond its body, so that it's still a shell with the star on it.
+// The perch is a scallop's shell, whose ribs fan out from the hinge. It goes over the star's arms
+// and reaches well beyond its body, so that it's still a shell with the star on it.
 pub fn draw_shell(pen: Pen, center: Point) {
   hinge = center + Point { y: 0.36 }
   ribs = [-4.0, 4.0, -3.0, 3.0, -2.0, 2.0, -1.0, 1.0, 0.0]
@@ -56,7 +56,12 @@ pub fn draw_food(pen: Pen, reef: Reef, frame: Frame, pixel: F64, seconds: F64) {
       draw_morsel(pen, place, size, seconds + F64(i))
     } else if frame.part < 1.0 {
       swallowed = frame.part.powi(3)
-      draw_morsel(pen, place.toward(frame.body(), swallowed), size * (1.0 - 0.7 * swallowed), seconds)
+      draw_morsel(
+        pen,
+        place.toward(frame.body(), swallowed),
+        size * (1.0 - 0.7 * swallowed),
+        seconds,
+      )
     }
   }
 }
@@ -78,6 +83,9 @@ fn draw_morsel(pen: Pen, center: Point, size: F64, seconds: F64) {
 fn draw_heading(pen: Pen, place: Point, angle: F64, size: F64) {
   tip = place + polar(angle, 0.4 + 0.18 * size)
   pen.begin_path()
-  for side in [-0.7, 0.7] { add_segment(pen, tip, tip - polar(angle + side, 0.15 * size)) }
+  for side in [-0.7, 0.7] {
+    add_segment(pen, tip, tip - polar(angle + side, 0.15 * size))
+  }
+
   ink(pen, 0.045 * size, "#e4ffcc")
 }

@@ -104,11 +104,15 @@ pub fn Attempt.mark_helped(edit self) {
   @is_helped = true
 }
 
+// No hint can improve on a finish in par.
 pub fn Attempt.can_hint(self) -> Bool { not @shows_finish() or @swim().twitches > @level.par() }
 
 // Goes to the turn that the hint is for, and drops any later ones.
 pub fn Attempt.follow_hint(edit self) -> Hint {
   require @can_hint()
+  claim 0 <= result.kept <= min(old @shown, @shown)
+    and result.has_gone_back == (result.kept < old @shown)
+  claim @voyage.turns[..result.kept + 1] == (old @voyage).turns[..result.kept + 1]
   claim @voyage == result.voyage and @shown == @voyage.moves.size and @is_helped
 
   hint = Hint(@level, @voyage.until(@shown))

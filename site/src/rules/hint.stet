@@ -28,6 +28,7 @@ pub fn Hint.new(level: Level, so_far: Voyage) -> Hint {
   claim 0 <= result.kept <= min(so_far.moves.size, result.voyage.moves.size)
   claim result.voyage.turns[..result.kept + 1] == so_far.turns[..result.kept + 1]
   claim every n in result.kept..result.voyage.moves.size { result.voyage.moves[n] is none }
+  claim if result.arm is none { result.voyage.moves.size == result.kept }
   claim result.has_gone_back == (result.kept < so_far.moves.size)
 
   // What it says can be done, and then par can still be made.

@@ -69,6 +69,8 @@ pub fn retrace(level: Level, moves: [Int?], is_helped: Bool) -> Attempt? {
   var attempt = Attempt(level)
   if is_helped { attempt.mark_helped() }
   for n, move in moves {
+    invariant attempt.shown == attempt.voyage.moves.size
+
     // The same moves give the same turns, so this retraces any swim that made them.
     invariant every left: Attempt {
       if identical(left.level, level) and left.voyage.moves == moves {
