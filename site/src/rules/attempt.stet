@@ -55,6 +55,10 @@ pub fn Attempt.pick(edit self, turn: Int) {
 // Whether this is what was played on the turn that's shown. A twitch that the rules refuse is a
 // wait.
 pub fn Attempt.repeats(self, twitched: Int?) -> Bool {
+  claim result
+    == (@shown < @voyage.moves.size
+      and @voyage.turns[@shown + 1].after.crown == @swim().crown.after(twitched))
+
   move = if twitched is some(arm) and @swim().crown.can_twitch(arm) { twitched } else { none }
   @shown < @voyage.moves.size and @voyage.moves[@shown] == move
 }
