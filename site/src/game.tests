@@ -130,3 +130,13 @@ test "Hint isn't offered while a finish in par is shown" {
   expect is_helped(tab) and tally(tab) == "1 1 1/1 6" and last_turn(tab) == 6
   expect caption(tab) == "You need no more twitches. Keep waiting, and you'll settle."
 }
+
+test "on the largest reef, a hint says that it has gone back and then waited" {
+  set_time_limit(120s)
+  tab = open_game(address: "/?reef=16")
+  helpers.twitch(tab, 3)
+  tab.click("Hint")
+  expect tally(tab) == "0 3 0/5 4" and marked_arm(tab) == "arm-2"
+  expect caption(tab)
+    == "Gone back to turn 0, and waited. The marked arm keeps par, as twitch 1 of 3."
+}

@@ -83,7 +83,7 @@ test "a hint goes back and waits no further than par needs" (
 ) {
   set_time_limit(300s)
 
-  // The solver needs minutes for the last reef, which has a test of its own.
+  // The solver is too slow for many swims on the last reef, which has a test of its own.
   level = if is_wild { wild_level(number) } else { levels[number % (levels.size - 1)] }
   var voyage = Voyage(level.reef)
   for turn in 0..good_turns % 24 {
@@ -106,7 +106,7 @@ fn expect_plain_hint(level: Level, voyage: Voyage) {
 
 test "on the largest reef, a hint goes back and waits no further than par needs" {
   set_time_limit(300s)
-  (level, turns) = (levels[levels.size - 1], each(4, 7, 12, 25))
+  (level, turns) = (levels[levels.size - 1], each(0, 4, 7, 12, 25))
   var voyage = Voyage(level.reef)
   for turn in 0..turns {
     voyage.play(level.best_plan.first_where(twitch => twitch.turn == turn)?.arm)
