@@ -167,22 +167,36 @@ These are proved for every input, short of numbers so large that they overflow a
 - A morsel is caught exactly when it has drifted to within one cell of that turn's path, and it
   stays eaten. That a current's circuit moves it one cell at a time is only tested.
 - The star has settled exactly when it's fed, on the perch, and no arm is about to stroke.
-- A forecast has the path, bumps, meals and end of the whole glide. That the page's animation plays
-  all of that glide, and no more, is only tested.
+- A forecast has the path, stops, bumps, meals and end of the whole glide. That the page's animation
+  plays all of that glide, and no more, is only tested, and so is the numbering of its turns.
 - Whatever the handlers do, in any order, the swim has been played by the rules from the start of
   its level's reef, and no turn follows a finish. The page takes the reef, the name and the par that
   it shows from that same level. That the level and the arms are the ones that the player
   chose is only tested.
+- Picking a turn changes nothing but which turn is shown, and gives the star just as it was then. A
+  move that has the arms do what they did on that turn only goes forward. Any other keeps the earlier
+  turns and drops the later ones, and a turn's twitches are those made up to it. The compiler checks
+  that the code for picking, stepping and Play can save only a kept swim. That the buttons use that
+  code, and what Undo restores, are only tested.
 - Every unfinished swim of up to 10,000 turns can be written down, and comes back from that text
-  with the same turns and the same help. Whatever the text is, a swim that comes back was played by
-  the rules from its reef's start, and isn't finished. That the page writes it after every move, and
-  reads it from the same place, is only tested.
+  with the same turns, the same turn shown and the same help. Whatever the text is, a swim that
+  comes back was played by the rules from its reef's start, and isn't finished. That the page writes
+  it after every move, and reads it from the same place, is only tested.
+- Whatever is saved, a best swim that comes back was played by the rules, has at most 10,000 turns,
+  and finishes in exactly the score that it's checked against. A finish is chosen as the best swim
+  exactly when it was made alone, has that score, is within the limit and has fewer turns than the
+  swim so far, and it then comes back turn for turn. Saving it writes to that reef's best swim alone,
+  and "My best" saves nothing. That the page gives these rules the saved score and swim is only
+  tested.
+- A hint keeps the player's own turns up to the one that it goes back to, adds only waits, and knows
+  whether it has gone back. That par can still be made by doing what it says is checked on every
+  call, by playing its whole route by the rules.
 - Keeping a swim never writes to the scores, or to another charted reef's swim. Of a list of
   wild swims, 20 are chosen to stay, or all if there are fewer, and the one just moved on is among
   them. That the list is right, and that the others are the most recent, is only tested.
-- A hint marks the swim as helped, and no turn or step back clears that. A finish that's reached
-  while helped earns one pearl, and never becomes a best. That Undo takes that step back, and that
-  only Restart, a finish or a swim that isn't kept leads to an unhelped swim, is only tested.
+- A hint marks the swim as helped, and no turn, pick or step back clears that. A finish that's first
+  swum while helped earns one pearl, and never becomes a best. That Undo and "My best" take that step
+  back, and that only Restart or a swim that isn't kept leads to an unhelped swim, is only tested.
 - A best score is recorded only for a finish that was made alone. It's that swim's count of
   twitches, and goes under its own level's name. A saved score counts exactly when it's at least
   par. A finish in par or more leaves its reef with the greater of the pearls that it had and those
@@ -199,17 +213,26 @@ These are only tested:
   each wave. The search is compared with that for all three sizes of star, with up to two arms lost,
   three morsels and a perch on each cell. Wild reefs get their par from the search. Eight of those
   pars are checked by trying every move, and 25 wild reefs are played through.
-- That doing what the hints say finishes a charted or a wild reef in par, whatever was played first.
+- That a hint finds a route, and goes back and waits no further than par needs. Hints have a quicker
+  search of their own, which is compared with the other on charted and wild reefs. Doing what they
+  say finishes those in par, whatever was played first.
+- That the preview's numbers are on the right cells, in view and clear of each other, on each charted
+  reef at three sizes of window.
 - Reading the charts, the captions, and the pearls that the page shows.
 - Reloads, two tabs, and damaged or full storage. Random runs of twitches, Wait, Hint, Undo, Restart,
-  reloads and changes of reef are compared with a plain model, on the first reef.
+  picks, steps, Play, "My best", reloads and changes of reef are compared with a plain model, on the
+  first reef.
 - The page. Its tests use the mouse, fingers and the keys, and read back the tally, the dial, the
   captions, what's saved and pixels of the canvas. After every event, they also check that the level
   is the one that was chosen, that the picture isn't ahead of the swim, that a hinted arm can be
   twitched, and that a hint is shown only on a helped swim.
 
+A hint's time is only measured by hand. The slowest, before any twitch on The Great Reef, took about
+0.6 seconds in Chromium on a computer, and it hasn't been timed on a phone.
+
 Nothing checks how the notes sound, or that what's read back from the browser was earned. A score of
-par or more is believed, and so is a kept swim that's been edited into another that could be played.
+par or more is believed, and so is a kept or best swim that's been edited into another that could be
+played.
 
 ## The code
 
@@ -219,12 +242,14 @@ All of it is in site/src.
 |-|-|
 | rules/ | The rules and their claims, with no vars or views. Start at swim.stet. |
 | rules/proofs/ | Why waves die out. |
-| atlas.stet | The charted reefs. Renaming one loses its score and its swim, and one that's redrawn must get a new name. |
+| atlas.stet | The charted reefs. Renaming one loses its score and its swims, and one that's redrawn must get a new name. |
 | game.stet | The game's state, and all that the player can do to it. |
-| progress.stet, swims.stet | What's kept in the browser: the scores, and the unfinished swims. |
+| progress.stet, bests.stet, swims.stet | What's kept in the browser: the scores, the swims behind them, and the unfinished swims. |
 | draw/ | What's painted on the canvas. |
 | views/ | The markup and its styles. |
 
 The page uses Stet's look, icons, dialog, shortcuts and undo. It leaves out toasts, since the
 caption has to stay for as long as an arm is aimed, and tooltips, since a tip beside an arm's button
-would cover its neighbors, and the caption already says what it does.
+would cover its neighbors, and the caption already says what it does. The timeline's slider is the
+browser's own, since range_slider has two thumbs. Its strip draws just the turns in view by itself,
+since a loop's `row_height` is for a list that runs downward.
