@@ -4,9 +4,14 @@ import ./draw/plane { Camera, Point, middle }
 import ./rules/hex { Hex }
 
 // Every frame is really painted, so the tests ask for only a few small ones.
-pub fn open_game(address: Str = "/") -> BrowserTab {
+pub fn open_game(
+  address: Str = "/",
+  width: Int = 900,
+  height: Int = 640,
+  pixel_ratio: F64 = 1.0,
+) -> BrowserTab {
   tab = open_blank_tab()
-  tab.resize(900, 640)
+  tab.resize(width, height, pixel_ratio: pixel_ratio)
   tab.set_frame_rate(4)
   tab.visit(address)
   wait(500ms)

@@ -1,10 +1,15 @@
 import test_tabs { BrowserTab, TestColor, css, wait }
 import ../atlas { levels }
+import ../draw/paths { halfway }
 import ../draw/plane { Point, middle }
-import ../helpers { color, is_food_at, is_star_at, open_game, pixel, point_at, tally }
+import ../helpers {
+  card_pearls, color, is_food_at, is_star_at, open_game, pixel, point_at, run_to_end, swim_with,
+  tally,
+}
 import ../rules/forecast { Forecast }
 import ../rules/hex { Hex }
 import ../rules/swim { Swim }
+import ../rules/voyage { Voyage }
 
 with test_tabs
 
@@ -184,4 +189,93 @@ test "on a phone, the food's circuit stands out from the water" {
   wait(500ms)
   seen = color(tab, "#scene", middle(Hex { q: 6, r: 1 }).toward(middle(Hex { q: 5, r: 2 }), 0.5))
   expect seen.a > 180 and seen.g > 180 and seen.g > seen.b + 80
+}
+
+// The star on this turn, if `arm` was twitched at the start and then left alone.
+fn swim_on(level: Int, turn: Int, arm: Int? = none) -> Swim {
+  var voyage = Voyage(levels[level].reef)
+  for n in 0..turn {
+    voyage.play(if n == 0 { arm } else { none })
+  }
+
+  voyage.now()
+}
+
+// Expects the water, the star, the shell and just the morsels that are left, each in its place.
+fn expect_picture(tab: BrowserTab, level: Int, swim: Swim, morsels: Int) {
+  (perch, food) = (levels[level].reef.perch, levels[level].reef.food)
+  water = color(tab, "#backdrop", middle(swim.at), level: level)
+  expect water.g > water.r + 20
+  expect is_star_at(tab, swim.at, level: level)
+  expect color(tab, "#scene", middle(perch) + Point { y: -0.4 }, level: level)
+    == TestColor { r: 244, g: 241, b: 250, a: 255 }
+  expect swim.uneaten.size == morsels
+  for i, morsel in food {
+    expect is_food_at(tab, morsel.at(swim.turn), level: level) == swim.uneaten.has(i)
+  }
+}
+
+test "the first reef opens whole and can be played, even if its window had no room at first" {
+  set_time_limit(120s)
+  (width, height) = each((1280, 800), (300, 200))
+  tab = open_game(width: width, height: height)
+  tab.resize(1280, 800)
+  wait(500ms)
+  expect_picture(tab, 0, swim_on(0, 0), 1)
+
+  tab.hover(css("#arm-2"))
+  wait(500ms)
+  box = tab.bounding_box(css(".stage"))
+  first = levels[0].reef
+  fitted = Camera.for_stage(first, Point { x: box.width, y: box.height })
+  labels =
+    lay_out_turns(Forecast(first, Swim(first), 2), [first.food[0].at(0), first.perch], fitted)
+  last = labels[labels.size - 1]
+  seen =
+    tab.color_at(css("#scene"), last.patch.center.x - last.patch.half.x + 2.0, last.patch.center.y)
+  expect last.text == "7" and seen.a == 255 and seen.r < 100
+
+  helpers.twitch(tab, 2)
+  wait(1500ms)
+  expect not is_star_at(tab, start)
+  run_to_end(tab)
+  expect is_star_at(tab, start) and tally(tab) == "1 1 1/1 7"
+  expect card_pearls(tab) == "3 of 3 pearls"
+}
+
+test "on a phone, a reef that's opened by its address has its star, its shell and all its food" {
+  set_time_limit(120s)
+  (number, morsels) = each((7, 3), (16, 5))
+  tab = open_game(address: "/?reef={number}", width: 390, height: 800, pixel_ratio: 2.0)
+  expect_picture(tab, number - 1, swim_on(number - 1, 0), morsels)
+}
+
+test "after a reload, the picture has the turn that was picked, and the star's trail" {
+  set_time_limit(120s)
+  tab = open_game(address: "/?reef=4", width: 1280, height: 800)
+  swim_with(tab, [0])
+  helpers.pick(tab, 2)
+  tab.reload()
+  wait(500ms)
+  expect tally(tab) == "1 2 1/2 2"
+  expect_picture(tab, 3, swim_on(3, 2, arm: 0), 1)
+  (from, to) = (middle(swim_on(3, 0).at), middle(swim_on(3, 1, arm: 0).at))
+  trail = color(tab, "#scene", halfway(from, to - from), level: 3)
+  expect trail.a > 120 and trail.r > 200 and trail.b < 150
+}
+
+test "the picture is back as it was, and still moves, after a window that had no room for it" {
+  set_time_limit(120s)
+  tab = open_game(address: "/?reef=7", width: 1280, height: 800)
+  swim_with(tab, [3])
+  tab.hover(css("h1"))
+  expect tally(tab) == "1 2 2/3 9"
+  tab.resize(300, 200)
+  wait(1s)
+  tab.resize(1280, 800)
+  wait(250ms)
+  expect_picture(tab, 6, swim_on(6, 9, arm: 3), 1)
+  tab.click("Back")
+  wait(250ms)
+  expect_picture(tab, 6, swim_on(6, 8, arm: 3), 1)
 }
