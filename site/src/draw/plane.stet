@@ -22,7 +22,9 @@ pub fn middle(cell: Hex) -> Point {
 }
 
 // `focus` is shown at the center of a screen of this `size`, with `zoom` pixels to a unit.
-pub data Camera { focus: Point, zoom: F64, size: Point }
+pub type Camera { pub readonly focus: Point, pub readonly zoom: F64, pub readonly size: Point }
+  // Whatever is sized in pixels is divided by the zoom, and a canvas throws if that's infinite.
+  claim @zoom > 0.0
 
 // The caption may cover this many pixels at the foot of the stage.
 pub const caption_height = 48.0

@@ -1,3 +1,4 @@
+import random
 import test_tabs { BrowserTab, TestColor, css, wait }
 import ../atlas { levels }
 import ../draw/paths { halfway }
@@ -278,4 +279,54 @@ test "the picture is back as it was, and still moves, after a window that had no
   tab.click("Back")
   wait(250ms)
   expect_picture(tab, 6, swim_on(6, 8, arm: 3), 1)
+}
+
+// Half of these have a stage that's a sliver, or has no width at all.
+fn any_window(edit rng: random.Rng) -> (Int, Int) {
+  match rng.below(4) {
+    0 => (1 + rng.below(40), 1 + rng.below(800))
+    1 => (360 + rng.below(50), 1 + rng.below(350))
+    2 => (320 + rng.below(120), 600 + rng.below(300))
+    else => (700 + rng.below(300), 340 + rng.below(350))
+  }
+}
+
+test "however the page is opened and resized, the picture is whole whenever there's room for it" {
+  set_time_limit(120s)
+  var rng = random.new(each(1..=4))
+  var level = rng.below(levels.size), turn = 0, times_seen = 0
+  (width, height) = any_window(edit rng)
+  tab = open_game(address: "/?reef={level + 1}", width: width, height: height, pixel_ratio: 2.0)
+  for _ in 0..10 {
+    match rng.below(4) {
+      0 => tab.reload()
+      1 => {
+        level = (level + 1) % levels.size
+        turn = 0
+        tab.visit("/?reef={level + 1}")
+      }
+      2 => {
+        tab.press("down")
+        turn += 1
+      }
+      else => {
+        // A preview is drawn only while an arm is aimed.
+        tab.press("right")
+        wait(250ms)
+        tab.focus("Reefs")
+      }
+    }
+
+    wait(500ms)
+    (new_width, new_height) = any_window(edit rng)
+    tab.resize(new_width, new_height, pixel_ratio: 2.0)
+    wait(250ms)
+    if new_width >= 700 or new_height >= 600 and new_width >= 320 {
+      swim = swim_on(level, turn)
+      expect_picture(tab, level, swim, swim.uneaten.size)
+      times_seen += 1
+    }
+  }
+
+  expect times_seen > 0
 }
