@@ -18,10 +18,15 @@ pub fn open_game(
   tab
 }
 
+pub fn stage_camera(tab: BrowserTab, level: Int = 0) -> Camera {
+  box = tab.bounding_box(css(".stage"))
+  Camera.for_stage(levels[level].reef, Point { x: box.width, y: box.height })
+    else panic("the stage has no room")
+}
+
 // Where a point of a level's reef is on the stage, in pixels.
 pub fn pixel(tab: BrowserTab, point: Point, level: Int = 0) -> Point {
-  box = tab.bounding_box(css(".stage"))
-  Camera.for_stage(levels[level].reef, Point { x: box.width, y: box.height }).to_screen(point)
+  stage_camera(tab, level: level).to_screen(point)
 }
 
 pub fn color(tab: BrowserTab, canvas: Str, point: Point, level: Int = 0) -> TestColor {

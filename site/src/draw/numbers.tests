@@ -16,7 +16,7 @@ test "each turn of a preview is numbered on the cell that it's played to, and no
   for _ in 0..each(0, 2) { so_far.play(0) }
 
   for (x, y) in [(375.0, 240.0), (424.0, 260.0), (944.0, 650.0)] {
-    camera = Camera.for_stage(reef, Point { x, y })
+    camera = Camera.for_stage(reef, Point { x, y }) else panic("this stage has room")
     for arm in 0..reef.crown.arms.size {
       var played = copy so_far
       played.play(arm)

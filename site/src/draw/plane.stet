@@ -29,8 +29,8 @@ pub type Camera { pub readonly focus: Point, pub readonly zoom: F64, pub readonl
 // The caption may cover this many pixels at the foot of the stage.
 pub const caption_height = 48.0
 
-// Shows all of a reef's water, and a rim of its coral.
-pub fn Camera.new(reef: Reef, size: Point, rim: Point = Point { x: 1.1, y: 1.4 }) -> Camera {
+// Shows all of a reef's water, and a rim of its coral. There's no camera for a screen with no area.
+pub fn Camera.new(reef: Reef, size: Point, rim: Point = Point { x: 1.1, y: 1.4 }) -> Camera? {
   var low = middle(reef.start), high = low
   for cell in reef.water {
     point = middle(cell)
@@ -39,13 +39,14 @@ pub fn Camera.new(reef: Reef, size: Point, rim: Point = Point { x: 1.1, y: 1.4 }
   }
 
   span = high - low + rim * 2.0
-  Camera { focus: low.toward(high, 0.5), zoom: min(size.x / span.x, size.y / span.y), size }
+  zoom = min(size.x / span.x, size.y / span.y)
+  if zoom > 0.0 { Camera { focus: low.toward(high, 0.5), zoom, size } } else { none }
 }
 
 // On the stage, the water stays above the caption.
-pub fn Camera.for_stage(reef: Reef, size: Point) -> Camera {
+pub fn Camera.for_stage(reef: Reef, size: Point) -> Camera? {
   if size.y <= caption_height { return Camera(reef, size) }
-  above = Camera(reef, size - Point { y: caption_height }, rim: Point { x: 1.1, y: 0.8 })
+  above = try Camera(reef, size - Point { y: caption_height }, rim: Point { x: 1.1, y: 0.8 })
   Camera { ..above, focus: above.from_screen(size / 2.0), size }
 }
 

@@ -8,12 +8,27 @@ test "neighboring cells are one unit apart" {
 test "all the water is in view, on a wide screen or a tall one" {
   reef = levels[each(0..levels.size)].reef
   size = each(Point { x: 900.0, y: 300.0 }, Point { x: 300.0, y: 900.0 })
-  camera = Camera(reef, size)
+  camera = Camera(reef, size) else panic("this screen has room")
   for cell in reef.water {
     pixel = camera.to_screen(middle(cell))
     expect camera.zoom < pixel.x < size.x - camera.zoom
     expect camera.zoom < pixel.y < size.y - camera.zoom
     expect (camera.from_screen(pixel) - middle(cell)).length() < 1e-9
+  }
+}
+
+// A browser lays a page out in 64ths of a pixel.
+test "a stage has a camera exactly when it has an area, and nothing on it is infinitely far off" {
+  reef = levels[each(0..levels.size)].reef
+  sides = [0.0, 1.0 / 64.0, 1.0, caption_height, caption_height + 1.0 / 64.0, 300.0, 16_000.0]
+  for x in sides {
+    for y in sides {
+      found = Camera.for_stage(reef, Point { x, y })
+      expect (found is not none) == (x > 0.0 and y > 0.0)
+      if found is some(camera) {
+        expect camera.from_screen(Point {}).length().is_finite() and (1.0 / camera.zoom).is_finite()
+      }
+    }
   }
 }
 

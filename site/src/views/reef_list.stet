@@ -46,7 +46,7 @@ pub view ReefList(on.close) {
 }
 
 view Thumbnail(reef: Reef) {
-  camera = Camera(reef, Point { x: 60.0, y: 54.0 })
+  camera = Camera(reef, Point { x: 60.0, y: 54.0 }) else panic("a thumbnail has an area")
 
   <svg viewBox="0 0 60 54" aria-hidden="true">
     for i, cell in reef.water.keys() key i {

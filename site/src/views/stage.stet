@@ -13,14 +13,20 @@ var size = Point {}
 var pressed: Int? = none
 
 live reef = game.level.reef
-live camera = Camera.for_stage(@reef, @size)
 live landmarks = game.swim.uneaten.map(i => @reef.food[i].at(game.swim.turn)) + [@reef.perch]
+
+// There's none until the stage has been measured, or while the window has no room for it.
+live camera = Camera.for_stage(@reef, @size)
 
 live scene = Scene {
   voyage: game.voyage,
   aimed_arm: game.aimed_arm,
   course: game.course,
-  labels: if game.course is some(course) { lay_out_turns(course, @landmarks, @camera) } else { [] },
+  labels: if game.course is some(course) and @camera is some(camera) {
+    lay_out_turns(course, @landmarks, camera)
+  } else {
+    []
+  },
   choices: game.choices,
 }
 
@@ -40,8 +46,8 @@ fn animate(canvas: HTMLCanvasElement) {
       now / 1000.0
     }
 
-    if fresh_pen(canvas, @camera) is some(pen) {
-      draw_scene(pen, @scene, @camera, game.playhead, seconds)
+    if @camera is some(camera) and fresh_pen(canvas, camera) is some(pen) {
+      draw_scene(pen, @scene, camera, game.playhead, seconds)
     }
   }
 }
@@ -52,8 +58,11 @@ fn is_bystander(event: PointerEvent) -> Bool { @pressed is some(id) and id != ev
 fn follow_pointer(event: PointerEvent) {
   if is_bystander(event) { return }
   is_inside = 0.0 <= event.x <= event.width and 0.0 <= event.y <= event.height
-  place = @camera.from_screen(Point { x: event.x, y: event.y })
-  game.aim_at(if is_inside { :place(place) } else { :nothing })
+  if is_inside and @camera is some(camera) {
+    game.aim_at(:place(camera.from_screen(Point { x: event.x, y: event.y })))
+  } else {
+    game.aim_at(:nothing)
+  }
 }
 
 fn press(event: PointerEvent) {
@@ -77,12 +86,13 @@ fn lose_pointer(event: PointerEvent) {
 
 pub view Stage() {
   task paint_backdrop {
-    run while @camera.zoom > 0.0
     restart on @reef, @size
 
     await next_draw()
     canvas = document.element("canvas#backdrop")
-    if fresh_pen(canvas, @camera) is some(pen) { draw_backdrop(pen, @reef, @camera) }
+    if @camera is some(camera) and fresh_pen(canvas, camera) is some(pen) {
+      draw_backdrop(pen, @reef, camera)
+    }
   }
 
   <div class="stage" on.mount={follow_size(element)}>

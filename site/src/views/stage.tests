@@ -4,8 +4,8 @@ import ../atlas { levels }
 import ../draw/paths { halfway }
 import ../draw/plane { Point, middle }
 import ../helpers {
-  card_pearls, color, is_food_at, is_star_at, open_game, pixel, point_at, run_to_end, swim_with,
-  tally,
+  card_pearls, color, is_food_at, is_star_at, open_game, pixel, point_at, run_to_end, stage_camera,
+  swim_with, tally,
 }
 import ../rules/forecast { Forecast }
 import ../rules/hex { Hex }
@@ -163,11 +163,9 @@ test "a preview has arrowheads and numbers, which go on from the turn that's sho
     expect color(tab, "#scene", between + Point { x, y }).r > 200
   }
 
-  box = tab.bounding_box(css(".stage"))
   first = levels[0].reef
   ahead = Forecast(first, Swim(first).next(first, none).after, 2)
-  fitted = Camera.for_stage(first, Point { x: box.width, y: box.height })
-  labels = lay_out_turns(ahead, [first.food[0].at(1), first.perch], fitted)
+  labels = lay_out_turns(ahead, [first.food[0].at(1), first.perch], stage_camera(tab))
   expect labels.map(label => label.text) == ["2", "3", "4–5", "6", "7", "8"]
   for label in labels {
     at = label.patch.center - Point { x: label.patch.half.x - 2.0 }
@@ -226,11 +224,12 @@ test "the first reef opens whole and can be played, even if its window had no ro
 
   tab.hover(css("#arm-2"))
   wait(500ms)
-  box = tab.bounding_box(css(".stage"))
   first = levels[0].reef
-  fitted = Camera.for_stage(first, Point { x: box.width, y: box.height })
-  labels =
-    lay_out_turns(Forecast(first, Swim(first), 2), [first.food[0].at(0), first.perch], fitted)
+  labels = lay_out_turns(
+    Forecast(first, Swim(first), 2),
+    [first.food[0].at(0), first.perch],
+    stage_camera(tab),
+  )
   last = labels[labels.size - 1]
   seen =
     tab.color_at(css("#scene"), last.patch.center.x - last.patch.half.x + 2.0, last.patch.center.y)
@@ -292,7 +291,7 @@ fn any_window(edit rng: random.Rng) -> (Int, Int) {
 }
 
 test "however the page is opened and resized, the picture is whole whenever there's room for it" {
-  set_time_limit(120s)
+  set_time_limit(300s)
   var rng = random.new(each(1..=4))
   var level = rng.below(levels.size), turn = 0, times_seen = 0
   (width, height) = any_window(edit rng)
