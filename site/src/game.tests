@@ -140,3 +140,43 @@ test "on the largest reef, a hint says that it has gone back and then waited" {
   expect caption(tab)
     == "Gone back to turn 0, and waited. The marked arm keeps par, as twitch 1 of 3."
 }
+
+// On Curlicue, this hint is for turn 4, in the middle of the wave.
+fn open_before_hint() -> BrowserTab {
+  tab = open_game(address: "/?reef=7")
+  swim_with(tab, [3])
+  tab.click("Hint")
+  expect tally(tab) == "1 2 1/3 4" and marked_arm(tab) == "arm-4"
+  helpers.pick(tab, 0)
+  tab
+}
+
+// Lets a glide or Play run to its end, and gives the turns that it was seen on.
+fn run_unmarked(tab: BrowserTab) -> List<Text> {
+  var turns = Set<Text>()
+  while tab.is_visible("Pause") {
+    expect tab.count(css(".hinted")) == 0
+    turns.add(tab.value("Turn shown"))
+    wait(250ms)
+  }
+
+  turns.keys()
+}
+
+test "no arm is marked during Play, and the mark is back when it stops on the hint's turn" {
+  set_time_limit(120s)
+  tab = open_before_hint()
+  tab.click("Play")
+  expect run_unmarked(tab) == ["0", "1", "2", "3", "4"]
+  expect tally(tab) == "1 2 1/3 4" and marked_arm(tab) == "arm-4"
+  swim_with(tab, [4])
+  expect tally(tab) == "2 2 3/3 11" and card_pearls(tab) == "1 of 3 pearls"
+}
+
+test "a glide passes the hint's turn without stopping, and no arm is marked" {
+  set_time_limit(120s)
+  tab = open_before_hint()
+  helpers.twitch(tab, 3)
+  expect run_unmarked(tab) == ["1", "2", "3", "4", "5", "6", "7", "8", "9"]
+  expect tally(tab) == "1 2 2/3 9" and tab.count(css(".hinted")) == 0
+}
