@@ -1,3 +1,4 @@
+import random
 import test_tabs { BrowserTab, css, wait }
 import ./atlas { levels }
 import ./helpers {
@@ -179,4 +180,54 @@ test "a glide passes the hint's turn without stopping, and no arm is marked" {
   helpers.twitch(tab, 3)
   expect run_unmarked(tab) == ["1", "2", "3", "4", "5", "6", "7", "8", "9"]
   expect tally(tab) == "1 2 2/3 9" and tab.count(css(".hinted")) == 0
+}
+
+// Any one step toward later turns. Only the first turn has a twitch, so this repeats what was
+// played.
+fn go_on(tab: BrowserTab, first_arm: Int, edit rng: random.Rng) {
+  if tab.is_visible("Pause") {
+    if rng.below(5) == 0 { tab.click("Pause") } else { wait(250ms) }
+    return
+  }
+
+  button = ["Play", "Glide", "Glide", "Wait", "Forward", "Turn by turn"][rng.below(6)]
+  if button is "Glide" | "Wait" and tab.value("Turn shown") == "0" {
+    helpers.twitch(tab, first_arm)
+  } else {
+    tab.click(button)
+  }
+}
+
+fn expect_mark_only_on(tab: BrowserTab, turn: Int, arm: Text) {
+  is_due =
+    not tab.is_visible("Pause") and tab.value("Turn shown") == "{turn}" and last_turn(tab) == turn
+  expect tab.count(css(".hinted")) == (if is_due { 1 } else { 0 })
+  if is_due {
+    expect marked_arm(tab) == arm and is_offered(tab, css("#{arm}"))
+  }
+}
+
+// The first two hints are in the middle of a wave, and the last is where its glide ends.
+test "however a hint's turn is reached, its arm is marked exactly while the star is paused there" {
+  set_time_limit(300s)
+  (number, first_arm) = each((5, 0), (7, 3), (4, 6))
+  var rng = random.new(number)
+  tab = open_game(address: "/?reef={number}")
+  swim_with(tab, [first_arm])
+  tab.click("Hint")
+  turn = last_turn(tab) else panic("the timeline has an end")
+  arm = marked_arm(tab) else panic("this hint marks an arm")
+  for _ in 0..8 {
+    helpers.pick(tab, rng.below(turn))
+    while tab.is_visible("Pause") or is_offered(tab, "Forward") {
+      expect_mark_only_on(tab, turn, arm)
+      go_on(tab, first_arm, edit rng)
+    }
+
+    expect_mark_only_on(tab, turn, arm)
+    while last_turn(tab) != turn { tab.click("Undo") }
+
+    helpers.pick(tab, turn)
+    expect marked_arm(tab) == arm
+  }
 }
