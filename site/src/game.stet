@@ -62,8 +62,10 @@ pub live is_finished = @is_won and not @is_picture_behind
 // The picture never shows a turn that hasn't been played, or one that has been taken back.
 tested claim 0.0 <= @playhead <= F64(@swim.turn)
 
-// A hint applies only on the turn that it was given for.
-live is_hinting = @hint is some(hint) and not @has_later_turns and hint.voyage == @voyage
+// A hint applies only while the star is paused on the turn that it was given for.
+live is_hinting =
+  @is_players_turn and @hint is some(hint) and not @has_later_turns and hint.voyage == @voyage
+
 pub live hinted_arm: Int? = if @is_hinting { @hint?.arm } else { none }
 
 pub live hint_went_back_to: Int? = if @is_hinting and @hint?.has_gone_back == true {

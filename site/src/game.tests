@@ -168,7 +168,7 @@ test "no arm is marked during Play, and the mark is back when it stops on the hi
   set_time_limit(120s)
   tab = open_before_hint()
   tab.click("Play")
-  expect run_unmarked(tab) == ["0", "1", "2", "3", "4"]
+  expect run_unmarked(tab) == ["1", "2", "3", "4"]
   expect tally(tab) == "1 2 1/3 4" and marked_arm(tab) == "arm-4"
   swim_with(tab, [4])
   expect tally(tab) == "2 2 3/3 11" and card_pearls(tab) == "1 of 3 pearls"
