@@ -10,7 +10,7 @@ lost one or two, and then thousands of wild reefs that are grown from a number.
 It's written in Stet, whose pages are experimental, and has been tried only in Chromium.
 
     stet run --watch    # serves it on this computer, and needs Node 22.15 or later
-    stet test           # needs Chromium too
+    stet test           # needs Chromium too, and --scripts also opens the built site in it
     stet prove
     stet release        # writes the site to site/dist
 
@@ -69,6 +69,10 @@ Where the spec is silent, the page has decided:
   change the timeline, a score or a best swim.
 - A best swim that's offered is played by the rules, and finishes in exactly the best score.
 - Hint goes back no further than par needs, and doing what it says finishes in par.
+- An arm that a hint marks can be twitched at that moment.
+- Whenever the window has room for the reef, the picture has the star, the perch and the food that's
+  left, however the page was opened or resized. A window with no room, such as 300 by 200, isn't an
+  error, and the picture is back as soon as there's room.
 
 ### The timeline
 
@@ -110,7 +114,9 @@ Where the owner hasn't said, the page has decided:
   route, says so if that's an earlier one, and drops the later turns. It then waits only as long as
   par needs, and marks an arm that keeps par, or says that only waiting is left. If several arms
   would do, it marks the one with the lowest number.
-- Hint answers within two seconds, and isn't offered while a finish in par is shown.
+- The mark shows whenever the star is paused on the hint's turn, with the timeline as Hint left it,
+  and never during a glide or Play. A glide doesn't stop on that turn by itself.
+- Hint answers within two seconds on a computer, and isn't offered while a finish in par is shown.
 - A swim is helped from the moment that Hint is pressed. Undo, the timeline, "My best", a reload and
   a change of reef never clear that. Restart and "Swim again" do, and undoing one brings a helped
   swim back as helped.
@@ -205,6 +211,8 @@ These are proved for every input, short of numbers so large that they overflow a
   finish, a swim and the sound switch can save, but not what a finish saves. So it's only tested
   that every finish gets saved, that saving it keeps the other scores, and that no two charted reefs
   share a name.
+- The picture is never scaled by a zoom of zero or less. That it's drawn whenever there's room is
+  only tested.
 
 These are only tested:
 
@@ -218,6 +226,11 @@ These are only tested:
   say finishes those in par, whatever was played first.
 - That the preview's numbers are on the right cells, in view and clear of each other, on each charted
   reef at three sizes of window.
+- That the picture is whole after random runs of opening, reloading and resizing, among windows with
+  and without room. A page test's first frame comes later than a player's, so test/first_load.mjs
+  also opens the built site in Chromium on its own clock, and looks for the star, the shell and food.
+- That a hint's arm is marked exactly while the star is paused on its turn, along random ways of
+  coming to that turn on three reefs.
 - Reading the charts, the captions, and the pearls that the page shows.
 - Reloads, two tabs, and damaged or full storage. Random runs of twitches, Wait, Hint, Undo, Restart,
   picks, steps, Play, "My best", reloads and changes of reef are compared with a plain model, on the
@@ -236,7 +249,7 @@ played.
 
 ## The code
 
-All of it is in site/src.
+All of it is in site/src, apart from the script in test/.
 
 | | |
 |-|-|
