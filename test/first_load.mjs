@@ -53,6 +53,8 @@ function start_chromium(profile) {
       else if (method === "Runtime.exceptionThrown") errors.push(params.exceptionDetails.exception);
       else if (method === "Runtime.consoleAPICalled" && params.type === "error") {
         errors.push(...params.args);
+      } else if (method === "Log.entryAdded" && params.entry.level === "error") {
+        errors.push({ value: `${params.entry.text} ${params.entry.url}` });
       }
     }
   });
@@ -97,6 +99,7 @@ async function faults_of({ send, errors }, url, windows) {
   }
 
   await call("Runtime.enable");
+  await call("Log.enable");
   await resize(windows[0]);
   await call("Page.navigate", { url });
   for (const size of windows.slice(1)) {
