@@ -115,7 +115,8 @@ Where the owner hasn't said, the page has decided:
   par needs, and marks an arm that keeps par, or says that only waiting is left. If several arms
   would do, it marks the one with the lowest number.
 - The mark shows whenever the star is paused on the hint's turn, with the timeline as Hint left it,
-  and never during a glide or Play. A glide doesn't stop on that turn by itself.
+  and never during a glide or Play. A glide doesn't stop on that turn by itself. Restart, a reload
+  and a change of reef forget the mark.
 - Hint answers within two seconds on a computer, and isn't offered while a finish in par is shown.
 - A swim is helped from the moment that Hint is pressed. Undo, the timeline, "My best", a reload and
   a change of reef never clear that. Restart and "Swim again" do, and undoing one brings a helped
@@ -228,7 +229,8 @@ These are only tested:
   reef at three sizes of window.
 - That the picture is whole after random runs of opening, reloading and resizing, among windows with
   and without room. A page test's first frame comes later than a player's, so test/first_load.mjs
-  also opens the built site in Chromium on its own clock, and looks for the star, the shell and food.
+  also opens the built site in Chromium on its own clock, and looks for the star, the shell, food and
+  any error in the console.
 - That a hint's arm is marked exactly while the star is paused on its turn, along random ways of
   coming to that turn on three reefs.
 - Reading the charts, the captions, and the pearls that the page shows.
