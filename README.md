@@ -37,6 +37,8 @@ It's written in Stet, whose pages are experimental, and has been tried only in C
   swim alone.
 - The browser keeps your pearls, and each reef's unfinished swim. That comes back paused after a
   reload or a look at another reef, and **Glide** carries on.
+- **Copy link** carries an unfinished swim to another browser, or to a friend. Opening the link
+  takes the place of the swim on that reef, and Undo brings that one back.
 
 ## The rules
 
@@ -70,6 +72,9 @@ Where the spec is silent, the page has decided:
 - A best swim that's offered is played by the rules, and finishes in exactly the best score.
 - Hint goes back no further than par needs, and doing what it says finishes in par.
 - An arm that a hint marks can be twitched at that moment.
+- A link opens exactly the turns that were copied, and never a swim that the rules couldn't play.
+- Copying or opening a link, even a damaged one, changes no score, no best swim, and no swim on any
+  other charted reef.
 - Whenever the window has room for the reef, the picture has the star, the perch and the food that's
   left, however the page was opened or resized. A window with no room, such as 300 by 200, isn't an
   error, and the picture is back as soon as there's room.
@@ -154,6 +159,32 @@ Where the owner hasn't said, the page has decided:
 - If there's no room for a swim, it's lost without a notice, and no earlier state of it comes back.
 - An address with no reef opens the first unfinished one. If a swim is under way on any other, the
   address names that reef until the swim is over, so that a reload comes back to it.
+
+### Links
+
+- "Copy link" is offered on any reef while the star is paused, and the timeline has 1 to 1,000 turns
+  and doesn't end in a finish. It copies a link of at most 2,000 characters, and says so. If the
+  browser refuses, the page shows the link to copy by hand. Copying changes nothing in the swim, and
+  isn't a step for Undo.
+- A link opens its reef with the whole timeline, paused on the turn that was shown, with no arm
+  marked. It's then a swim like any other. It takes the place of any swim on that reef, and Undo
+  brings that one back.
+- If a link's swim is cut short, breaks those limits, or couldn't have been played on its reef, the
+  page says that it couldn't read the link, and opens as it would with no swim in the address.
+
+Where the owner hasn't said, the page has decided:
+
+- A link is no way to shed help. A helped swim's link opens as helped. So does any link that takes
+  the place of a helped swim, as with "My best". Restart first to open it unhelped.
+- A link's help doesn't spread to the swim that it replaced. Undo brings that back as it was, unless
+  Hint has been pressed since.
+- Opening a link is a move, so its swim is kept at once, and a wild one takes one of the 20 places.
+  It's a step for Undo unless the very same swim was there. On a reef with no swim, Undo leads to
+  turn 0.
+- Once a link has been read or refused, its swim leaves the address. So a reload keeps what's been
+  played since, and as always has nothing to undo.
+- A link has a checksum, so one with a changed letter or another reef's number is refused too. The
+  notice of that stays until it's dismissed.
 
 ## What's proved, and what's tested
 
