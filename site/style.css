@@ -18,6 +18,10 @@ body { background: var(--deep) }
 dialog { border: 1px solid var(--line); background: #0b1e2f }
 dialog h2 { font-size: 1.6rem }
 
+/* Under the header, a notice covers none of the buttons. */
+.toasts { --toasts-inset: 3.5rem auto auto var(--gutter) }
+.toast { border: 1px solid var(--line); background: #0b1e2f }
+
 .game {
   display: grid;
   grid-template:

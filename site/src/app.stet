@@ -1,8 +1,10 @@
 // A puzzle in which a feather star swims through a reef, one twitch at a time.
 import icons { Icon }
+import widgets/toasts
 import ./bests
 import ./game
 import ./keys
+import ./links
 import ./progress
 import ./sound
 import ./swims
@@ -20,6 +22,8 @@ claim never uses Storage.set except [progress.record, bests.record, swims.keep, 
 
 var shows_reefs = false
 var shows_help = false
+
+task open_link { links.open_from_address() }
 
 view Page() {
   <main
@@ -55,6 +59,7 @@ view Page() {
     <Controls/>
     if @shows_reefs { <ReefList on.close={@shows_reefs = false}/> }
     if @shows_help { <Help on.close={@shows_help = false}/> }
+    <toasts.ToastList/>
   </main>
 }
 

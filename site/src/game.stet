@@ -7,6 +7,7 @@ import ./progress
 import ./rules/attempt { Attempt }
 import ./rules/forecast { Forecast }
 import ./rules/hint { Hint }
+import ./rules/link { read_link }
 import ./spot { Spot, hold_address, put_in_address }
 import ./swims
 
@@ -45,6 +46,9 @@ pub var is_browsing = false
 var aim = Aim.nothing
 var hint: Hint? = none
 var history = History<Attempt>.new()
+
+// Whether Hint has been pressed since the reef was opened.
+var has_seen_hint = false
 
 pub live swim = @attempt.swim()
 pub live is_won = @attempt.shows_finish()
@@ -103,6 +107,7 @@ pub fn open(chosen: Spot) {
   @spot = chosen
   @attempt = swims.resume(@chosen_level)
   @history.clear()
+  @has_seen_hint = false
   @hint = none
   @aim = :nothing
   show_at_once()
@@ -187,7 +192,9 @@ pub fn take_back() {
   var earlier = @attempt
   if not @history.undo(edit earlier) { return }
   is_same_timeline = earlier.voyage.moves == @voyage.moves
-  @attempt = @attempt.back_to(earlier)
+
+  // Help that only came with a link doesn't spread to the swim that the link replaced.
+  @attempt = if @has_seen_hint { @attempt.back_to(earlier) } else { earlier }
   if is_same_timeline { keep_place() } else { keep_swim() }
   show_at_once()
 }
@@ -209,11 +216,23 @@ pub fn show_best() {
   show_at_once()
 }
 
+// Gives false, and changes nothing, unless this is the text of a swim on the reef that's open.
+pub fn open_link(text: Str) -> Bool {
+  claim never uses Storage.set except [swims.keep]
+
+  linked = @attempt.back_to(read_link(text, @level) else return false)
+  @history.change(edit @attempt, it => it = copy linked)
+  keep_swim()
+  show_at_once()
+  true
+}
+
 // Undo can't take back the help, so a hint that leaves the star where it was isn't a step.
 pub fn show_hint() {
   if not @can_hint { return }
   before = copy @attempt
   @hint = @attempt.follow_hint()
+  @has_seen_hint = true
   if @voyage != before.voyage or @swim.turn != before.shown { @history.record(before) }
   keep_swim()
   @aim = :nothing

@@ -9,8 +9,9 @@ pub fn open_game(
   width: Int = 900,
   height: Int = 640,
   pixel_ratio: F64 = 1.0,
+  browser: Str = "tab",
 ) -> BrowserTab {
-  tab = open_blank_tab()
+  tab = open_blank_tab(browser: browser)
   tab.resize(width, height, pixel_ratio: pixel_ratio)
   tab.set_frame_rate(4)
   tab.visit(address)

@@ -12,13 +12,15 @@ var is_held = false
 
 pub fn Spot.any_wild() -> Spot { :wild(1 + Random.below(9999)) }
 
-pub fn Spot.from_address() -> Spot {
+pub fn Spot.from_address() -> Spot { named_in_address() else :charted(progress.first_unfinished()) }
+
+fn named_in_address() -> Spot? {
   if router.query("wild")?.to_int() is some(number) { return :wild(number) }
   if router.query("reef")?.to_int() is some(number) and 1 <= number <= levels.size {
     return :charted(number - 1)
   }
 
-  :charted(progress.first_unfinished())
+  none
 }
 
 pub fn put_in_address(spot: Spot) {
@@ -27,6 +29,12 @@ pub fn put_in_address(spot: Spot) {
     :charted(i) => router.replace("?reef={i + 1}")
     :wild(number) => router.replace("?wild={number}")
   }
+}
+
+pub fn swim_in_address() -> Text? { router.query("swim") }
+
+pub fn drop_swim_from_address() {
+  if named_in_address() is some(spot) { put_in_address(spot) } else { router.replace("/") }
 }
 
 // An address with no reef leads to the first unfinished one. A reload mustn't take the player there

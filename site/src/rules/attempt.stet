@@ -127,7 +127,7 @@ pub fn Attempt.follow_hint(edit self) -> Hint {
   hint
 }
 
-// Where Undo or "My best" leads. A hint can't be unseen, so help that either attempt has had still
+// Where Undo, "My best" or a link leads. A hint can't be unseen, so help that either attempt has had still
 // counts.
 pub fn Attempt.back_to(self, take earlier: Attempt) -> Attempt {
   claim identical(result, Attempt { ..earlier, is_helped: result.is_helped })
