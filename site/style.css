@@ -62,6 +62,7 @@ h1 { flex: 1; color: #ffdfa8; font-size: 1.4rem; font-style: italic; font-weight
     padding-bottom: 0.5rem;
   }
 
+  .toasts { --toasts-inset: 5.25rem auto auto var(--gutter) }
   h1 { font-size: 1.1rem }
   .game > header button { padding-inline: 0.55rem }
 }

@@ -12,6 +12,7 @@ import ./views/controls { Controls }
 import ./views/dial { Dial }
 import ./views/finish { Finish }
 import ./views/help { Help }
+import ./views/link_dialog { LinkDialog }
 import ./views/panel { Brief, Caption, Tally }
 import ./views/reef_list { ReefList }
 import ./views/stage { Stage }
@@ -59,6 +60,7 @@ view Page() {
     <Controls/>
     if @shows_reefs { <ReefList on.close={@shows_reefs = false}/> }
     if @shows_help { <Help on.close={@shows_help = false}/> }
+    if links.refused is some(link) { <LinkDialog link={link} on.close={links.dismiss()}/> }
     <toasts.ToastList/>
   </main>
 }

@@ -7,7 +7,7 @@ import ./progress
 import ./rules/attempt { Attempt }
 import ./rules/forecast { Forecast }
 import ./rules/hint { Hint }
-import ./rules/link { read_link }
+import ./rules/link { can_link, read_link, write_link }
 import ./spot { Spot, hold_address, put_in_address }
 import ./swims
 
@@ -58,6 +58,7 @@ pub live is_players_turn = not @is_won and @motion == :paused
 pub live can_undo = @history.can_undo()
 pub live can_restart = not @attempt.is_fresh()
 pub live can_hint = @attempt.can_hint()
+pub live can_copy_link = @motion == :paused and can_link(@attempt)
 live best = bests.offered(@level)
 pub live has_best = @best is not none
 live is_picture_behind = @playhead < F64(@swim.turn)
@@ -214,6 +215,11 @@ pub fn show_best() {
   shown = @attempt.back_to(@best else return)
   @history.change(edit @attempt, it => it = copy shown)
   show_at_once()
+}
+
+// The address that opens this swim, while "Copy link" is offered.
+pub fn link() -> Text? {
+  if @can_copy_link { @spot.address_with(write_link(@attempt)) } else { none }
 }
 
 // Gives false, and changes nothing, unless this is the text of a swim on the reef that's open.

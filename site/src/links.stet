@@ -1,13 +1,33 @@
 // Links that carry a swim to another browser.
+import browser
 import widgets/toasts
 import ./game
 import ./spot { drop_swim_from_address, swim_in_address }
+
+// A link that the browser wouldn't copy, which is shown until it's dismissed.
+pub var refused: Text? = none
+
+pub action copy_link() {
+  skip if running
+
+  claim never uses Storage.set
+
+  address = game.link() else return
+  link = "{window.origin}{address}"
+  if await Clipboard.write(link) {
+    toasts.show("Link copied.", kind: :success)
+  } else {
+    @refused = link
+  }
+}
+
+pub fn dismiss() { @refused = none }
 
 // The swim leaves the address, or a reload would put it back over whatever has been played since.
 pub fn open_from_address() {
   text = swim_in_address() else return
   drop_swim_from_address()
   if not game.open_link(text) {
-    toasts.show("Couldn't read the link. It may have been cut short.", kind: :error, duration: 0s)
+    toasts.show("Couldn't read the link.", kind: :error, duration: 0s)
   }
 }

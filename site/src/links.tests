@@ -1,15 +1,17 @@
+import json
 import test_tabs { BrowserTab, css, wait }
 import ./atlas { levels }
 import ./helpers {
   card_pearls, is_helped, is_offered, is_star_at, last_turn, open_game, pick, run_to_end, swim_with,
-  tally,
+  tally, twitch,
 }
 import ./rules/attempt { Attempt }
 import ./rules/link { write_link }
+import ./rules/logbook { Logbook }
 
 with test_tabs
 
-const unread = "Couldn't read the link. It may have been cut short."
+const unread = "Couldn't read the link."
 
 // One twitch and its glide, on a charted reef.
 fn glided(reef: Int, arm: Int, shown: Int) -> Attempt {
@@ -32,6 +34,19 @@ fn open_own_swim_on_pillar() -> BrowserTab {
   swim_with(tab, [0])
   pick(tab, 2)
   tab
+}
+
+// Gives the link from its path on, which is what a test's tab takes.
+fn without_origin(link: Str) -> Text {
+  expect link.starts_with("http") and link.size <= 2000
+  (_, some(query)) = link.cut_text("/?") else panic("the link has no query")
+  "/?{query}"
+}
+
+fn copy_from(tab: BrowserTab) -> Text {
+  tab.click("Copy link")
+  expect tab.is_visible("Link copied.")
+  without_origin(tab.copied() else panic("nothing was copied"))
 }
 
 fn all_saved(tab: BrowserTab) -> List<(Text, Text?)> {
@@ -137,8 +152,119 @@ test "with no room to store it, a link still opens" {
 test "a link that's opened in one tab moves no other tab's star, even in a glide" {
   set_time_limit(120s)
   first = open_game(address: "/?reef=4")
-  helpers.twitch(first, 0)
+  twitch(first, 0)
   second = open_game(address: pillar_link())
   run_to_end(first)
   expect tally(first) == "1 2 2/2 9" and tally(second) == "1 2 0/2 6"
+}
+
+test "a swim is copied in one browser, and finished in another" {
+  set_time_limit(120s)
+  first = open_game(address: "/?reef=7")
+  swim_with(first, [3])
+  pick(first, 4)
+  before = all_saved(first)
+  link = copy_from(first)
+  expect tally(first) == "1 2 1/3 4" and last_turn(first) == 9 and all_saved(first) == before
+
+  second = open_game(address: link, browser: "second")
+  expect second.texts(css(".brief h2")) == ["Curlicue"]
+  expect tally(second) == "1 2 1/3 4" and last_turn(second) == 9
+  swim_with(second, [4])
+  expect tally(second) == "2 2 3/3 11" and card_pearls(second) == "3 of 3 pearls"
+  expect is_offered(second, "My best")
+
+  // Copying wasn't a step, so this takes back the twitch.
+  first.click("Undo")
+  expect tally(first) == "0 2 0/3 0" and not is_offered(first, "Undo")
+  first.click("Reefs")
+  expect first.is_visible("0 of 48 pearls")
+}
+
+test "a wild reef's swim is carried too" {
+  set_time_limit(120s)
+  first = open_game(address: "/?wild=14")
+  swim_with(first, [0])
+  pick(first, 7)
+  swim_with(first, [8])
+
+  second = open_game(address: copy_from(first), browser: "second")
+  expect second.texts(css(".brief h2")) == ["Wild Reef 14"] and tally(second) == "2 2 2/3 16"
+  expect second.texts(css(".strip .twitch")) == ["0", "7"]
+  second.click("Wait")
+  wait(1s)
+  expect tally(second) == "2 2 3/3 17" and card_pearls(second) == "3 of 3 pearls"
+}
+
+fn is_withheld(tab: BrowserTab) -> Bool {
+  tab.click("Copy link")
+  not is_offered(tab, "Copy link") and tab.copied() is none
+}
+
+test "Copy link is offered only while an unfinished swim is paused" {
+  set_time_limit(120s)
+  tab = open_game()
+  expect is_withheld(tab)
+  tab.click("Wait")
+  expect is_offered(tab, "Copy link")
+  pick(tab, 0)
+  expect is_offered(tab, "Copy link")
+  tab.click("Play")
+  expect is_withheld(tab)
+
+  tab.click("Restart")
+  twitch(tab, 2)
+  expect tab.is_visible("Gliding…") and is_withheld(tab)
+  run_to_end(tab)
+  expect tally(tab) == "1 1 1/1 7" and is_withheld(tab)
+  pick(tab, 2)
+  expect is_withheld(tab)
+}
+
+test "a link replaces the swim on its reef until Undo, and one that's cut short doesn't" {
+  set_time_limit(120s)
+  is_cut = each(false, true)
+  first = open_game(address: "/?reef=4")
+  swim_with(first, [6])
+  pick(first, 6)
+  link = copy_from(first)
+  first.close()
+
+  second = open_own_swim_on_pillar()
+  second.visit(if is_cut { link[..link.size - 1] } else { link[..] })
+  expect second.is_visible(unread) == is_cut
+  if not is_cut {
+    expect tally(second) == "1 2 0/2 6"
+    second.click("Undo")
+  }
+
+  expect tally(second) == "1 2 1/2 2" and last_turn(second) == 9
+}
+
+test "a link carries 1,000 turns, and no more" {
+  set_time_limit(120s)
+  first = open_game()
+  waits = Logbook { moves: List.filled(999, none), is_helped: false }
+  first.store(:local, "swim/First Stroke", json.encode(waits))
+  first.reload()
+  first.click("Wait")
+
+  // The address names no reef, so the link has to.
+  link = copy_from(first)
+  expect first.address() == "/" and link.starts_with("/?reef=1&")
+
+  second = open_game(address: link, browser: "second")
+  expect tally(second) == "0 1 0/1 1000" and is_offered(second, "Copy link")
+  second.click("Wait")
+  expect not is_offered(second, "Copy link")
+}
+
+test "copying leaves a hint's mark, and the link carries the help but not the mark" {
+  set_time_limit(120s)
+  first = open_game(address: "/?reef=7")
+  swim_with(first, [3])
+  first.click("Hint")
+  second = open_game(address: copy_from(first), browser: "second")
+  expect first.count(css(".hinted")) == 1 and second.count(css(".hinted")) == 0
+  expect tally(second) == "1 2 1/3 4" and is_helped(second)
 }

@@ -25,11 +25,17 @@ fn named_in_address() -> Spot? {
 
 pub fn put_in_address(spot: Spot) {
   @is_held = false
-  match spot {
-    :charted(i) => router.replace("?reef={i + 1}")
-    :wild(number) => router.replace("?wild={number}")
+  router.replace(spot.query())
+}
+
+fn Spot.query(self) -> Href {
+  match self {
+    :charted(i) => "?reef={i + 1}"
+    :wild(number) => "?wild={number}"
   }
 }
+
+pub fn Spot.address_with(self, swim: Str) -> Text { "/{@query()}&swim={swim}" }
 
 pub fn swim_in_address() -> Text? { router.query("swim") }
 

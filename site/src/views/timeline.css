@@ -19,8 +19,11 @@
 .timeline > button:hover:not([aria-disabled="true"]) { background: #173850 }
 .timeline > button span { min-width: 2.7em }
 
+/* "Copy link" ends the strip's row, so that it takes no room from the slider. */
+.timeline > .copy { flex: 0 0 4.75rem; align-self: stretch; min-height: 0; padding: 0 }
+
 .strip {
-  flex: 0 0 100%;
+  flex: 0 0 calc(100% - 5rem);
   height: 2.6rem;
   overflow: auto hidden;
   border-radius: 6px;

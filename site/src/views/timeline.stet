@@ -2,6 +2,7 @@
 import browser
 import icons { Icon }
 import ../game
+import ../links
 
 // In pixels.
 const turn_width = 32
@@ -16,6 +17,9 @@ live shown = game.swim.turn
 pub view Timeline() {
   <section class="timeline" aria-label="Timeline">
     <Strip/>
+    <button class="copy" aria-disabled={not game.can_copy_link} on.click={links.copy_link()}>
+      "Copy link"
+    </button>
     <StepButton label="Back" is_offered={@shown > 0} on.press={game.step(-1)}>
       <Icon name={icons.chevron_left}/>
     </StepButton>

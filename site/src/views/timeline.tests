@@ -142,10 +142,13 @@ test "on a phone, a finger reaches any of 10,000 turns" {
   tab.tap("Turn shown")
   near = tab.value("Turn shown").to_int() else 0
   expect 4900 < near < 5100 and tab.texts(css(".strip [aria-current=true]")) == ["{near}"]
-  tab.finger_down(css("#turns"), 340.0, 10.0)
-  tab.finger_move(css("#turns"), 10.0, 10.0)
-  tab.finger_up()
-  wait(500ms)
+  for _ in 0..2 {
+    tab.finger_down(css("#turns"), 195.0, 10.0)
+    tab.finger_move(css("#turns"), 10.0, 10.0)
+    tab.finger_up()
+    wait(500ms)
+  }
+
   tab.tap(css("#turn-{near + 13}"))
   expect tally(tab).ends_with(" {near + 13}") and last_turn(tab) == 10_000
 }

@@ -1,0 +1,1 @@
+textarea { max-height: 30dvh; resize: none; word-break: break-all }
