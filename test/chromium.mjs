@@ -1,0 +1,71 @@
+// Serves the built site and drives Chromium, for the scripts beside this file.
+import { spawn } from "node:child_process";
+import { once } from "node:events";
+import { existsSync, mkdtempSync, readFileSync, rmSync } from "node:fs";
+import { createServer } from "node:http";
+import { tmpdir } from "node:os";
+import { extname, join } from "node:path";
+
+const content_types = { ".html": "text/html", ".js": "text/javascript", ".css": "text/css" };
+
+async function serve(site) {
+  const server = createServer((request, response) => {
+    const { pathname } = new URL(request.url, "http://127.0.0.1");
+    const file = join(site, pathname === "/" ? "index.html" : pathname);
+    if (!existsSync(file)) return response.writeHead(404).end();
+    response.writeHead(200, { "content-type": content_types[extname(file)] ?? "text/plain" });
+    response.end(readFileSync(file));
+  });
+
+  await once(server.listen(0, "127.0.0.1"), "listening");
+  return server;
+}
+
+// `send` calls a method of the DevTools protocol, and `errors` collects the console's.
+function start_chromium(profile) {
+  const flags = ["--headless", "--remote-debugging-pipe", `--user-data-dir=${profile}`];
+  if (process.env.STET_NO_BROWSER_SANDBOX === "1") flags.push("--no-sandbox");
+  const child = spawn(process.env.CHROME_PATH ?? "chromium", flags, {
+    stdio: ["ignore", "ignore", "ignore", "pipe", "pipe"],
+    timeout: 300_000,
+  });
+
+  const calls = [], errors = [];
+  let unread = "";
+  child.stdio[4].setEncoding("utf8").on("data", text => {
+    const messages = (unread + text).split("\0");
+    unread = messages.pop();
+    for (const { id, result, error, method, params } of messages.map(one => JSON.parse(one))) {
+      if (error) calls[id].reject(new Error(error.message));
+      else if (result) calls[id].resolve(result);
+      else if (method === "Runtime.exceptionThrown") errors.push(params.exceptionDetails.exception);
+      else if (method === "Runtime.consoleAPICalled" && params.type === "error") {
+        errors.push(...params.args);
+      } else if (method === "Log.entryAdded" && params.entry.level === "error") {
+        errors.push({ value: `${params.entry.text} ${params.entry.url}` });
+      }
+    }
+  });
+
+  const send = (method, params, sessionId) => new Promise((resolve, reject) => {
+    const id = calls.push({ resolve, reject }) - 1;
+    child.stdio[3].write(JSON.stringify({ id, method, params, sessionId }) + "\0");
+  });
+
+  return { send, errors, exited: once(child, "exit") };
+}
+
+// Gives `use` a Chromium with nothing saved, and the site's origin.
+export async function with_site(use) {
+  const server = await serve(process.env.SITE);
+  const profile = mkdtempSync(join(tmpdir(), "swimming-"));
+  const chromium = start_chromium(profile);
+  try {
+    await use(chromium, `http://127.0.0.1:${server.address().port}`);
+  } finally {
+    chromium.send("Browser.close");
+    await chromium.exited;
+    server.close();
+    rmSync(profile, { recursive: true, force: true, maxRetries: 10 });
+  }
+}
