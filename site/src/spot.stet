@@ -12,7 +12,9 @@ var is_held = false
 
 pub fn Spot.any_wild() -> Spot { :wild(1 + Random.below(9999)) }
 
-pub fn Spot.from_address() -> Spot { named_in_address() else :charted(progress.first_unfinished()) }
+pub fn Spot.from_address() -> Spot {
+  named_in_address() else :charted(progress.first_unfinished())
+}
 
 fn named_in_address() -> Spot? {
   if router.query("wild")?.to_int() is some(number) { return :wild(number) }

@@ -127,8 +127,8 @@ pub fn Attempt.follow_hint(edit self) -> Hint {
   hint
 }
 
-// Where Undo, "My best" or a link leads. A hint can't be unseen, so help that either attempt has had still
-// counts.
+// Where Undo, "My best" or a link leads. A hint can't be unseen, so help that either attempt has
+// had still counts.
 pub fn Attempt.back_to(self, take earlier: Attempt) -> Attempt {
   claim identical(result, Attempt { ..earlier, is_helped: result.is_helped })
   claim result.is_helped == (@is_helped or earlier.is_helped)

@@ -20,13 +20,10 @@ pub fn can_link(attempt: Attempt) -> Bool {
 
 pub fn write_link(attempt: Attempt) -> Text {
   require can_link(attempt)
-  claim result.size <= 1021
+  claim result.size <= 1030
+  claim logbook_in(result) == Logbook.of(attempt)
 
-  var letters = ""
-  for move in attempt.voyage.moves { letters.push(letter_of(move)) }
-
-  swim = "{attempt.shown}-{if attempt.is_helped { "helped" } else { "alone" }}-{letters}"
-  "{swim}-{checksum(attempt.level, swim)}"
+  spell(attempt.level.name, attempt.shown, attempt.is_helped, attempt.voyage.moves)
 }
 
 // Gives none unless `text` is just what would be written for a swim on this reef.
@@ -37,22 +34,60 @@ pub fn read_link(text: Str, level: Level) -> Attempt? {
 
   // Every link opens the swim that it was copied from, with its turn and its help.
   claim every copied: Attempt {
-    if identical(copied.level, level) and can_link(copied) and write_link(copied) == text {
+    if identical(copied.level, level)
+        and can_link(copied)
+        and write_link(copied) returns written
+        and written == text {
       result == copied
     }
   }
 
+  prove every copied: Attempt {
+    if can_link(copied) and write_link(copied) returns written and written == text {
+      logbook_in(text) == Logbook.of(copied) and Logbook.of(copied) is not none
+    }
+  }
+
+  opened = try logbook_in(text)?.replay(level)
+  if can_link(opened) and write_link(opened) == text { opened } else { none }
+}
+
+// The checksum covers the reef's name, so that a swim isn't opened on another reef that could also
+// play it.
+fn spell(reef_name: Str, shown: Int, is_helped: Bool, moves: [Int?]) -> Text {
+  require 0 <= shown <= most_linked_turns
+  claim result.size <= moves.size + 30
+  claim logbook_in(result) == Logbook { moves, is_helped, shown }
+
+  help = if is_helped { "helped" } else { "alone" }
+  letters = letters_of(moves)
+  swim = "{shown}-{help}-{letters}"
+  "{swim}-{checksum(reef_name, swim)}"
+}
+
+fn logbook_in(text: Str) -> Logbook? {
   (shown, some(after_shown)) = text.cut('-') else return none
   (help, some(after_help)) = after_shown.cut('-') else return none
-  (letters, _) = after_help.cut('-')
-  logbook = Logbook {
+  (letters, some(_)) = after_help.cut('-') else return none
+  Logbook {
     moves: letters.bytes.map(move_of),
     is_helped: help == "helped",
     shown: try shown.to_int(),
   }
+}
 
-  opened = try logbook.replay(level)
-  if can_link(opened) and write_link(opened) == text { opened } else { none }
+fn letters_of(moves: [Int?]) -> Text {
+  claim result.size == moves.size and result.bytes.map(move_of) == moves and not result.has('-')
+
+  var letters = ""
+  for n, move in moves {
+    invariant letters.size == n and not letters.has('-')
+    invariant every i in 0..n { move_of(letters[i]) == moves[i] }
+
+    letters.push(letter_of(move))
+  }
+
+  letters
 }
 
 fn letter_of(move: Int?) -> u8 {
@@ -67,5 +102,27 @@ fn move_of(letter: u8) -> Int? {
   if letter == wait_letter { none } else { Int(letter) - 'a' }
 }
 
-// It covers the reef's name, so that a swim isn't opened on another reef that could also play it.
-fn checksum(level: Level, swim: Str) -> Text { crc.crc32(0, "{level.name}/{swim}").hex(8) }
+fn checksum(reef_name: Str, swim: Str) -> Text { crc.crc32(0, "{reef_name}/{swim}").hex(8) }
+
+// What's left of a link that has been cut short is never taken for a shorter swim.
+pub proof fn a_cut_link_is_refused(copied: Attempt, link: Str, cut: Str) {
+  require can_link(copied) and write_link(copied) returns _ and write_link(copied) == link
+  require link.starts_with(cut) and cut.size < link.size
+  claim if read_link(cut, copied.level) returns opened { opened is none }
+
+  if read_link(cut, copied.level) returns opened and opened is some(other) {
+    prove logbook_in(cut) == Logbook.of(other)
+    prove logbook_in(cut) is not none
+    a_cut_keeps_the_fields(link, cut)
+    prove Logbook.of(other) == Logbook.of(copied)
+    prove other.voyage.moves == copied.voyage.moves
+      and other.shown == copied.shown
+      and other.is_helped == copied.is_helped
+    prove write_link(other) == link
+  }
+}
+
+proof fn a_cut_keeps_the_fields(link: Str, cut: Str) {
+  require link.starts_with(cut) and logbook_in(cut) is not none
+  claim logbook_in(link) == logbook_in(cut)
+}

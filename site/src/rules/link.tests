@@ -9,7 +9,7 @@ fn played(level: Level, moves: [Int?]) -> Attempt {
 }
 
 // A text whose checksum is right, whatever it says.
-fn forged(swim: Str) -> Text { "{swim}-{checksum(levels[0], swim)}" }
+fn forged(swim: Str) -> Text { "{swim}-{checksum(levels[0].name, swim)}" }
 
 // These checksums were worked out apart from this code, with zlib.
 test "links that people have kept still open" {
