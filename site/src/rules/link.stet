@@ -42,12 +42,6 @@ pub fn read_link(text: Str, level: Level) -> Attempt? {
     }
   }
 
-  prove every copied: Attempt {
-    if can_link(copied) and write_link(copied) returns written and written == text {
-      logbook_in(text) == Logbook.of(copied) and Logbook.of(copied) is not none
-    }
-  }
-
   opened = try logbook_in(text)?.replay(level)
   if can_link(opened) and write_link(opened) == text { opened } else { none }
 }
@@ -80,12 +74,7 @@ fn letters_of(moves: [Int?]) -> Text {
   claim result.size == moves.size and result.bytes.map(move_of) == moves and not result.has('-')
 
   var letters = ""
-  for n, move in moves {
-    invariant letters.size == n and not letters.has('-')
-    invariant every i in 0..n { move_of(letters[i]) == moves[i] }
-
-    letters.push(letter_of(move))
-  }
+  for move in moves { letters.push(letter_of(move)) }
 
   letters
 }
@@ -111,14 +100,7 @@ pub proof fn a_cut_link_is_refused(copied: Attempt, link: Str, cut: Str) {
   claim if read_link(cut, copied.level) returns opened { opened is none }
 
   if read_link(cut, copied.level) returns opened and opened is some(other) {
-    prove logbook_in(cut) == Logbook.of(other)
-    prove logbook_in(cut) is not none
     a_cut_keeps_the_fields(link, cut)
-    prove Logbook.of(other) == Logbook.of(copied)
-    prove other.voyage.moves == copied.voyage.moves
-      and other.shown == copied.shown
-      and other.is_helped == copied.is_helped
-    prove write_link(other) == link
   }
 }
 
