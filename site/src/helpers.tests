@@ -90,3 +90,11 @@ pub fn pick(tab: BrowserTab, turn: Int) { tab.click(css("#turn-{turn}")) }
 pub fn last_turn(tab: BrowserTab) -> Int? { tab.attribute("Turn shown", "max")?.to_int() }
 
 pub fn card_pearls(tab: BrowserTab) -> Text { tab.name_of(css(".finish .pearls")) }
+
+// The link on the clipboard from its path on, which is what a test's tab takes.
+pub fn copied_link(tab: BrowserTab) -> Text {
+  link = tab.copied() else panic("nothing was copied")
+  expect link.starts_with("http") and link.size <= 2000
+  (_, some(query)) = link.cut_text("/?") else panic("the link has no query")
+  "/?{query}"
+}

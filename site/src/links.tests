@@ -2,7 +2,7 @@ import json
 import test_tabs { BrowserTab, css, wait }
 import ./atlas { levels }
 import ./helpers {
-  card_pearls, is_helped, is_offered, is_star_at, last_turn, open_game, pick, run_to_end, swim_with,
+  card_pearls, copied_link, is_helped, is_offered, is_star_at, last_turn, open_game, pick, run_to_end, swim_with,
   tally, twitch,
 }
 import ./rules/attempt { Attempt }
@@ -36,17 +36,10 @@ fn open_own_swim_on_pillar() -> BrowserTab {
   tab
 }
 
-// Gives the link from its path on, which is what a test's tab takes.
-fn without_origin(link: Str) -> Text {
-  expect link.starts_with("http") and link.size <= 2000
-  (_, some(query)) = link.cut_text("/?") else panic("the link has no query")
-  "/?{query}"
-}
-
 fn copy_from(tab: BrowserTab) -> Text {
   tab.click("Copy link")
   expect tab.is_visible("Link copied.")
-  without_origin(tab.copied() else panic("nothing was copied"))
+  copied_link(tab)
 }
 
 fn all_saved(tab: BrowserTab) -> List<(Text, Text?)> {

@@ -1,11 +1,11 @@
-// A plain model of the timeline, hints, pearls, and kept and best swims on the first reef, to
-// compare the page with. It shares only the star's movement and the hint's route with the page's
+// A plain model of the timeline, hints, pearls, links, and kept and best swims on the first reef,
+// to compare the page with. It shares only the star's movement and the hint's route with the page's
 // code.
 import random
 import test_tabs { BrowserTab, css, wait }
 import ./atlas { levels }
 import ./helpers {
-  choose_reef, is_helped, is_offered, last_turn, open_game, run_to_end, tally, twitch,
+  choose_reef, copied_link, is_helped, is_offered, last_turn, open_game, run_to_end, tally, twitch,
 }
 import ./rules/hint { Hint }
 import ./rules/swim { Swim }
@@ -27,6 +27,11 @@ type Step =
   | first_turn
   | play
   | best
+  | copy_link
+  | open_link
+  | open_cut_link
+
+const link_steps: List<Step> = [:copy_link, :open_link, :open_cut_link]
 
 fn voyage_of(moves: [Int?]) -> Voyage {
   var voyage = Voyage(levels[0].reef)
@@ -51,11 +56,14 @@ data Model {
   pearls: Int = 0,
   best: Moment? = none,
   replaced: Moment? = none,
+  copied: Moment? = none,
 }
 
 fn Model.can_restart(self) -> Bool { @now.moves.size > 0 or @now.is_helped }
 
 fn Model.can_hint(self) -> Bool { @now.card() == 0 or @now.swim().twitches > 1 }
+
+fn Model.can_copy(self) -> Bool { 1 <= @now.moves.size <= 1000 and @now.earned == 0 }
 
 fn Model.kept(self) -> Moment {
   @replaced else if @now.earned > 0 { Moment {} } else { @now }
@@ -96,12 +104,13 @@ fn Model.step(edit self, step: Step) {
       moves = Hint(levels[0], voyage_of(@now.moves[..@now.shown])).voyage.moves
       if moves != @now.moves or moves.size != @now.shown { @past.push(@now) }
       @now = Moment { shown: moves.size, moves, is_helped: true }
+
+      // No Undo leads to a time before the hint was seen.
+      for edit earlier in @past { earlier.is_helped = true }
     }
-    :undo => if @past.pop() is some(earlier) {
-      @now = Moment { ..earlier, is_helped: earlier.is_helped or @now.is_helped }
-    }
+    :undo => if @past.pop() is some(earlier) { @now = earlier }
     :restart => if @can_restart() { @past.push(replace(edit @now, Moment {})) }
-    :reload | :look_away => {
+    :reload | :look_away | :open_cut_link => {
       @past = []
       @now = @kept()
     }
@@ -113,6 +122,14 @@ fn Model.step(edit self, step: Step) {
       watched = Moment { ..best, shown: 0, is_helped: @now.is_helped }
       @replaced = @kept()
       if watched != @now { @past.push(replace(edit @now, watched)) }
+    }
+    :copy_link => if @can_copy() { @copied = @now }
+    :open_link => {
+      own = @kept()
+      copied = @copied else panic("a link is copied first")
+      @now = Moment { ..copied, is_helped: copied.is_helped or own.is_helped }
+      @past = if @now == own { [] } else { [own] }
+      @replaced = none
     }
   }
 
@@ -134,6 +151,12 @@ fn perform(tab: BrowserTab, step: Step) {
     :first_turn => tab.press_in("Turn shown", "home")
     :play => tab.click("Play")
     :best => tab.click("My best")
+    :copy_link => tab.click("Copy link")
+    :open_link => tab.visit(copied_link(tab))
+    :open_cut_link => {
+      link = copied_link(tab)
+      tab.visit(link[..link.size - 1])
+    }
   }
 
   run_to_end(tab)
@@ -145,13 +168,37 @@ fn perform(tab: BrowserTab, step: Step) {
 test "through any presses and reloads, the swim, its help and its pearls agree with the model" {
   set_time_limit(300s)
   seed = each(1..=6)
-  var rng = random.new(seed), model = Model {}
-  choices = List.filled(2, Step.undo) + Step.all
+  var rng = random.new(seed)
+  choices = List.filled(2, Step.undo) + Step.all.filter(step => not link_steps.has(step))
 
   // Half of the runs begin with a best swim, which can be improved on.
   opening: List<Step> = if seed % 2 == 0 { [:wrong_arm, :right_arm] } else { [] }
+  compare_with_model(opening + List.filled_by(40, _ => choices[rng.below(choices.size)]))
+}
+
+test "the page agrees with the model when links are copied and opened too" {
+  set_time_limit(300s)
+  seed = each(1..=4)
+  var rng = random.new(seed)
+  choices = List.filled(3, Step.undo) + List.filled(2, Step.open_link) + [:copy_link] + Step.all
+
+  // Each run has a best swim to lose, and half begin with a helped swim's link.
+  opening: List<Step> = [
+    :wrong_arm,
+    :right_arm,
+    :restart,
+    if seed % 2 == 0 { :hint } else { :wait },
+    :wrong_arm,
+    :copy_link,
+    :restart,
+  ]
+  compare_with_model(opening + List.filled_by(30, _ => choices[rng.below(choices.size)]))
+}
+
+fn compare_with_model(steps: [Step]) {
+  var model = Model {}
   tab = open_game(address: "/?reef=1")
-  for step in opening + List.filled_by(40, _ => choices[rng.below(choices.size)]) {
+  for step in steps {
     model.step(step)
     perform(tab, step)
 
@@ -163,6 +210,7 @@ test "through any presses and reloads, the swim, its help and its pearls agree w
     expect is_offered(tab, "Restart") == model.can_restart()
     expect is_offered(tab, "Hint") == model.can_hint()
     expect is_offered(tab, "My best") == (model.best is not none)
+    expect is_offered(tab, "Copy link") == model.can_copy()
     expect tab.count(css(".finish .won")) == model.now.card()
     if model.now.card() > 0 or step is :reload {
       tab.click("Reefs")
