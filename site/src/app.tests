@@ -151,11 +151,12 @@ test "switching to turn by turn stops a glide" {
   expect tally(tab) == "1 1 0/1 1"
 }
 
-test "the help tells of what a hint costs, of kept swims, and of the timeline" {
+test "the help tells of what a hint costs, of kept swims, of the timeline and of links" {
   tab = open_game()
   tab.click("How to play")
   expect tab.has_text(css(".help"), "the swim is helped and earns one pearl")
   expect tab.has_text(css(".help"), "your swim will be waiting, paused")
   expect tab.has_text(css(".help"), "The timeline has every turn of your swim")
   expect tab.has_text(css(".help"), "My best puts the swim behind your best score")
+  expect tab.has_text(css(".help"), "Opening the link replaces the swim on that reef")
 }

@@ -58,6 +58,12 @@ pub view Help(on.close) {
           "Reload, or look at another reef, and your swim will be waiting, paused, with its "
           "whole timeline. Play or Glide carries on. Restart forgets it, and so does a finish."
         </p>
+        <h3>"Carry a swim away"</h3>
+        <p>
+          "Copy link takes a paused, unfinished swim of up to 1,000 turns to another browser, or to "
+          "a friend. Opening the link replaces the swim on that reef, and Undo brings that one "
+          "back. If either swim was helped, the link opens as helped."
+        </p>
       </div>
       <div class="wide-only"><shortcuts.Sheet commands={keys.commands}/></div>
     </div>
