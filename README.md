@@ -226,6 +226,13 @@ These are proved for every input, short of numbers so large that they overflow a
   swim so far, and it then comes back turn for turn. Saving it writes to that reef's best swim alone,
   and "My best" saves nothing. That the page gives these rules the saved score and swim is only
   tested.
+- A swim can be linked exactly when it's unfinished and has 1 to 1,000 turns. Its text has at most
+  1,030 characters, and opens on the same reef with the same turns, the same turn shown and the same
+  help. That text is refused if it's cut short. Whatever the text is, a swim that opens is within
+  those limits, and was played by the rules from its reef's start. The compiler checks that copying
+  saves nothing, and that opening can save only a kept swim. It's only tested that every arm has a
+  letter, that the checksum catches a changed letter or reef, and that the page puts the text and
+  its reef in the address and reads them from there.
 - A hint keeps the player's own turns up to the one that it goes back to, adds only waits, and knows
   whether it has gone back. That par can still be made by doing what it says is checked on every
   call, by playing its whole route by the rules.
@@ -233,8 +240,9 @@ These are proved for every input, short of numbers so large that they overflow a
   wild swims, 20 are chosen to stay, or all if there are fewer, and the one just moved on is among
   them. That the list is right, and that the others are the most recent, is only tested.
 - A hint marks the swim as helped, and no turn, pick or step back clears that. A finish that's first
-  swum while helped earns one pearl, and never becomes a best. That Undo and "My best" take that step
-  back, and that only Restart or a swim that isn't kept leads to an unhelped swim, is only tested.
+  swum while helped earns one pearl, and never becomes a best. That Undo, "My best" and links take
+  that step back is only tested. So is the rule that only Restart, a swim that isn't kept, or undoing
+  a helped link leads to an unhelped swim.
 - A best score is recorded only for a finish that was made alone. It's that swim's count of
   twitches, and goes under its own level's name. A saved score counts exactly when it's at least
   par. A finish in par or more leaves its reef with the greater of the pearls that it had and those
@@ -266,8 +274,10 @@ These are only tested:
   coming to that turn on three reefs.
 - Reading the charts, the captions, and the pearls that the page shows.
 - Reloads, two tabs, and damaged or full storage. Random runs of twitches, Wait, Hint, Undo, Restart,
-  picks, steps, Play, "My best", reloads and changes of reef are compared with a plain model, on the
-  first reef.
+  picks, steps, Play, "My best", links, reloads and changes of reef are compared with a plain model,
+  on the first reef.
+- When "Copy link" is offered, and what Undo brings back after a link. A page test's browser always
+  copies, so test/links.mjs opens the built site in browsers that refuse, at a phone's size.
 - The page. Its tests use the mouse, fingers and the keys, and read back the tally, the dial, the
   captions, what's saved and pixels of the canvas. After every event, they also check that the level
   is the one that was chosen, that the picture isn't ahead of the swim, that a hinted arm can be
@@ -278,11 +288,12 @@ A hint's time is only measured by hand. The slowest, before any twitch on The Gr
 
 Nothing checks how the notes sound, or that what's read back from the browser was earned. A score of
 par or more is believed, and so is a kept or best swim that's been edited into another that could be
-played.
+played. A link's checksum only catches accidents, so someone who works out a new one can change its
+moves or its help.
 
 ## The code
 
-All of it is in site/src, apart from the script in test/.
+All of it is in site/src, apart from the scripts in test/.
 
 | | |
 |-|-|
@@ -291,11 +302,13 @@ All of it is in site/src, apart from the script in test/.
 | atlas.stet | The charted reefs. Renaming one loses its score and its swims, and one that's redrawn must get a new name. |
 | game.stet | The game's state, and all that the player can do to it. |
 | progress.stet, bests.stet, swims.stet | What's kept in the browser: the scores, the swims behind them, and the unfinished swims. |
+| links.stet | Copying and opening links. rules/link.stet has their format, which has to go on reading the links that people have kept. |
 | draw/ | What's painted on the canvas. |
 | views/ | The markup and its styles. |
 
-The page uses Stet's look, icons, dialog, shortcuts and undo. It leaves out toasts, since the
-caption has to stay for as long as an arm is aimed, and tooltips, since a tip beside an arm's button
-would cover its neighbors, and the caption already says what it does. The timeline's slider is the
-browser's own, since range_slider has two thumbs. Its strip draws just the turns in view by itself,
-since a loop's `row_height` is for a list that runs downward.
+The page uses Stet's look, icons, dialog, shortcuts and undo, and toasts for the notices about links.
+The caption isn't a toast, since it has to stay for as long as an arm is aimed. The page leaves out
+tooltips, since a tip beside an arm's button would cover its neighbors, and the caption already says
+what it does. The timeline's slider is the browser's own, since range_slider has two thumbs. Its
+strip draws just the turns in view by itself, since a loop's `row_height` is for a list that runs
+downward.
