@@ -2,8 +2,8 @@ import json
 import test_tabs { BrowserTab, css, wait }
 import ./atlas { levels }
 import ./helpers {
-  card_pearls, copied_link, is_helped, is_offered, is_star_at, last_turn, open_game, pick, run_to_end, swim_with,
-  tally, twitch,
+  card_pearls, copied_link, is_helped, is_offered, is_star_at, last_turn, open_game, pick,
+  run_to_end, swim_with, tally, twitch,
 }
 import ./rules/attempt { Attempt }
 import ./rules/link { write_link }
