@@ -188,14 +188,18 @@ Where the owner hasn't said, the page has decided:
 
 ## What's proved, and what's tested
 
-These are proved for every input, short of numbers so large that they overflow and panic:
+The proofs are about the rules, and hold for every input, short of numbers so large that they
+overflow and panic. **How the page uses those rules is only tested:** that each button calls the
+right one, with the reef and the arm that were chosen, that the answer is what's shown, and that it's
+saved at the right time and read back from the same place. All that Undo does is only tested too.
+
+These are proved about swimming:
 
 - An arm strokes exactly when rule 1 allows it, and is tired for just the turn after.
 - Waves always die out. Whatever was twitched, a star that's left alone for one turn more than it
   has arms is at rest.
 - The combined push is the sum of the arms' pushes. A stroking arm pushes one cell along its own
-  ray, no other arm pushes, and opposite arms cancel on stars of all three sizes. That an arm is
-  drawn along that ray is only tested.
+  ray, no other arm pushes, and opposite arms cancel on stars of all three sizes.
 - A move's path is a shortest chain of neighboring cells, which stays within half a cell of the
   straight line and keeps right in a tie. The body follows it, and stops short exactly when the next
   cell is coral. Otherwise it moves by the whole push.
@@ -203,56 +207,56 @@ These are proved for every input, short of numbers so large that they overflow a
 - A swim begins at its reef's start, with all the food left and no twitches. A turn counts one
   twitch exactly when the arms would have done something else without it.
 - A morsel is caught exactly when it has drifted to within one cell of that turn's path, and it
-  stays eaten. That a current's circuit moves it one cell at a time is only tested.
+  stays eaten. That it drifts one cell at a time is only tested.
 - The star has settled exactly when it's fed, on the perch, and no arm is about to stroke.
-- A forecast has the path, stops, bumps, meals and end of the whole glide. That the page's animation
-  plays all of that glide, and no more, is only tested, and so is the numbering of its turns.
-- Whatever the handlers do, in any order, the swim has been played by the rules from the start of
-  its level's reef, and no turn follows a finish. The page takes the reef, the name and the par that
-  it shows from that same level. That the level and the arms are the ones that the player
-  chose is only tested.
-- Picking a turn changes nothing but which turn is shown, and gives the star just as it was then. A
-  move that has the arms do what they did on that turn only goes forward. Any other keeps the earlier
-  turns and drops the later ones, and a turn's twitches are those made up to it. The compiler checks
-  that the code for picking, stepping and Play can save only a kept swim. That the buttons use that
-  code, and what Undo restores, are only tested.
-- Every unfinished swim of up to 10,000 turns can be written down, and comes back from that text
-  with the same turns, the same turn shown and the same help. Whatever the text is, a swim that
-  comes back was played by the rules from its reef's start, and isn't finished. That the page writes
-  it after every move, and reads it from the same place, is only tested.
-- Whatever is saved, a best swim that comes back was played by the rules, has at most 10,000 turns,
-  and finishes in exactly the score that it's checked against. A finish is chosen as the best swim
-  exactly when it was made alone, has that score, is within the limit and has fewer turns than the
-  swim so far, and it then comes back turn for turn. Saving it writes to that reef's best swim alone,
-  and "My best" saves nothing. That the page gives these rules the saved score and swim is only
-  tested.
-- A swim can be linked exactly when it's unfinished and has 1 to 1,000 turns. Its text has at most
-  1,030 characters, and opens on the same reef with the same turns, the same turn shown and the same
-  help. That text is refused if it's cut short. Whatever the text is, a swim that opens is within
-  those limits, and was played by the rules from its reef's start. The compiler checks that copying
-  saves nothing, and that opening can save only a kept swim. It's only tested that every arm has a
-  letter, that the checksum catches a changed letter or reef, and that the page puts the text and
-  its reef in the address and reads them from there.
+- The preview of a twitch has the path, stops, bumps, meals and end of its whole glide.
+- Whatever is pressed, in any order, the swim has been played by the rules from its reef's start,
+  and no turn follows a finish.
+- Picking a turn changes nothing but which turn is shown, and gives the star just as it was then.
+  Repeating that turn's move only goes forward. Any other move keeps the earlier turns and drops the
+  later ones, whose twitches no longer count.
+
+About hints and scores:
+
 - A hint keeps the player's own turns up to the one that it goes back to, adds only waits, and knows
-  whether it has gone back. That par can still be made by doing what it says is checked on every
-  call, by playing its whole route by the rules.
-- Keeping a swim never writes to the scores, or to another charted reef's swim. Of a list of
-  wild swims, 20 are chosen to stay, or all if there are fewer, and the one just moved on is among
-  them. That the list is right, and that the others are the most recent, is only tested.
-- A hint marks the swim as helped, and no turn, pick or step back clears that. A finish that's first
-  swum while helped earns one pearl, and never becomes a best. That Undo, "My best" and links take
-  that step back is only tested. So is the rule that only Restart, a swim that isn't kept, or undoing
-  a helped link leads to an unhelped swim.
+  whether it has gone back. That doing what it says can still make par is checked on every call.
+- A hint marks the swim as helped, and no twitch, wait or change of turn clears that. A finish that's
+  first swum while helped earns one pearl, and never becomes a best. It's only tested that the swim
+  stays helped through Undo, "My best" and opening a link over it.
 - A best score is recorded only for a finish that was made alone. It's that swim's count of
-  twitches, and goes under its own level's name. A saved score counts exactly when it's at least
-  par. A finish in par or more leaves its reef with the greater of the pearls that it had and those
-  just earned. No finish lowers a reef's pearls, makes its best worse or changes another reef's.
-  That proof stops short of the browser's storage. The compiler checks that only the code for a
-  finish, a swim and the sound switch can save, but not what a finish saves. So it's only tested
-  that every finish gets saved, that saving it keeps the other scores, and that no two charted reefs
-  share a name.
-- The picture is never scaled by a zoom of zero or less. That it's drawn whenever there's room is
-  only tested.
+  twitches, and goes under its own reef's name. That no two charted reefs share a name is only
+  tested.
+- A saved score counts exactly when it's at least par. A finish in par or more leaves its reef with
+  the greater of the pearls that it had and those just earned. No finish lowers a reef's pearls,
+  makes its best worse or changes another reef's. That saving it then keeps the other scores is only
+  tested.
+
+About swims that are kept or carried:
+
+- Every unfinished swim of up to 10,000 turns comes back from what's saved of it with the same
+  turns, the same turn shown and the same help. Whatever is saved, a swim that comes back was played
+  by the rules from its reef's start, and isn't finished.
+- Keeping a swim never changes a score, a best swim or another charted reef's swim. Of the wild
+  swims, 20 stay, or all if there are fewer, and the one just moved on is among them. Finding those
+  swims, and remembering which are the most recent, is only tested.
+- A finish becomes the best swim exactly when it was made alone, has the best score, has at most
+  10,000 turns, and has fewer turns than any swim that's kept for that score. It then comes back turn
+  for turn, and saving it changes nothing else. Whatever is saved, a best swim that comes back was
+  played by the rules, has at most 10,000 turns, and finishes in exactly the best score.
+- A swim can be linked exactly when it's unfinished and has 1 to 1,000 turns. The swim's part of the
+  link, after "swim=", has at most 1,030 characters. On its own reef, it reads back with the same
+  turns, the same turn shown and the same help, and is refused if it's cut short. A link that's cut
+  before the end of "&swim" is just an ordinary address, and opens with no notice.
+- Whatever a link says, a swim that opens is within those limits, and was played by the rules from
+  its reef's start. It's only tested that every arm can be written in a link, that the whole link
+  fits in 2,000 characters, and that a changed letter or reef is refused.
+- The page saves nothing but finishes, swims and the sound switch. "Copy link" and "My best" save
+  nothing. Going to another turn, or putting a link's swim on the timeline, can save only unfinished
+  swims. That opening a link leaves the other charted reefs' swims alone is only tested.
+
+And about the picture:
+
+- It's never scaled by a zoom of zero or less. That it's drawn whenever there's room is only tested.
 
 These are only tested:
 
