@@ -1,10 +1,12 @@
 // Serves the built site and drives Chromium, for the scripts beside this file.
+import assert from "node:assert/strict";
 import { spawn } from "node:child_process";
 import { once } from "node:events";
 import { existsSync, mkdtempSync, readFileSync, rmSync } from "node:fs";
 import { createServer } from "node:http";
 import { tmpdir } from "node:os";
 import { extname, join } from "node:path";
+import { setTimeout as sleep } from "node:timers/promises";
 
 const content_types = { ".html": "text/html", ".js": "text/javascript", ".css": "text/css" };
 
@@ -68,4 +70,51 @@ export async function with_site(use) {
     server.close();
     rmSync(profile, { recursive: true, force: true, maxRetries: 10 });
   }
+}
+
+// Opens a blank tab in a browser of its own, which is a phone's if the window is upright.
+export async function open_browser({ send }, width, height) {
+  const { browserContextId } = await send("Target.createBrowserContext");
+  const { targetId } = await send("Target.createTarget", { url: "about:blank", browserContextId });
+  const { sessionId } = await send("Target.attachToTarget", { targetId, flatten: true });
+  const call = (method, params) => send(method, params, sessionId);
+  const resize = (width, height) => call("Emulation.setDeviceMetricsOverride", {
+    width, height, deviceScaleFactor: 1, mobile: width < height,
+  });
+
+  for (const domain of ["Runtime", "Log", "Page"]) await call(`${domain}.enable`);
+  await resize(width, height);
+
+  // Runs `look` in the page until it gives something.
+  async function until(look, ...args) {
+    const expression = `(${look})(...${JSON.stringify(args)})`;
+    const question = { expression, awaitPromise: true, returnByValue: true };
+    for (const deadline = Date.now() + 60_000; Date.now() < deadline; await sleep(100)) {
+      const { result } = await call("Runtime.evaluate", question);
+      if (result.value) return result.value;
+    }
+
+    assert.fail(`the page never gave ${expression}`.slice(0, 1000));
+  }
+
+  const middle_of = selector => until(selector => {
+    const box = document.querySelector(`${selector}:not([aria-disabled=true])`)
+      ?.getBoundingClientRect();
+    return box && { x: box.x + box.width / 2, y: box.y + box.height / 2 };
+  }, selector);
+
+  async function click(selector) {
+    const at = await middle_of(selector);
+    for (const type of ["mousePressed", "mouseReleased"]) {
+      await call("Input.dispatchMouseEvent", { type, ...at, button: "left", clickCount: 1 });
+    }
+  }
+
+  // The twitches, the par, the food and the turn.
+  const shows = tally => until(tally => {
+    return [...document.querySelectorAll(".tally dd")].map(dd => dd.innerText).join(" ") === tally;
+  }, tally);
+
+  const close = () => send("Target.disposeBrowserContext", { browserContextId });
+  return { browserContextId, call, resize, until, middle_of, click, shows, close };
 }
