@@ -1,0 +1,73 @@
+#!/usr/bin/env node
+// Restarts Chromium's graphics under the built site, which wipes its canvases. This looks only at
+// screenshots, since Chromium takes a canvas off the GPU once its pixels have been read.
+import assert from "node:assert/strict";
+import { setTimeout as sleep } from "node:timers/promises";
+import { open_browser, with_site } from "./chromium.mjs";
+
+// This runs in the page, and gives the average color of each small square of the stage.
+async function squares_of(png) {
+  const bytes = Uint8Array.from(atob(png), letter => letter.charCodeAt(0));
+  const { x, y, width, height } = document.querySelector(".stage").getBoundingClientRect();
+  const picture = await createImageBitmap(new Blob([bytes]), x, y, width, height);
+  const pen = new OffscreenCanvas(width, height).getContext("2d", { willReadFrequently: true });
+  pen.drawImage(picture, 0, 0);
+
+  const side = 8, colors = [];
+  for (let top = 0; top + side <= height; top += side) {
+    for (let left = 0; left + side <= width; left += side) {
+      const sums = [0, 0, 0, 0];
+      pen.getImageData(left, top, side, side).data.forEach((value, i) => sums[i % 4] += value);
+      colors.push(sums.map(sum => sum / side ** 2));
+    }
+  }
+
+  return colors;
+}
+
+async function look(tab) {
+  const { data } = await tab.call("Page.captureScreenshot");
+  return tab.until(squares_of, data);
+}
+
+// Edges come out a little different once Chromium has given up on the GPU.
+function expect_same(seen, wanted, what) {
+  assert.equal(seen.length, wanted.length);
+  const wrong = seen.filter((color, i) => color.some((it, j) => Math.abs(it - wanted[i][j]) > 16));
+  assert.equal(wrong.length, 0, `${what}: ${wrong.length} of ${seen.length} squares are wrong`);
+  console.log(`${what}: the picture is whole`);
+}
+
+// With reduced motion nothing sways, so a paused star's picture is always the same.
+async function open(chromium, url) {
+  const tab = await open_browser(chromium, 1280, 800);
+  const features = [{ name: "prefers-reduced-motion", value: "reduce" }];
+  await tab.call("Emulation.setEmulatedMedia", { features });
+  await tab.call("Page.navigate", { url });
+  return tab;
+}
+
+await with_site(async (chromium, origin) => {
+  const tab = await open(chromium, `${origin}/?reef=4`);
+  await tab.click("#arm-6");
+  await tab.until(() => document.querySelector("#turn-9"));
+  await tab.click("#turn-6");
+  await tab.shows("1 2 0/2 6");
+  await sleep(1000);
+  const before = await look(tab);
+  assert.ok(before.some(([r, g, b]) => r < 40 && g > 90 && b > 110), "there's no water");
+  assert.ok(before.some(([r, g, b]) => r > 140 && g < 90 && b > 90), "there's no coral");
+
+  for (const what of ["a reset", "a second reset"]) {
+    await chromium.send("Browser.crashGpuProcess");
+    await sleep(2000);
+    expect_same(await look(tab), before, what);
+    await tab.shows("1 2 0/2 6");
+    await tab.until(() => document.querySelector(".slider input").max === "9");
+  }
+
+  await tab.click("#arm-8");
+  await tab.shows("2 2 2/2 13");
+  await tab.until(() => document.querySelectorAll(".finish .won").length === 3);
+  assert.deepEqual(chromium.errors, []);
+});
