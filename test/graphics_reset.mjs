@@ -34,8 +34,8 @@ async function look(tab) {
 function expect_same(seen, wanted, what) {
   assert.equal(seen.length, wanted.length);
   const wrong = seen.filter((color, i) => color.some((it, j) => Math.abs(it - wanted[i][j]) > 16));
-  assert.equal(wrong.length, 0, `${what}: ${wrong.length} of ${seen.length} squares are wrong`);
-  console.log(`${what}: the picture is whole`);
+  console.log(`${what}: ${wrong.length} of ${seen.length} squares are wrong`);
+  if (wrong.length > 0) process.exitCode = 1;
 }
 
 // With reduced motion nothing sways, so a paused star's picture is always the same.
@@ -71,3 +71,44 @@ await with_site(async (chromium, origin) => {
   await tab.until(() => document.querySelectorAll(".finish .won").length === 3);
   assert.deepEqual(chromium.errors, []);
 });
+
+// Whatever the page is doing around a reset, it has to end up showing just what a reload would.
+const doings = {
+  async reset(_, chromium) { await chromium.send("Browser.crashGpuProcess"); },
+  async pause() { await sleep(300); },
+  async resize(tab) { await tab.resize(390, 800); },
+  async "no room"(tab) { await tab.resize(300, 200); },
+  async wait(tab) { await tab.click("#wait"); },
+  async "another reef"(tab) {
+    await tab.click("[aria-label=Reefs]");
+    await tab.click("#reef-7");
+  },
+};
+
+const runs = [
+  ["reset", "resize"],
+  ["reset", "another reef"],
+  ["wait", "reset", "pause", "reset"],
+  ["no room", "reset", "pause", "resize"],
+  ["resize", "another reef", "pause", "reset", "wait"],
+];
+
+// Chromium gives up on the GPU after a few resets, so each run starts it afresh.
+for (const run of runs) {
+  await with_site(async (chromium, origin) => {
+    const tab = await open(chromium, `${origin}/?reef=4`);
+    await tab.middle_of("#wait");
+    await sleep(1000);
+    for (const doing of run) await doings[doing](tab, chromium);
+    await tab.call("Input.dispatchMouseEvent", { type: "mouseMoved", x: 0, y: 0 });
+    await sleep(2000);
+    const seen = await look(tab);
+
+    await tab.call("Page.reload");
+    await sleep(1000);
+    await tab.middle_of("#wait");
+    await sleep(1000);
+    expect_same(seen, await look(tab), run.join(", "));
+    assert.deepEqual(chromium.errors, []);
+  });
+}

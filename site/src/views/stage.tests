@@ -200,11 +200,16 @@ fn swim_on(level: Int, turn: Int, arm: Int? = none) -> Swim {
   voyage.now()
 }
 
-// Expects the water, the star, the shell and just the morsels that are left, each in its place.
+// Expects water, coral, the star, the shell and just the morsels that are left, each in its place.
 fn expect_picture(tab: BrowserTab, level: Int, swim: Swim, morsels: Int) {
   (perch, food) = (levels[level].reef.perch, levels[level].reef.food)
   water = color(tab, "#backdrop", middle(swim.at), level: level)
   expect water.g > water.r + 20
+  var shore = swim.at
+  while levels[level].reef.water.has(shore) { shore = shore.step(:east) }
+
+  coral = color(tab, "#backdrop", middle(shore), level: level)
+  expect coral.a == 255 and coral.r > coral.g
   expect is_star_at(tab, swim.at, level: level)
   expect color(tab, "#scene", middle(perch) + Point { y: -0.4 }, level: level)
     == TestColor { r: 244, g: 241, b: 250, a: 255 }
