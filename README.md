@@ -75,9 +75,11 @@ Where the spec is silent, the page has decided:
 - A link opens exactly the turns that were copied, and never a swim that the rules couldn't play.
 - Copying or opening a link, even a damaged one, changes no score, no best swim, and no swim on any
   other charted reef.
-- Whenever the window has room for the reef, the picture has the star, the perch and the food that's
-  left, however the page was opened or resized. A window with no room, such as 300 by 200, isn't an
-  error, and the picture is back as soon as there's room.
+- Whenever the window has room for the reef, the picture has its water and coral, the star, the perch
+  and the food that's left, however the page was opened or resized. A window with no room, such as
+  300 by 200, isn't an error, and the picture is back as soon as there's room.
+- If the browser restarts its graphics, the whole picture is back within two seconds, with nothing
+  pressed and the swim unchanged.
 
 ### The timeline
 
@@ -274,6 +276,8 @@ These are only tested:
   and without room. A page test's first frame comes later than a player's, so test/first_load.mjs
   also opens the built site in Chromium on its own clock, and looks for the star, the shell, food and
   any error in the console.
+- That the picture is back after a graphics reset. test/graphics_reset.mjs restarts Chromium's
+  graphics among resizes, moves and changes of reef, and compares screenshots two seconds later.
 - That a hint's arm is marked exactly while the star is paused on its turn, along random ways of
   coming to that turn on three reefs.
 - Reading the charts, the captions, and the pearls that the page shows.

@@ -85,8 +85,11 @@ fn lose_pointer(event: PointerEvent) {
 }
 
 pub view Stage() {
+  // A browser that has restarted its graphics hands each canvas back blank.
+  var times_wiped = 0
+
   task paint_backdrop {
-    restart on @reef, @size
+    restart on @reef, @size, @times_wiped
 
     await next_draw()
     canvas = document.element("canvas#backdrop")
@@ -96,7 +99,11 @@ pub view Stage() {
   }
 
   <div class="stage" on.mount={follow_size(element)}>
-    <canvas id="backdrop" aria-hidden="true"></canvas>
+    <canvas
+      id="backdrop"
+      aria-hidden="true"
+      on.mount={element.on_contextrestored(_ => @times_wiped += 1)}
+    ></canvas>
     <canvas
       id="scene"
       role="img"
