@@ -152,3 +152,23 @@ test "on a phone, a finger reaches any of 10,000 turns" {
   tab.tap(css("#turn-{near + 13}"))
   expect tally(tab).ends_with(" {near + 13}") and last_turn(tab) == 10_000
 }
+
+test "on the slider, down goes back and up goes forward, and elsewhere down still waits" {
+  set_time_limit(120s)
+  tab = open_game(address: "/?reef=4", width: 1280, height: 800)
+  swim_with(tab, [6])
+  pick(tab, 4)
+  tab.focus("Turn shown")
+  tab.hover(css("#arm-0"))
+  for (key, turn) in [
+    ("down", 3), ("up", 4), ("up", 5), ("home", 0), ("down", 0), ("up", 1), ("end", 9), ("up", 9),
+  ] {
+    tab.press(key)
+    expect tally(tab).ends_with(" {turn}") and last_turn(tab) == 9
+    expect tab.texts(css(".strip .twitch")) == ["0"]
+    expect tab.name_of(css("#turn-0")) == "Turn 0, twitch of Arm 7"
+  }
+
+  tab.press_in(css("#arm-0"), "down")
+  expect tally(tab).ends_with(" 10") and last_turn(tab) == 10
+}
