@@ -1,4 +1,5 @@
 import json
+import random
 import test_tabs { BrowserTab, css, wait }
 import ../helpers {
   card_pearls, dial, is_offered, is_star_at, last_turn, open_game, pick, run_to_end, swim_with,
@@ -171,4 +172,22 @@ test "on the slider, down goes back and up goes forward, and elsewhere down stil
 
   tab.press_in(css("#arm-0"), "down")
   expect tally(tab).ends_with(" 10") and last_turn(tab) == 10
+}
+
+test "whichever arm is aimed, an arrow key on the slider only goes to the next turn that way" {
+  set_time_limit(120s)
+  var rng = random.new(each(1..=3))
+  played: List<Int?> = [3, none, none, 9, none]
+  tab = open_with(played)
+  tab.focus("Turn shown")
+  var turn = played.size
+  for _ in 0..30 {
+    (key, step) = [("left", -1), ("down", -1), ("right", 1), ("up", 1)][rng.below(4)]
+    tab.hover(css("#arm-{rng.below(12)}"))
+    tab.press(if rng.chance(0.2) { "shift+{key}" } else { key })
+    turn = (turn + step).clamp(0, played.size)
+    kept = json.try_decode<Logbook>(tab.stored(:local, "swim/First Stroke") else "")
+    expect kept?.moves == played and last_turn(tab) == played.size and not is_offered(tab, "Undo")
+    expect tally(tab).ends_with(" {turn}") and tab.is_focused("Turn shown")
+  }
 }
