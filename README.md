@@ -68,7 +68,7 @@ Where the spec is silent, the page has decided:
 - A helped swim never earns more than one pearl, whatever is pressed or reloaded along the way.
 - Nothing that's done on the page lowers the pearls that any reef has earned.
 - Any turn that's picked is exactly as it was when it was played. Picking, stepping and Play never
-  change the timeline, a score or a best swim.
+  change the timeline, a score or a best swim. Nor does any arrow key on the slider.
 - A best swim that's offered is played by the rules, and finishes in exactly the best score.
 - Hint goes back no further than par needs, and doing what it says finishes in par.
 - An arm that a hint marks can be twitched at that moment.
@@ -87,6 +87,7 @@ Where the spec is silent, the page has decided:
   through them, twitches included, until it's paused or they end.
 - A twitch or a wait, even within a glide, just moves forward if it repeats what was played on that
   turn. Any other drops the later turns, and dropped twitches don't count.
+- While the slider has the focus, ← and ↓ go back a turn, and → and ↑ go forward.
 - Picking, stepping and Play aren't steps for Undo. Undo restores the whole timeline, and the turn
   that was shown, from before the step that it takes back.
 - Going back from a finish hides its card. Coming forward to it shows the same card, and earns
@@ -280,6 +281,7 @@ These are only tested:
   graphics among resizes, moves and changes of reef, and compares screenshots two seconds later.
 - That a hint's arm is marked exactly while the star is paused on its turn, along random ways of
   coming to that turn on three reefs.
+- That random arrow keys on the slider change only the turn that's shown, whichever arm is aimed.
 - Reading the charts, the captions, and the pearls that the page shows.
 - Reloads, two tabs, and damaged or full storage. Random runs of twitches, Wait, Hint, Undo, Restart,
   picks, steps, Play, "My best", links, reloads and changes of reef are compared with a plain model,

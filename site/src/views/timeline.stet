@@ -126,7 +126,8 @@ view Slider() {
       max={@last_turn}
       value={@shown}
       on.input={game.pick(value)}
-      on.keydown={if event.key is "ArrowLeft" | "ArrowRight" { event.stop_propagation() }}
+      // The browser moves a slider by all four arrows, so none of them is a shortcut here.
+      on.keydown={if event.key.starts_with("Arrow") { event.stop_propagation() }}
     />
   </div>
 }
