@@ -98,3 +98,32 @@ pub fn copied_link(tab: BrowserTab) -> Text {
   (_, some(query)) = link.cut_text("/?") else panic("the link has no query")
   "/?{query}"
 }
+
+// Where a target's middle is in the window.
+pub fn middle_of(tab: BrowserTab, target: Str) -> Point {
+  box = tab.bounding_box(target)
+  Point { x: box.x + box.width / 2.0, y: box.y + box.height / 2.0 }
+}
+
+// Clicks or taps whatever is at this place in the window.
+pub fn click_at(tab: BrowserTab, place: Point, is_finger: Bool = false) {
+  frame = css(if tab.count(css("dialog")) > 0 { "dialog" } else { "html" })
+  box = tab.bounding_box(frame)
+  if is_finger {
+    tab.finger_down(frame, place.x - box.x, place.y - box.y)
+    tab.finger_up()
+  } else {
+    tab.point_at(frame, place.x - box.x, place.y - box.y)
+    tab.pointer_down()
+    tab.pointer_up()
+  }
+}
+
+// Gives the place that was clicked.
+pub fn click_twice(tab: BrowserTab, target: Str) -> Point {
+  place = middle_of(tab, target)
+  click_at(tab, place)
+  wait(150ms)
+  click_at(tab, place)
+  place
+}
