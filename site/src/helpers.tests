@@ -127,3 +127,7 @@ pub fn click_twice(tab: BrowserTab, target: Str) -> Point {
   click_at(tab, place)
   place
 }
+
+pub fn all_saved(tab: BrowserTab) -> List<(Text, Text?)> {
+  tab.stored_keys(:local).sorted().map(key => (key, tab.stored(:local, key)))
+}

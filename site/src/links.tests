@@ -2,8 +2,8 @@ import json
 import test_tabs { BrowserTab, css, wait }
 import ./atlas { levels }
 import ./helpers {
-  card_pearls, copied_link, is_helped, is_offered, is_star_at, last_turn, open_game, pick,
-  run_to_end, swim_with, tally, twitch,
+  all_saved, card_pearls, copied_link, is_helped, is_offered, is_star_at, last_turn, open_game,
+  pick, run_to_end, swim_with, tally, twitch,
 }
 import ./rules/attempt { Attempt }
 import ./rules/link { write_link }
@@ -40,10 +40,6 @@ fn copy_from(tab: BrowserTab) -> Text {
   tab.click("Copy link")
   expect tab.is_visible("Link copied.")
   copied_link(tab)
-}
-
-fn all_saved(tab: BrowserTab) -> List<(Text, Text?)> {
-  tab.stored_keys(:local).sorted().map(key => (key, tab.stored(:local, key)))
 }
 
 test "a link opens paused on its turn, is kept at once, and a reload doesn't open it again" {
