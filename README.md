@@ -72,6 +72,7 @@ Where the spec is silent, the page has decided:
 - A best swim that's offered is played by the rules, and finishes in exactly the best score.
 - Hint goes back no further than par needs, and doing what it says finishes in par.
 - An arm that a hint marks can be twitched at that moment.
+- Choosing a reef, by one click or two, changes no kept swim.
 - A link opens exactly the turns that were copied, and never a swim that the rules couldn't play.
 - Copying or opening a link, even a damaged one, changes no score, no best swim, and no swim on any
   other charted reef.
@@ -80,6 +81,17 @@ Where the spec is silent, the page has decided:
   300 by 200, isn't an error, and the picture is back as soon as there's room.
 - If the browser restarts its graphics, the whole picture is back within two seconds, with nothing
   pressed and the swim unchanged.
+
+### Double clicks
+
+- After a click or a tap on "Next reef" or "Swim again", or one that closes a dialog, a second at the
+  same place **within half a second** does nothing. Keys, and quick clicks on anything else, all
+  count.
+
+Where the owner hasn't said, the page has decided:
+
+- The same place is anywhere within 20 pixels.
+- The half second starts once the page has done what the first click asked, such as growing a reef.
 
 ### The timeline
 
@@ -282,6 +294,8 @@ These are only tested:
 - That a hint's arm is marked exactly while the star is paused on its turn, along random ways of
   coming to that turn on three reefs.
 - That random arrow keys on the slider change only the turn that's shown, whichever arm is aimed.
+- That a second click or tap does nothing once a card or a dialog has gone, in three windows.
+  test/double_click.mjs also tries it in the built site, without waiting for the page in between.
 - Reading the charts, the captions, and the pearls that the page shows.
 - Reloads, two tabs, and damaged or full storage. Random runs of twitches, Wait, Hint, Undo, Restart,
   picks, steps, Play, "My best", links, reloads and changes of reef are compared with a plain model,

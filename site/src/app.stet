@@ -15,6 +15,7 @@ import ./views/help { Help }
 import ./views/link_dialog { LinkDialog }
 import ./views/panel { Brief, Caption, Tally }
 import ./views/reef_list { ReefList }
+import ./views/shield { Shield }
 import ./views/stage { Stage }
 import ./views/timeline { Timeline }
 
@@ -25,6 +26,13 @@ var shows_reefs = false
 var shows_help = false
 
 task open_link { links.open_from_address() }
+
+fn close_dialog() {
+  @shows_reefs = false
+  @shows_help = false
+  links.dismiss()
+  shield.raise()
+}
 
 view Page() {
   <main
@@ -58,10 +66,11 @@ view Page() {
     <Tally/>
     <Dial/>
     <Controls/>
-    if @shows_reefs { <ReefList on.close={@shows_reefs = false}/> }
-    if @shows_help { <Help on.close={@shows_help = false}/> }
-    if links.refused is some(link) { <LinkDialog link={link} on.close={links.dismiss()}/> }
+    if @shows_reefs { <ReefList on.close={close_dialog()}/> }
+    if @shows_help { <Help on.close={close_dialog()}/> }
+    if links.refused is some(link) { <LinkDialog link={link} on.close={close_dialog()}/> }
     <toasts.ToastList/>
+    <Shield/>
   </main>
 }
 

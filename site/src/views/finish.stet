@@ -2,6 +2,7 @@
 import ../game
 import ../progress
 import ./pearls { Pearls }
+import ./shield
 
 pub view Finish() {
   (twitches, par) = (game.swim.twitches, game.level.par())
@@ -21,12 +22,20 @@ pub view Finish() {
       }
     </div>
     <div class="row">
-      <button on.click={game.start_over()}>"Swim again"</button>
+      <button
+        on.click={
+          game.start_over()
+          shield.raise()
+        }
+      >"Swim again"</button>
       // Someone who's working the timeline keeps the focus there.
       <button
         class="primary"
         autofocus={not game.is_browsing}
-        on.click={game.open(game.spot.next())}
+        on.click={
+          game.open(game.spot.next())
+          shield.raise()
+        }
       >
         "Next reef"
       </button>

@@ -1,0 +1,1 @@
+.shield { position: fixed; z-index: 3; aspect-ratio: 1; border-radius: 50% }
