@@ -131,3 +131,8 @@ pub fn click_twice(tab: BrowserTab, target: Str) -> Point {
 pub fn all_saved(tab: BrowserTab) -> List<(Text, Text?)> {
   tab.stored_keys(:local).sorted().map(key => (key, tab.stored(:local, key)))
 }
+
+// The notice that a link has taken the place of a swim.
+pub fn says_replaced(tab: BrowserTab) -> Bool {
+  tab.count(css(".toast"), showing: "The link replaced your swim") == 1
+}

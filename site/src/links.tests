@@ -3,7 +3,7 @@ import test_tabs { BrowserTab, css, wait }
 import ./atlas { levels }
 import ./helpers {
   all_saved, card_pearls, copied_link, is_helped, is_offered, is_star_at, last_turn, open_game,
-  pick, run_to_end, swim_with, tally, twitch,
+  pick, run_to_end, says_replaced, swim_with, tally, twitch,
 }
 import ./rules/attempt { Attempt }
 import ./rules/link { write_link }
@@ -256,4 +256,33 @@ test "copying leaves a hint's mark, and the link carries the help but not the ma
   second = open_game(address: copy_from(first), browser: "second")
   expect first.count(css(".hinted")) == 1 and second.count(css(".hinted")) == 0
   expect tally(second) == "1 2 1/3 4" and is_helped(second)
+}
+
+test "a link that replaces a swim says so, until Undo brings that swim back" {
+  set_time_limit(120s)
+  tab = open_own_swim_on_pillar()
+  tab.resize(1280, 800)
+  tab.set_frame_rate(1)
+  tab.visit(pillar_link())
+  wait(1m)
+  expect tally(tab) == "1 2 0/2 6" and says_replaced(tab)
+  expect tab.has_text(css(".toast"), "Undo brings yours back, until you reload or leave the reef.")
+  tab.click("Undo")
+  wait(1s)
+  expect tally(tab) == "1 2 1/2 2" and not says_replaced(tab)
+}
+
+test "a link gets no notice where there's no swim, or one with no turns or the link's own" {
+  set_time_limit(120s)
+  own = each("none", "only a hint", "the same turns")
+  tab = open_game(address: "/?reef=4")
+  if own == "only a hint" {
+    tab.click("Hint")
+    expect last_turn(tab) == 0 and is_helped(tab)
+  }
+
+  if own == "the same turns" { swim_with(tab, [6]) }
+  tab.visit(pillar_link())
+  wait(1s)
+  expect tally(tab) == "1 2 0/2 6" and tab.count(css(".toast")) == 0
 }
