@@ -55,5 +55,19 @@ await with_site(async (chromium, origin) => {
   const longest = `${origin}/?reef=16&swim=1000-helped-${"rzzzzzzzzzzzzzzzzzzz".repeat(50)}-da4a4c38`;
   assert.equal(await copy_by_hand(await open(chromium, longest, "denied")), longest);
   console.log(`a link of ${longest.length} characters was opened, and shown again`);
+
+  // Undo reaches the swim that a link replaced, even from further away than it otherwise goes.
+  const tab = await open(chromium, `${origin}/?reef=16`);
+  await tab.click("#wait");
+  await tab.until(() => document.querySelector("#turn-1"));
+  await tab.call("Page.navigate", { url: longest });
+  await tab.until(() => document.body.innerText.includes("The link replaced your swim"));
+  await tab.until(() => {
+    const [wait, , undo] = document.querySelectorAll(".controls button");
+    for (const button of [wait, undo]) for (let i = 0; i < 1001; i++) button.click();
+    return true;
+  });
+  await tab.until(() => document.querySelector(".slider input").max === "1");
+  console.log("a replaced swim came back after 1,001 other steps");
   assert.deepEqual(chromium.errors, []);
 });

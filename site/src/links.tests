@@ -2,8 +2,8 @@ import json
 import test_tabs { BrowserTab, css, wait }
 import ./atlas { levels }
 import ./helpers {
-  all_saved, card_pearls, copied_link, is_helped, is_offered, is_star_at, last_turn, open_game,
-  pick, run_to_end, says_replaced, swim_with, tally, twitch,
+  all_saved, card_pearls, choose_reef, click_twice, copied_link, is_helped, is_offered, is_star_at,
+  last_turn, open_game, pick, run_to_end, says_replaced, swim_with, tally, twitch,
 }
 import ./rules/attempt { Attempt }
 import ./rules/link { write_link }
@@ -285,4 +285,61 @@ test "a link gets no notice where there's no swim, or one with no turns or the l
   tab.visit(pillar_link())
   wait(1s)
   expect tally(tab) == "1 2 0/2 6" and tab.count(css(".toast")) == 0
+}
+
+test "the notice outlasts all but its dismissal, the swim's return, a reload and another reef" {
+  set_time_limit(120s)
+  ending = each("Dismiss", "OK", "swum again", "reload", "another reef")
+  tab = open_own_swim_on_pillar()
+  tab.visit(pillar_link())
+  for button in ["Wait", "Undo", "Copy link", "Restart"] { tab.click(button) }
+  choose_reef(tab, 4)
+  wait(6s)
+  expect says_replaced(tab)
+  match ending {
+    "swum again" => swim_with(tab, [0])
+    "reload" => tab.reload()
+    "another reef" => for number in [2, 4] { choose_reef(tab, number) }
+    else => {
+      // The notice is over the water, which a second click mustn't reach.
+      _ = click_twice(tab, ending)
+      expect tally(tab) == "0 2 0/2 0"
+      for _ in 0..2 { tab.press("z") }
+      expect tally(tab) == "1 2 1/2 2"
+    }
+  }
+
+  wait(1s)
+  expect not says_replaced(tab)
+}
+
+test "the notice is in view and clear of Undo, in any window" {
+  set_time_limit(120s)
+  tab = open_own_swim_on_pillar()
+  tab.visit(pillar_link())
+  for (width, height) in [
+    (1280, 800), (800, 390), (568, 320), (344, 568), (768, 1024), (390, 800),
+  ] {
+    tab.resize(width, height)
+    wait(500ms)
+    tab.hover("Undo")
+    notice = tab.bounding_box(css(".toast"))
+    expect not notice.overlaps(tab.bounding_box("Undo"))
+    expect notice.x >= 0.0 and notice.x + notice.width <= F64(width)
+  }
+
+  tab.tap("Undo")
+  expect tally(tab) == "1 2 1/2 2"
+}
+
+test "a double click that dismisses the notice over Reefs chooses no reef" {
+  set_time_limit(120s)
+  tab = open_own_swim_on_pillar()
+  tab.resize(390, 800)
+  tab.visit(pillar_link())
+  tab.click("Reefs")
+  wait(500ms)
+  expect tab.bounding_box("OK").overlaps(tab.bounding_box(css("#reef-2")))
+  _ = click_twice(tab, "OK")
+  expect not says_replaced(tab) and tab.count(css("dialog")) == 1 and tab.address() == "/?reef=4"
 }

@@ -5,7 +5,8 @@ import random
 import test_tabs { BrowserTab, css, wait }
 import ./atlas { levels }
 import ./helpers {
-  choose_reef, copied_link, is_helped, is_offered, last_turn, open_game, run_to_end, tally, twitch,
+  choose_reef, copied_link, is_helped, is_offered, last_turn, open_game, run_to_end, says_replaced,
+  tally, twitch,
 }
 import ./rules/hint { Hint }
 import ./rules/swim { Swim }
@@ -49,7 +50,8 @@ fn Moment.card(self) -> Int {
   if @shown == @moves.size { @earned } else { 0 }
 }
 
-// `replaced` is what a reload brings back while the best swim is being watched.
+// `replaced` is what a reload brings back while the best swim is being watched. `warned_of` has the
+// turns of a swim that a link has replaced, for as long as the page has to say so.
 data Model {
   now: Moment = Moment {},
   past: List<Moment> = [],
@@ -57,6 +59,7 @@ data Model {
   best: Moment? = none,
   replaced: Moment? = none,
   copied: Moment? = none,
+  warned_of: List<Int?>? = none,
 }
 
 fn Model.can_restart(self) -> Bool { @now.moves.size > 0 or @now.is_helped }
@@ -113,6 +116,7 @@ fn Model.step(edit self, step: Step) {
     :reload | :look_away | :open_cut_link => {
       @past = []
       @now = @kept()
+      @warned_of = none
     }
     :back => @now.shown = max(@now.shown - 1, 0)
     :forward => @now.shown = min(@now.shown + 1, @now.moves.size)
@@ -130,9 +134,11 @@ fn Model.step(edit self, step: Step) {
       @now = Moment { ..copied, is_helped: copied.is_helped or own.is_helped }
       @past = if @now == own { [] } else { [own] }
       @replaced = none
+      @warned_of = if own.moves.is_empty() { none } else { own.moves }
     }
   }
 
+  if @warned_of == @now.moves { @warned_of = none }
   if step is not :best and @now.moves != timeline { @replaced = none }
 }
 
@@ -195,6 +201,19 @@ test "the page agrees with the model when links are copied and opened too" {
   compare_with_model(opening + List.filled_by(30, _ => choices[rng.below(choices.size)]))
 }
 
+test "the page agrees with the model about the notice, whatever follows a link that replaces a swim" {
+  set_time_limit(300s)
+  var rng = random.new(each(1..=3))
+  choices = List.filled(5, Step.undo) + Step.all
+  var steps: List<Step> = [:wrong_arm, :copy_link]
+  for _ in 0..3 {
+    steps.extend([:restart, :wait, :open_link])
+    steps.extend(List.filled_by(5, _ => choices[rng.below(choices.size)]))
+  }
+
+  compare_with_model(steps)
+}
+
 fn compare_with_model(steps: [Step]) {
   var model = Model {}
   tab = open_game(address: "/?reef=1")
@@ -211,6 +230,7 @@ fn compare_with_model(steps: [Step]) {
     expect is_offered(tab, "Hint") == model.can_hint()
     expect is_offered(tab, "My best") == (model.best is not none)
     expect is_offered(tab, "Copy link") == model.can_copy()
+    expect says_replaced(tab) == (model.warned_of is not none)
     expect tab.count(css(".finish .won")) == model.now.card()
     if model.now.card() > 0 or step is :reload {
       tab.click("Reefs")
