@@ -38,7 +38,8 @@ It's written in Stet, whose pages are experimental, and has been tried only in C
 - The browser keeps your pearls, and each reef's unfinished swim. That comes back paused after a
   reload or a look at another reef, and **Glide** carries on.
 - **Copy link** carries an unfinished swim to another browser, or to a friend. Opening the link
-  takes the place of the swim on that reef, and Undo brings that one back.
+  takes the place of the swim on that reef, and Undo brings that one back, until you reload or leave
+  the reef.
 
 ## The rules
 
@@ -91,6 +92,7 @@ Where the spec is silent, the page has decided:
 Where the owner hasn't said, the page has decided:
 
 - The same place is anywhere within 20 pixels.
+- Dismissing the notice of a replaced swim counts as closing a dialog, since it lies over the water.
 - The half second starts once the page has done what the first click asked, such as growing a reef.
 
 ### The timeline
@@ -184,6 +186,10 @@ Where the owner hasn't said, the page has decided:
 - A link opens its reef with the whole timeline, paused on the turn that was shown, with no arm
   marked. It's then a swim like any other. It takes the place of any swim on that reef, and Undo
   brings that one back.
+- If the swim that it replaces has at least one turn, and other turns than the link's, a notice says
+  so, and that Undo brings it back until a reload or a change of reef. The notice never covers Undo.
+  It stays until it's dismissed, that swim is back, the page is reloaded or the reef is left. Other
+  links that open get no notice.
 - If a link's swim is cut short, breaks those limits, or couldn't have been played on its reef, the
   page says that it couldn't read the link, and opens as it would with no swim in the address.
 
@@ -196,6 +202,8 @@ Where the owner hasn't said, the page has decided:
 - Opening a link is a move, so its swim is kept at once, and a wild one takes one of the 20 places.
   It's a step for Undo unless the very same swim was there. On a reef with no swim, Undo leads to
   turn 0.
+- A replaced swim is back once the star is paused with that swim's turns on the timeline, by Undo or
+  by swimming them again. Until then Undo reaches it, even from more than 1,000 steps on.
 - Once a link has been read or refused, its swim leaves the address. So a reload keeps what's been
   played since, and as always has nothing to undo.
 - A link has a checksum, so one with a changed letter or another reef's number is refused too. The
@@ -300,8 +308,9 @@ These are only tested:
 - Reloads, two tabs, and damaged or full storage. Random runs of twitches, Wait, Hint, Undo, Restart,
   picks, steps, Play, "My best", links, reloads and changes of reef are compared with a plain model,
   on the first reef.
-- When "Copy link" is offered, and what Undo brings back after a link. A page test's browser always
-  copies, so test/links.mjs opens the built site in browsers that refuse, at a phone's size.
+- When "Copy link" is offered, what Undo brings back after a link, and when the notice of a replaced
+  swim shows, which the plain model follows too. A page test's browser always copies, so
+  test/links.mjs opens the built site in browsers that refuse, at a phone's size.
 - The page. Its tests use the mouse, fingers and the keys, and read back the tally, the dial, the
   captions, what's saved and pixels of the canvas. After every event, they also check that the level
   is the one that was chosen, that the picture isn't ahead of the swim, that a hinted arm can be

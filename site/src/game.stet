@@ -50,12 +50,23 @@ var history = History<Attempt>.new()
 // Whether Hint has been pressed since the reef was opened.
 var has_seen_hint = false
 
+// The player's own swim, from when a link takes its place until they have it back or leave the
+// reef.
+var replaced: Attempt? = none
+pub live has_replaced_swim = @replaced is not none
+
+task notice_swim_is_back {
+  run while @motion == :paused and @replaced?.voyage.moves == @voyage.moves
+
+  @replaced = none
+}
+
 pub live swim = @attempt.swim()
 pub live is_won = @attempt.shows_finish()
 pub live has_later_turns = @swim.turn < @voyage.moves.size
 pub live can_glide = @swim.can_glide(@level.reef) and not @is_playing
 pub live is_players_turn = not @is_won and @motion == :paused
-pub live can_undo = @history.can_undo()
+pub live can_undo = @history.can_undo() or @has_replaced_swim
 pub live can_restart = not @attempt.is_fresh()
 pub live can_hint = @attempt.can_hint()
 pub live can_copy_link = @motion == :paused and can_link(@attempt)
@@ -108,6 +119,7 @@ pub fn open(chosen: Spot) {
   @spot = chosen
   @attempt = swims.resume(@chosen_level)
   @history.clear()
+  @replaced = none
   @has_seen_hint = false
   @hint = none
   @aim = :nothing
@@ -191,7 +203,9 @@ pub fn set_turn_by_turn(is_on: Bool) {
 // A glide is taken back together with whatever began it.
 pub fn take_back() {
   var earlier = @attempt
-  if not @history.undo(edit earlier) { return }
+
+  // The history forgets its oldest steps, but the swim that a link replaced has to stay in reach.
+  if not @history.undo(edit earlier) { earlier = @replaced else return }
   is_same_timeline = earlier.voyage.moves == @voyage.moves
 
   // Help that only came with a link doesn't spread to the swim that the link replaced.
@@ -227,6 +241,7 @@ pub fn open_link(text: Str) -> Bool {
   claim never uses Storage.set except [swims.keep]
 
   linked = @attempt.back_to(read_link(text, @level) else return false)
+  if @voyage.moves.size > 0 and @voyage.moves != linked.voyage.moves { @replaced = @attempt }
   @history.change(edit @attempt, it => it = copy linked)
   keep_swim()
   show_at_once()

@@ -3,6 +3,7 @@ import browser
 import widgets/toasts
 import ./game
 import ./spot { drop_swim_from_address, swim_in_address }
+import ./views/shield
 
 // A link that the browser wouldn't copy, which is shown until it's dismissed.
 pub var refused: Text? = none
@@ -30,4 +31,17 @@ pub fn open_from_address() {
   if not game.open_link(text) {
     toasts.show("Couldn't read the link.", kind: :error, duration: 0s)
   }
+}
+
+// Only a toast with a button goes away when its task is stopped.
+task tell_of_replaced_swim {
+  run while game.has_replaced_swim
+
+  _ = await toasts.show_with_button(
+    "The link replaced your swim. Undo brings yours back, until you reload or leave the reef.",
+    "OK",
+    kind: :warning,
+    duration: 0s,
+  )
+  shield.raise()
 }

@@ -27,7 +27,9 @@ pub view Finish() {
           game.start_over()
           shield.raise()
         }
-      >"Swim again"</button>
+      >
+        "Swim again"
+      </button>
       // Someone who's working the timeline keeps the focus there.
       <button
         class="primary"

@@ -62,7 +62,8 @@ pub view Help(on.close) {
         <p>
           "Copy link takes a paused, unfinished swim of up to 1,000 turns to another browser, or to "
           "a friend. Opening the link replaces the swim on that reef, and Undo brings that one "
-          "back. If either swim was helped, the link opens as helped."
+          "back, until you reload or leave the reef. If either swim was helped, the link opens as "
+          "helped."
         </p>
       </div>
       <div class="wide-only"><shortcuts.Sheet commands={keys.commands}/></div>

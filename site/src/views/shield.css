@@ -1,1 +1,2 @@
-.shield { position: fixed; z-index: 3; aspect-ratio: 1; border-radius: 50% }
+.shield-holder { display: contents }
+.shield { all: unset; position: fixed; aspect-ratio: 1; border-radius: 50% }

@@ -17,6 +17,7 @@ task follow_clicks {
   document.on_pointerup(event => {
     @last_click = Point { x: event.client_x, y: event.client_y }
   }, capture: true)
+
   document.on_keydown(_ => @last_click = none, capture: true)
   await until false
 }
@@ -37,13 +38,19 @@ action cover(place: Point) {
 // A press on it moves no focus, and a touch makes no click even if the shield goes before it lifts.
 pub view Shield() {
   if @covered is some(place) {
-    <div
-      class="shield"
-      style.left="{place.x - radius}px"
-      style.top="{place.y - radius}px"
-      style.width="{2.0 * radius}px"
-      on.mousedown={event.prevent_default()}
-      on.mount={element.on_touchstart(event => event.prevent_default(), passive: false)}
-    ></div>
+    <div class="shield-holder">
+      <div
+        class="shield"
+        popover="manual"
+        style.left="{place.x - radius}px"
+        style.top="{place.y - radius}px"
+        style.width="{2.0 * radius}px"
+        on.mousedown={event.prevent_default()}
+        on.mount={
+          Window.show_above_modals(element)
+          element.on_touchstart(event => event.prevent_default(), passive: false)
+        }
+      ></div>
+    </div>
   }
 }
