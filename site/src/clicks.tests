@@ -35,7 +35,15 @@ test "a double click on a reef in the list leaves its kept swim alone" {
   expect tally(tab) == "1 2 2/3 9" and last_turn(tab) == 9
 }
 
-type Closer = next_reef | swim_again | reef | wild_reef | close_reefs | close_help | outside
+type Closer =
+  | next_reef
+  | swim_again
+  | reef
+  | wild_swim
+  | wild_reef
+  | close_reefs
+  | close_help
+  | outside
 
 // Brings up a card or a dialog, and gives a place where a click takes it away.
 fn bring_up(tab: BrowserTab, closer: Closer, edit rng: random.Rng) -> Point {
@@ -54,9 +62,10 @@ fn bring_up(tab: BrowserTab, closer: Closer, edit rng: random.Rng) -> Point {
     :next_reef => middle_of(tab, "Next reef")
     :swim_again => middle_of(tab, "Swim again")
     :reef => middle_of(tab, css("#reef-{1 + rng.below(8)}"))
-    :wild_reef => {
-      tab.hover("Find a wild reef")
-      middle_of(tab, "Find a wild reef")
+    :wild_swim | :wild_reef => {
+      button = if closer == :wild_swim { "Wild Reef 14" } else { "Find a wild reef" }
+      tab.hover(button)
+      middle_of(tab, button)
     }
     :close_reefs | :close_help => middle_of(tab, "Close")
     :outside => Point { x: 3.0, y: 250.0 + 100.0 * rng.float() }
@@ -73,7 +82,8 @@ test "wherever a click or a tap takes a card or a dialog away, a second one ther
   set_time_limit(300s)
   (width, height, is_finger) = each((1280, 800, false), (390, 800, true), (800, 390, true))
   var rng = random.new(width)
-  tab = open_game(width: width, height: height)
+  tab = open_game(address: "/?wild=14", width: width, height: height)
+  tab.press("down")
   for closer in Closer.all {
     tab.visit("/?reef=1")
     tab.press("down")

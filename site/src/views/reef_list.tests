@@ -1,5 +1,6 @@
+import random
 import test_tabs { BrowserTab, css, wait }
-import ../helpers { choose_reef, is_offered, open_game, swim_with, tally }
+import ../helpers { all_saved, choose_reef, is_offered, open_game, pick, swim_with, tally, twitch }
 
 with test_tabs
 
@@ -58,4 +59,78 @@ test "on a phone, the last twenty wild swims are listed, and each can be chosen"
   tab.click("Reefs")
   tab.tap("Find a wild reef")
   expect tab.count(css("dialog")) == 0 and tally(tab).ends_with(" 0")
+}
+
+test "whatever two tabs do on wild reefs, Reefs leads to every swim that's kept, and changes none" {
+  set_time_limit(300s)
+  var rng = random.new(each(1, 2))
+  (mover, chooser) = (open_game(), open_game())
+  numbers = [0, 3, 14, -7, Int.max_value(), Int.min_value()]
+
+  // Each kept swim's reef and turn, with the latest first.
+  var kept = List<(Int, Int)>()
+  for _ in 0..12 {
+    number = numbers[rng.below(numbers.size)]
+    turn = kept.first_where(swim => swim.0 == number)?.1 else 0
+    chooser.click("Reefs")
+    mover.visit("/?wild={number}")
+    button = ["Wait", "Wait", "Wait", "Restart", "Turn by turn"][rng.below(5)]
+    mover.click(button)
+    if button != "Turn by turn" { kept.retain(swim => swim.0 != number) }
+    if button == "Wait" { kept.insert(0, (number, turn + 1)) }
+
+    wait(500ms)
+    expect names_shown(chooser) == kept.map(swim => "Wild Reef {swim.0}")
+    chooser.press("escape")
+    if rng.choice(kept) is some((chosen, shown)) {
+      before = all_saved(chooser)
+      choose_wild(chooser, chosen)
+      expect chooser.address() == "/?wild={chosen}" and tally(chooser).ends_with(" {shown}")
+      expect all_saved(chooser) == before
+    }
+  }
+}
+
+test "a damaged swim opens at turn 0, and neither stray keys nor a damaged order hide a swim" {
+  set_time_limit(120s)
+  tab = open_game(width: 390, height: 800)
+  for name in ["3", "-9223372036854775808", "03", "+3", "x", ""] {
+    tab.store(:local, "swim/Wild Reef {name}", "[oops", is_heard: false)
+  }
+
+  tab.store(:local, "swim order", "[oops", is_heard: false)
+  tab.click("Reefs")
+  expect names_shown(tab).sorted() == ["Wild Reef -9223372036854775808", "Wild Reef 3"]
+  expect not tab.overflows_horizontally(css("html, dialog, .wild button"))
+  tab.click("Wild Reef 3")
+  expect tab.texts(css(".brief h2")) == ["Wild Reef 3"] and tally(tab).ends_with(" 0")
+}
+
+test "choosing the open wild reef brings its kept swim out from under My best, as a step for Undo" {
+  set_time_limit(120s)
+  tab = open_game(address: "/?wild=14")
+  swim_with(tab, [0])
+  pick(tab, 7)
+  swim_with(tab, [8])
+  for button in ["Wait", "Swim again", "Wait", "My best"] {
+    tab.click(button)
+    wait(1s)
+  }
+
+  choose_wild(tab, 14)
+  expect tally(tab).ends_with(" 1") and not is_offered(tab, "Play")
+  tab.press("z")
+  expect tally(tab).ends_with(" 0") and is_offered(tab, "Play")
+}
+
+test "a wild reef leaves the list when its swim glides to a finish behind the dialog" {
+  set_time_limit(120s)
+  tab = open_game(address: "/?wild=2")
+  swim_with(tab, [0])
+  pick(tab, 7)
+  twitch(tab, 8)
+  tab.click("Reefs")
+  expect names_shown(tab) == ["Wild Reef 2"]
+  wait(5s)
+  expect tally(tab) == "2 2 3/3 14" and tab.count(css(".wild")) == 0
 }
