@@ -36,7 +36,8 @@ It's written in Stet, whose pages are experimental, and has been tried only in C
   on which Hint was pressed is **helped**, and earns one pearl whatever its twitches. **Restart** to
   swim alone.
 - The browser keeps your pearls, and each reef's unfinished swim. That comes back paused after a
-  reload or a look at another reef, and **Glide** carries on.
+  reload or a look at another reef, and **Glide** carries on. **Reefs** lists the wild reefs that
+  have one.
 - **Copy link** carries an unfinished swim to another browser, or to a friend. Opening the link
   takes the place of the swim on that reef, and Undo brings that one back, until you reload or leave
   the reef.
@@ -74,6 +75,7 @@ Where the spec is silent, the page has decided:
 - Hint goes back no further than par needs, and doing what it says finishes in par.
 - An arm that a hint marks can be twitched at that moment.
 - Choosing a reef, by one click or two, changes no kept swim.
+- Every wild swim that's kept can be reached from Reefs.
 - A link opens exactly the turns that were copied, and never a swim that the rules couldn't play.
 - Copying or opening a link, even a damaged one, changes no score, no best swim, and no swim on any
   other charted reef.
@@ -161,6 +163,9 @@ Where the owner hasn't said, the page has decided:
   comes back on its last turn.
 - Swims are kept for every charted reef, and for the 20 wild reefs that were most recently moved on.
   A swim whose whole timeline has more than 10,000 turns isn't kept.
+- Reefs lists, by name, each wild reef that has a kept swim, with the one most recently moved on
+  first. Choosing one opens it as its address would. With none, there's no list. One whose swim is
+  damaged is listed too.
 - A kept swim that's damaged, or that its reef's rules couldn't have played, opens at turn 0 and
   harms nothing else. If the browser won't store anything, the game still plays.
 - Tabs on different reefs never lose each other's swims. On one reef, the last move made is what's
@@ -171,6 +176,8 @@ Where the owner hasn't said, the page has decided:
 - A twitch, a wait, each turn of a glide, Undo, Hint and Restart are moves, and so is going to
   another turn of an unfinished swim. A look at a reef isn't, and nor is "My best" or looking through
   a finished swim. A wild reef with no swim to keep takes none of the 20 places.
+- Choosing the wild reef that's already open shows its kept swim, paused, but isn't leaving the reef.
+  So Undo still works, and brings back the swim that was on the screen if that was another.
 - Help belongs to a swim. So when a swim isn't kept, its reef opens at turn 0 and unhelped, as after
   a Restart, and a hint in one tab doesn't mark the swim in another.
 - If there's no room for a swim, it's lost without a notice, and no earlier state of it comes back.
@@ -262,6 +269,9 @@ About swims that are kept or carried:
 - Keeping a swim never changes a score, a best swim or another charted reef's swim. Of the wild
   swims, 20 stay, or all if there are fewer, and the one just moved on is among them. Finding those
   swims, and remembering which are the most recent, is only tested.
+- Given the names that swims are saved under, the list for Reefs has exactly the wild reefs among
+  them, and keeps to their saved order. Reading those names and that order, and showing the list, is
+  only tested.
 - A finish becomes the best swim exactly when it was made alone, has the best score, has at most
   10,000 turns, and has fewer turns than any swim that's kept for that score. It then comes back turn
   for turn, and saving it changes nothing else. Whatever is saved, a best swim that comes back was
@@ -273,9 +283,10 @@ About swims that are kept or carried:
 - Whatever a link says, a swim that opens is within those limits, and was played by the rules from
   its reef's start. It's only tested that every arm can be written in a link, that the whole link
   fits in 2,000 characters, and that a changed letter or reef is refused.
-- The page saves nothing but finishes, swims and the sound switch. "Copy link" and "My best" save
-  nothing. Going to another turn, or putting a link's swim on the timeline, can save only unfinished
-  swims. That opening a link leaves the other charted reefs' swims alone is only tested.
+- The page saves nothing but finishes, swims and the sound switch. "Copy link", "My best" and opening
+  a reef from Reefs save nothing. Going to another turn, or putting a link's swim on the timeline, can
+  save only unfinished swims. That opening a link leaves the other charted reefs' swims alone is only
+  tested.
 
 And about the picture:
 
@@ -308,6 +319,7 @@ These are only tested:
 - Reloads, two tabs, and damaged or full storage. Random runs of twitches, Wait, Hint, Undo, Restart,
   picks, steps, Play, "My best", links, reloads and changes of reef are compared with a plain model,
   on the first reef.
+- That Reefs follows random moves on wild reefs in another tab, and leads to each of those swims.
 - When "Copy link" is offered, what Undo brings back after a link, and when the notice of a replaced
   swim shows, which the plain model follows too. A page test's browser always copies, so
   test/links.mjs opens the built site in browsers that refuse, at a phone's size.
@@ -340,6 +352,8 @@ All of it is in site/src, apart from the scripts in test/.
 | views/ | The markup and its styles. |
 
 The page uses Stet's look, icons, dialog, shortcuts and undo, and toasts for the notices about links.
+The notice of a replaced swim has an OK beside its ×, since only a toast with a button can be taken
+away by the page.
 The caption isn't a toast, since it has to stay for as long as an arm is aimed. The page leaves out
 tooltips, since a tip beside an arm's button would cover its neighbors, and the caption already says
 what it does. The timeline's slider is the browser's own, since range_slider has two thumbs. Its

@@ -116,6 +116,8 @@ live ready_arms = List.filled_by(@swim.crown.arms.size, arm => arm).filter(arm =
 pub live choices = @ready_arms.map(arm => Forecast(@level.reef, @swim, arm))
 
 pub fn open(chosen: Spot) {
+  claim never uses Storage.set
+
   @spot = chosen
   @attempt = swims.resume(@chosen_level)
   @history.clear()
@@ -125,6 +127,18 @@ pub fn open(chosen: Spot) {
   @aim = :nothing
   show_at_once()
   put_in_address(chosen)
+}
+
+// Even on the reef that's open, the kept swim may not be the one on the screen, after "My best" or a
+// move in another tab. The player hasn't left that reef, so Undo still works there.
+pub fn open_kept_swim(chosen: Spot) {
+  claim never uses Storage.set
+
+  if chosen != @spot { return open(chosen) }
+  kept = swims.resume(@level)
+  @history.change(edit @attempt, it => it = copy kept)
+  @hint = none
+  show_at_once()
 }
 
 pub fn aim_at(target: Aim) { @aim = target }

@@ -4,7 +4,7 @@ import json
 import ./rules/attempt { Attempt }
 import ./rules/level { Level }
 import ./rules/logbook { Logbook }
-import ./rules/recency { Shelf }
+import ./rules/recency { Shelf, latest_numbers }
 import ./rules/wild { wild_name }
 
 const key_prefix = "swim/"
@@ -37,11 +37,16 @@ pub fn keep(attempt: Attempt) {
 
 fn drop_old_wild_swims(moved_on: Text) {
   keys = Storage.keys(:local).filter(key => key.starts_with(wild_prefix))
-
-  // An order that's lost or damaged costs no swim. It only changes which goes first.
-  order = json.try_decode<List<Text>>(Storage.get(:local, order_key) else "[]") else []
-  shelf = Shelf(keys, order, moved_on)
+  shelf = Shelf(keys, saved_order(), moved_on)
   for key in shelf.dropped { _ = Storage.set(:local, key, none) }
 
   _ = Storage.set(:local, order_key, json.encode(shelf.kept))
+}
+
+// The wild reefs that have a swim, with the latest first. It grows none of them, which is slow.
+pub fn wild_numbers() -> List<Int> { latest_numbers(wild_prefix, Storage.keys(:local), saved_order()) }
+
+// An order that's lost or damaged costs no swim. It only changes which goes first.
+fn saved_order() -> List<Text> {
+  json.try_decode<List<Text>>(Storage.get(:local, order_key) else "[]") else []
 }

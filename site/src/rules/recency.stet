@@ -26,3 +26,28 @@ pub fn Shelf.new(reefs: [Text], order: [Text], moved_on: Text) -> Shelf {
   count = min(reefs.size, most_wild_swims)
   Shelf { kept: newest_first[..count], dropped: newest_first[count..] }
 }
+
+// The numbers of the wild reefs that have a swim, with the most recently moved on first. A reef is
+// known in `reefs` and `order` by `prefix` and then its number.
+pub fn latest_numbers(prefix: Str, reefs: [Text], order: [Text]) -> List<Int> {
+  claim every number: Int { result.has(number) == reefs.has("{prefix}{number}") }
+  claim every later in 0..result.size {
+    every earlier in 0..later {
+      if order.find("{prefix}{result[earlier]}") is some(a)
+          and order.find("{prefix}{result[later]}") is some(b) {
+        a <= b
+      }
+    }
+  }
+
+  numbers = reefs.filter_map(reef => number_of(prefix, reef))
+  numbers.sorted_by(number => order.find("{prefix}{number}") else -1)
+}
+
+// No reef's number is written as "07" or "+7".
+fn number_of(prefix: Str, reef: Str) -> Int? {
+  claim every number: Int { (result == number) == (reef == "{prefix}{number}") }
+
+  number = try reef.strip_prefix(prefix)?.to_int()
+  if reef == "{prefix}{number}" { number } else { none }
+}

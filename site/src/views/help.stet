@@ -56,7 +56,8 @@ pub view Help(on.close) {
         <h3>"Your swim is kept"</h3>
         <p>
           "Reload, or look at another reef, and your swim will be waiting, paused, with its "
-          "whole timeline. Play or Glide carries on. Restart forgets it, and so does a finish."
+          "whole timeline. Play or Glide carries on. Restart forgets it, and so does a finish. "
+          "Reefs lists the last 20 wild reefs where you've left a swim."
         </p>
         <h3>"Carry a swim away"</h3>
         <p>

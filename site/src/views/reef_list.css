@@ -27,6 +27,7 @@ h3 { grid-column: 1 / -1; color: #ffdfa8; font-size: 1.05rem; font-style: italic
 .tile:hover { background: #12304a }
 .tile[aria-current="true"] { border-color: var(--gold) }
 .tile span { align-self: end }
+.wild .tile { display: block; padding: 0.8rem 0.6rem; overflow-wrap: anywhere }
 
 svg { grid-row: span 2; width: 4.2rem; height: auto; fill: #1a6a86 }
 .food { fill: #9cf05a }

@@ -1,4 +1,6 @@
-// Every reef, with a small map of it and the pearls that it has earned.
+// Every charted reef, with a small map of it and the pearls that it has earned, and then the wild
+// reefs that have a swim.
+import storage
 import widgets/dialog
 import ../atlas { chapters, levels, levels_per_chapter }
 import ../draw/plane { Camera, Point, middle }
@@ -6,7 +8,9 @@ import ../game
 import ../progress
 import ../rules/level { most_pearls }
 import ../rules/reef { Reef }
+import ../rules/wild { wild_name }
 import ../spot { Spot }
+import ../swims
 import ./pearls { Pearls }
 
 pub view ReefList(on.close) {
@@ -38,11 +42,44 @@ pub view ReefList(on.close) {
         }
       </section>
     }
+    <WildSwims
+      on.choose={
+        game.open_kept_swim(value)
+        on.close()
+      }
+    />
     <footer>
       <p>"The open sea has thousands more."</p>
       <button class="primary" on.click={choose(Spot.any_wild())}>"Find a wild reef"</button>
     </footer>
   </dialog.Dialog>
+}
+
+view WildSwims(on.choose: Spot) {
+  var numbers = swims.wild_numbers()
+  live other_tabs = storage.watch("swim", on.outside_change: @numbers = swims.wild_numbers())
+
+  // A glide goes on behind the dialog, and may finish its swim.
+  task follow_star {
+    restart on game.swim.turn
+
+    @numbers = swims.wild_numbers()
+  }
+
+  if not @numbers.is_empty() {
+    <section class="wild">
+      <h3>"Your swims in the Open Sea"</h3>
+      for number in @numbers {
+        <button
+          class="plain tile"
+          aria-current={game.spot == :wild(number)}
+          on.click={on.choose(:wild(number))}
+        >
+          "{wild_name}{number}"
+        </button>
+      }
+    </section>
+  }
 }
 
 view Thumbnail(reef: Reef) {
