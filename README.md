@@ -353,9 +353,8 @@ All of it is in site/src, apart from the scripts in test/.
 
 The page uses Stet's look, icons, dialog, shortcuts and undo, and toasts for the notices about links.
 The notice of a replaced swim has an OK beside its ×, since only a toast with a button can be taken
-away by the page.
-The caption isn't a toast, since it has to stay for as long as an arm is aimed. The page leaves out
-tooltips, since a tip beside an arm's button would cover its neighbors, and the caption already says
-what it does. The timeline's slider is the browser's own, since range_slider has two thumbs. Its
-strip draws just the turns in view by itself, since a loop's `row_height` is for a list that runs
-downward.
+away by the page. The caption isn't a toast, since it has to stay for as long as an arm is aimed. The
+page leaves out tooltips, since a tip beside an arm's button would cover its neighbors, and the
+caption already says what it does. The timeline's slider is the browser's own, since range_slider has
+two thumbs. Its strip draws just the turns in view by itself, since a loop's `row_height` is for a
+list that runs downward.

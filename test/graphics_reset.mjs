@@ -104,8 +104,7 @@ for (const run of runs) {
     await sleep(2000);
     const seen = await look(tab);
 
-    await tab.call("Page.reload");
-    await sleep(1000);
+    await tab.call("Page.navigate", { url: await tab.until(() => location.href) });
     await tab.middle_of("#wait");
     await sleep(1000);
     expect_same(seen, await look(tab), run.join(", "));

@@ -50,8 +50,7 @@ var history = History<Attempt>.new()
 // Whether Hint has been pressed since the reef was opened.
 var has_seen_hint = false
 
-// The player's own swim, from when a link takes its place until they have it back or leave the
-// reef.
+// The player's swim, from when a link takes its place until they have it back or leave the reef.
 var replaced: Attempt? = none
 pub live has_replaced_swim = @replaced is not none
 
@@ -129,8 +128,8 @@ pub fn open(chosen: Spot) {
   put_in_address(chosen)
 }
 
-// Even on the reef that's open, the kept swim may not be the one on the screen, after "My best" or a
-// move in another tab. The player hasn't left that reef, so Undo still works there.
+// Even on the reef that's open, the kept swim may not be the one on the screen, after "My best" or
+// a move in another tab. The player hasn't left that reef, so Undo still works there.
 pub fn open_kept_swim(chosen: Spot) {
   claim never uses Storage.set
 

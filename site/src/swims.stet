@@ -44,7 +44,9 @@ fn drop_old_wild_swims(moved_on: Text) {
 }
 
 // The wild reefs that have a swim, with the latest first. It grows none of them, which is slow.
-pub fn wild_numbers() -> List<Int> { latest_numbers(wild_prefix, Storage.keys(:local), saved_order()) }
+pub fn wild_numbers() -> List<Int> {
+  latest_numbers(wild_prefix, Storage.keys(:local), saved_order())
+}
 
 // An order that's lost or damaged costs no swim. It only changes which goes first.
 fn saved_order() -> List<Text> {

@@ -38,6 +38,7 @@ action cover(place: Point) {
 // A press on it moves no focus, and a touch makes no click even if the shield goes before it lifts.
 pub view Shield() {
   if @covered is some(place) {
+    // A notice can be dismissed over a dialog, and only a lone child can be shown above one.
     <div class="shield-holder">
       <div
         class="shield"
