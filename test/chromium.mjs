@@ -72,14 +72,15 @@ export async function with_site(use) {
   }
 }
 
-// Opens a blank tab in a browser of its own, which is a phone's if the window is upright.
+// Opens a blank tab in a browser of its own, which is a phone's if the first window is upright.
 export async function open_browser({ send }, width, height) {
   const { browserContextId } = await send("Target.createBrowserContext");
   const { targetId } = await send("Target.createTarget", { url: "about:blank", browserContextId });
   const { sessionId } = await send("Target.attachToTarget", { targetId, flatten: true });
   const call = (method, params) => send(method, params, sessionId);
+  const mobile = width < height;
   const resize = (width, height) => call("Emulation.setDeviceMetricsOverride", {
-    width, height, deviceScaleFactor: 1, mobile: width < height,
+    width, height, deviceScaleFactor: 1, mobile,
   });
 
   for (const domain of ["Runtime", "Log", "Page"]) await call(`${domain}.enable`);
