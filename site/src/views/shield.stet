@@ -35,7 +35,12 @@ action cover(place: Point) {
   @covered = none
 }
 
-// A press on it moves no focus, and a touch makes no click even if the shield goes before it lifts.
+// So a touch makes no click, even if the shield goes before it lifts. On a busy page the browser
+// may have let it through already, and would log an error.
+fn cancel_touch(event: TouchEvent) {
+  if event.cancelable { event.prevent_default() }
+}
+
 pub view Shield() {
   if @covered is some(place) {
     // A notice can be dismissed over a dialog, and only a lone child can be shown above one.
@@ -49,7 +54,7 @@ pub view Shield() {
         on.mousedown={event.prevent_default()}
         on.mount={
           Window.show_above_modals(element)
-          element.on_touchstart(event => event.prevent_default(), passive: false)
+          element.on_touchstart(event => cancel_touch(event), passive: false)
         }
       ></div>
     </div>
