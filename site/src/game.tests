@@ -231,3 +231,48 @@ test "however a hint's turn is reached, its arm is marked exactly while the star
     expect marked_arm(tab) == arm
   }
 }
+
+test "a hint's mark outlasts My best and Undo, but not Restart" {
+  set_time_limit(120s)
+  tab = open_game(address: "/?reef=7", width: 1280, height: 800)
+  swim_with(tab, [3])
+  helpers.pick(tab, 4)
+  swim_with(tab, [4])
+  tab.click("Swim again")
+  swim_with(tab, [3])
+  for button in ["Hint", "My best"] { tab.click(button) }
+  expect tally(tab) == "0 2 0/3 0" and last_turn(tab) == 11
+  expect is_helped(tab) and tab.count(css(".hinted")) == 0
+  tab.click("Undo")
+  expect tally(tab) == "1 2 1/3 4" and last_turn(tab) == 4 and marked_arm(tab) == "arm-4"
+  for button in ["Restart", "Undo"] { tab.click(button) }
+  expect tally(tab) == "1 2 1/3 4" and last_turn(tab) == 4
+  expect is_helped(tab) and tab.count(css(".hinted")) == 0
+}
+
+test "hints lead through the last charted reef, and the next is a wild one" {
+  set_time_limit(120s)
+  tab = open_game(address: "/?reef=16", width: 1280, height: 800)
+  for arm in [2, 4, 12] {
+    tab.click("Hint")
+    expect marked_arm(tab) == "arm-{arm}"
+    swim_with(tab, [arm])
+  }
+
+  expect tally(tab) == "3 3 5/5 31" and card_pearls(tab) == "1 of 3 pearls"
+  tab.click("Next reef")
+  number = tab.address().strip_prefix("/?wild=") else panic("the address has no number")
+  expect tab.texts(css(".brief small, .brief h2")) == ["The Open Sea", "Wild Reef {number}"]
+}
+
+test "Undo carries back the help of another tab's swim only once Hint has been pressed in this one" {
+  set_time_limit(120s)
+  button = each("Wait", "Hint")
+  (tab, other) = (open_game(address: "/?wild=14"), open_game(address: "/?wild=14"))
+  for pressed in [button, "Restart"] { tab.click(pressed) }
+  other.click("Hint")
+  for pressed in ["Reefs", "Wild Reef 14"] { tab.click(pressed) }
+  expect is_helped(tab)
+  tab.click("Undo")
+  expect is_helped(tab) == (button == "Hint")
+}

@@ -1,6 +1,6 @@
 import random
 import test_tabs { css, wait }
-import ./helpers { open_game, tally }
+import ./helpers { card_pearls, open_game, run_to_end, tally }
 
 with test_tabs
 
@@ -82,4 +82,14 @@ test "whatever keys are pressed, the arm that's shown as aimed is the one with t
       expect tab.count(css(".dial button:focus:not(.aimed):not([aria-disabled=true])")) == 0
     }
   }
+}
+
+// README.md gives these keys as a first reef, so the two have to change together.
+test "right three times and then up finishes First Stroke in par" {
+  set_time_limit(120s)
+  tab = open_game(width: 1280, height: 800)
+  for key in ["right", "right", "right", "up"] { tab.press(key) }
+  run_to_end(tab)
+  expect tab.texts(css(".brief h2, .finish h2")) == ["First Stroke", "Settled in 1 twitch"]
+  expect tally(tab) == "1 1 1/1 7" and card_pearls(tab) == "3 of 3 pearls"
 }

@@ -343,3 +343,19 @@ test "a double click that dismisses the notice over Reefs chooses no reef" {
   _ = click_twice(tab, "OK")
   expect not says_replaced(tab) and tab.count(css("dialog")) == 1 and tab.address() == "/?reef=4"
 }
+
+test "the notice stays through Restart and Undo, and the swim comes back from under them unhelped" {
+  set_time_limit(120s)
+  tab = open_own_swim_on_pillar()
+  tab.resize(1280, 800)
+  tab.visit("/?reef=4&swim=6-helped-gzzzzzzzz-d022b938")
+  for (button, shown, has_help, has_notice) in [
+    ("Restart", "0 2 0/2 0", false, true),
+    ("Undo", "1 2 0/2 6", true, true),
+    ("Undo", "1 2 1/2 2", false, false),
+  ] {
+    tab.click(button)
+    wait(1s)
+    expect (tally(tab), is_helped(tab), says_replaced(tab)) == (shown, has_help, has_notice)
+  }
+}

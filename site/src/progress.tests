@@ -169,3 +169,8 @@ test "a hint after a finish takes nothing from it, but costs the swim that Undo 
   expect tally(tab) == "1 1 1/1 7" and is_helped(tab) and card_pearls(tab) == "1 of 3 pearls"
   expect first_reef_pearls(tab) == "2 of 3 pearls"
 }
+
+test "an address that names two reefs opens the wild one, if it has a number" {
+  (address, name) = each(("/?reef=4&wild=14", "Wild Reef 14"), ("/?reef=4&wild=x", "The Pillar"))
+  expect open_game(address: address).texts(css(".brief h2")) == [name]
+}

@@ -1,6 +1,8 @@
 import random
 import test_tabs { BrowserTab, css, wait }
-import ../helpers { all_saved, choose_reef, is_offered, open_game, pick, swim_with, tally, twitch }
+import ../helpers {
+  all_saved, choose_reef, is_offered, last_turn, open_game, pick, swim_with, tally, twitch,
+}
 
 with test_tabs
 
@@ -133,4 +135,23 @@ test "a wild reef leaves the list when its swim glides to a finish behind the di
   expect names_shown(tab) == ["Wild Reef 2"]
   wait(5s)
   expect tally(tab) == "2 2 3/3 14" and tab.count(css(".wild")) == 0
+}
+
+test "choosing the open charted reef leaves My best on the screen, and isn't a step" {
+  set_time_limit(120s)
+  tab = open_game(width: 1280, height: 800)
+  swim_with(tab, [2])
+  for button in ["Swim again", "Wait", "My best"] { tab.click(button) }
+  choose_reef(tab, 1)
+  expect tally(tab) == "0 1 0/1 0" and last_turn(tab) == 7
+  tab.click("Undo")
+  expect tally(tab) == "0 1 0/1 1" and last_turn(tab) == 1
+}
+
+test "a stray key takes one of the twenty places, as a swim that the order has missed" {
+  set_time_limit(120s)
+  tab = open_game(address: "/?wild=14")
+  for key in ["swim/Wild Reef 03", "swim/Wild Reefs"] { tab.store(:local, key, "[oops") }
+  tab.click("Wait")
+  expect tab.stored(:local, "swim order") == `["swim/Wild Reef 14","swim/Wild Reef 03"]`
 }
