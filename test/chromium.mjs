@@ -8,6 +8,10 @@ import { tmpdir } from "node:os";
 import { extname, join } from "node:path";
 import { setTimeout as sleep } from "node:timers/promises";
 
+// The longest swim, on the largest reef. Its checksum was worked out with zlib.
+export const longest_link =
+  `/?reef=16&swim=1000-helped-${"rzzzzzzzzzzzzzzzzzzz".repeat(50)}-da4a4c38`;
+
 const content_types = { ".html": "text/html", ".js": "text/javascript", ".css": "text/css" };
 
 async function serve(site) {

@@ -2,7 +2,7 @@
 // Copies and opens links in the built site, in browsers that refuse to copy, which a page test
 // can't do.
 import assert from "node:assert/strict";
-import { open_browser, with_site } from "./chromium.mjs";
+import { longest_link, open_browser, with_site } from "./chromium.mjs";
 
 // Opens `url` on a phone. `refusal` is how that browser refuses to copy.
 async function open(chromium, url, refusal) {
@@ -51,23 +51,8 @@ await with_site(async (chromium, origin) => {
     console.log(`${refusal}: the link was shown, and opened`);
   }
 
-  // The longest swim, on the largest reef. Its checksum was worked out with zlib.
-  const longest = `${origin}/?reef=16&swim=1000-helped-${"rzzzzzzzzzzzzzzzzzzz".repeat(50)}-da4a4c38`;
+  const longest = origin + longest_link;
   assert.equal(await copy_by_hand(await open(chromium, longest, "denied")), longest);
   console.log(`a link of ${longest.length} characters was opened, and shown again`);
-
-  // Undo reaches the swim that a link replaced, even from further away than it otherwise goes.
-  const tab = await open(chromium, `${origin}/?reef=16`);
-  await tab.click("#wait");
-  await tab.until(() => document.querySelector("#turn-1"));
-  await tab.call("Page.navigate", { url: longest });
-  await tab.until(() => document.body.innerText.includes("The link replaced your swim"));
-  await tab.until(() => {
-    const [wait, , undo] = document.querySelectorAll(".controls button");
-    for (const button of [wait, undo]) for (let i = 0; i < 1001; i++) button.click();
-    return true;
-  });
-  await tab.until(() => document.querySelector(".slider input").max === "1");
-  console.log("a replaced swim came back after 1,001 other steps");
   assert.deepEqual(chromium.errors, []);
 });
