@@ -1,5 +1,4 @@
 // The game that's being played, and all that the player can do to it.
-import extra/undo { History }
 import ./bests
 import ./draw/plane { Point, middle }
 import ./draw/star { arm_toward }
@@ -7,6 +6,7 @@ import ./progress
 import ./rules/attempt { Attempt }
 import ./rules/forecast { Forecast }
 import ./rules/hint { Hint }
+import ./rules/history { History }
 import ./rules/link { can_link, read_link, write_link }
 import ./spot { Spot, hold_address, put_in_address }
 import ./swims
@@ -45,19 +45,15 @@ pub var is_browsing = false
 
 var aim = Aim.nothing
 var hint: Hint? = none
-var history = History<Attempt>.new()
+var history = History()
 
-// Whether Hint has been pressed since the reef was opened.
-var has_seen_hint = false
-
-// The player's swim, from when a link takes its place until they have it back or leave the reef.
-var replaced: Attempt? = none
-pub live has_replaced_swim = @replaced is not none
+// The step that a link made is pinned until the player has their own swim back.
+pub live has_replaced_swim = @history.pinned() is not none
 
 task notice_swim_is_back {
-  run while @motion == :paused and @replaced?.voyage.moves == @voyage.moves
+  run while @motion == :paused and @history.pinned()?.voyage.moves == @voyage.moves
 
-  @replaced = none
+  @history.unpin()
 }
 
 pub live swim = @attempt.swim()
@@ -65,7 +61,7 @@ pub live is_won = @attempt.shows_finish()
 pub live has_later_turns = @swim.turn < @voyage.moves.size
 pub live can_glide = @swim.can_glide(@level.reef) and not @is_playing
 pub live is_players_turn = not @is_won and @motion == :paused
-pub live can_undo = @history.can_undo() or @has_replaced_swim
+pub live can_undo = @history.can_undo()
 pub live can_restart = not @attempt.is_fresh()
 pub live can_hint = @attempt.can_hint()
 pub live can_copy_link = @motion == :paused and can_link(@attempt)
@@ -119,9 +115,7 @@ pub fn open(chosen: Spot) {
 
   @spot = chosen
   @attempt = swims.resume(@chosen_level)
-  @history.clear()
-  @replaced = none
-  @has_seen_hint = false
+  @history = History()
   @hint = none
   @aim = :nothing
   show_at_once()
@@ -134,10 +128,8 @@ pub fn open_kept_swim(chosen: Spot) {
   claim never uses Storage.set
 
   if chosen != @spot { return open(chosen) }
-  kept = swims.resume(@level)
-  @history.change(edit @attempt, it => it = copy kept)
+  swap_in(swims.resume(@level))
   @hint = none
-  show_at_once()
 }
 
 pub fn aim_at(target: Aim) { @aim = target }
@@ -215,33 +207,35 @@ pub fn set_turn_by_turn(is_on: Bool) {
 
 // A glide is taken back together with whatever began it.
 pub fn take_back() {
-  var earlier = @attempt
-
-  // The history forgets its oldest steps, but the swim that a link replaced has to stay in reach.
-  if not @history.undo(edit earlier) { earlier = @replaced else return }
+  earlier = @history.undo(@attempt) else return
   is_same_timeline = earlier.voyage.moves == @voyage.moves
-
-  // Help that only came with a link doesn't spread to the swim that the link replaced.
-  @attempt = if @has_seen_hint { @attempt.back_to(earlier) } else { earlier }
+  @attempt = earlier
   if is_same_timeline { keep_place() } else { keep_swim() }
+  show_at_once()
+}
+
+// Puts another swim on the timeline, paused. That's a step for Undo, unless it's the very same one.
+// Its callers say what else they do: whether the help stays, the mark goes, or the swim is saved.
+fn swap_in(take other: Attempt, is_pinned: Bool = false) {
+  if other != @attempt {
+    @history.record(replace(edit @attempt, other), is_pinned: is_pinned)
+  }
+
   show_at_once()
 }
 
 pub fn start_over() {
   if not @can_restart { return }
-  @history.record(replace(edit @attempt, Attempt(@level)))
-  keep_swim()
+  swap_in(Attempt(@level))
   @hint = none
-  show_at_once()
+  keep_swim()
 }
 
 // This saves nothing, so a reload brings back the swim that it replaces.
 pub fn show_best() {
   claim never uses Storage.set
 
-  shown = @attempt.back_to(@best else return)
-  @history.change(edit @attempt, it => it = copy shown)
-  show_at_once()
+  if @best is some(best) { swap_in(best.with_help_of(@attempt)) }
 }
 
 // The address that opens this swim, while "Copy link" is offered.
@@ -253,11 +247,10 @@ pub fn link() -> Text? {
 pub fn open_link(text: Str) -> Bool {
   claim never uses Storage.set except [swims.keep]
 
-  linked = @attempt.back_to(read_link(text, @level) else return false)
-  if @voyage.moves.size > 0 and @voyage.moves != linked.voyage.moves { @replaced = @attempt }
-  @history.change(edit @attempt, it => it = copy linked)
+  linked = read_link(text, @level) else return false
+  drops_turns = @voyage.moves.size > 0 and @voyage.moves != linked.voyage.moves
+  swap_in(linked.with_help_of(@attempt), is_pinned: drops_turns)
   keep_swim()
-  show_at_once()
   true
 }
 
@@ -266,7 +259,7 @@ pub fn show_hint() {
   if not @can_hint { return }
   before = copy @attempt
   @hint = @attempt.follow_hint()
-  @has_seen_hint = true
+  @history.note_hint()
   if @voyage != before.voyage or @swim.turn != before.shown { @history.record(before) }
   keep_swim()
   @aim = :nothing

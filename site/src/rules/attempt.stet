@@ -127,11 +127,11 @@ pub fn Attempt.follow_hint(edit self) -> Hint {
   hint
 }
 
-// Where Undo, "My best" or a link leads. A hint can't be unseen, so help that either attempt has
-// had still counts.
-pub fn Attempt.back_to(self, take earlier: Attempt) -> Attempt {
-  claim identical(result, Attempt { ..earlier, is_helped: result.is_helped })
-  claim result.is_helped == (@is_helped or earlier.is_helped)
+// For when this takes the place of `other`, whose help mustn't be shed that way.
+pub fn Attempt.with_help_of(take self, other: Attempt) -> Attempt {
+  claim identical(result, Attempt { ..old self, is_helped: result.is_helped })
+  claim result.is_helped == (old @is_helped or other.is_helped)
 
-  Attempt { ..earlier, is_helped: @is_helped or earlier.is_helped }
+  if other.is_helped { @mark_helped() }
+  self
 }
