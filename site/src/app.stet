@@ -5,6 +5,8 @@ import ./bests
 import ./game
 import ./keys
 import ./links
+import ./motion
+import ./player
 import ./progress
 import ./sound
 import ./swims
@@ -45,7 +47,7 @@ view Page() {
   >
     <header>
       <h1>"Swimming With Every Arm"</h1>
-      <HeaderButton label="Hint" is_offered={game.can_hint} on.press={game.show_hint()}>
+      <HeaderButton label="Hint" is_offered={game.can_hint} on.press={player.show_hint()}>
         <Icon name={icons.lightbulb}/>
       </HeaderButton>
       <HeaderButton label="Reefs" on.press={@shows_reefs = true}>
@@ -61,7 +63,7 @@ view Page() {
     <Brief/>
     <Stage/>
     <Caption/>
-    if game.is_finished { <Finish/> }
+    if motion.has_shown_finish { <Finish/> }
     <Timeline/>
     <Tally/>
     <Dial/>

@@ -4,6 +4,7 @@ import ./atlas { levels }
 import ./helpers {
   card_pearls, is_helped, is_offered, is_star_at, last_turn, open_game, swim_with, tally,
 }
+import ./rules/forecast { Forecast }
 import ./rules/glide { glide_turns }
 import ./rules/swim { Swim }
 

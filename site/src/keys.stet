@@ -1,6 +1,9 @@
 // The keyboard's shortcuts.
 import widgets/shortcuts { Command, Listener }
+import ./aim
 import ./game
+import ./hints
+import ./player
 
 pub type Shortcut =
   | aim_left
@@ -38,18 +41,18 @@ var listener = Listener()
 pub fn press(event: KeyEvent) {
   shortcut = @listener.press(event, commands) else return
   match shortcut {
-    :aim_left => aim_at((game.pointed_arm else 0) - 1)
-    :aim_right => aim_at((game.pointed_arm else -1) + 1)
-    :twitch => if game.aimed_arm is some(arm) { game.twitch(arm) }
-    :wait => game.wait_a_turn()
-    :glide => game.glide_or_pause()
-    :turn_by_turn => game.set_turn_by_turn(not game.is_turn_by_turn)
-    :back => game.step(-1)
-    :forward => game.step(1)
-    :play => game.play_or_pause()
-    :best => game.show_best()
-    :undo => game.take_back()
-    :restart => game.start_over()
+    :aim_left => aim_at((aim.pointed_arm else 0) - 1)
+    :aim_right => aim_at((aim.pointed_arm else -1) + 1)
+    :twitch => if aim.arm is some(arm) { player.twitch(arm) }
+    :wait => player.wait_a_turn()
+    :glide => player.glide_or_pause()
+    :turn_by_turn => player.set_turn_by_turn(not player.is_turn_by_turn)
+    :back => player.step(-1)
+    :forward => player.step(1)
+    :play => player.play_or_pause()
+    :best => player.show_best()
+    :undo => player.take_back()
+    :restart => player.start_over()
     :hint => show_hint()
   }
 }
@@ -57,13 +60,13 @@ pub fn press(event: KeyEvent) {
 // The focus goes to what the hint says to do, so that Enter does it.
 fn show_hint() {
   if not game.can_hint { return }
-  game.show_hint()
-  if game.hinted_arm is some(arm) { aim_at(arm) } else { Window.focus("wait") }
+  player.show_hint()
+  if hints.marked_arm is some(arm) { aim_at(arm) } else { Window.focus("wait") }
 }
 
 // The arm's button takes the focus too, so that a screen reader names it and Enter twitches it.
 fn aim_at(place_in_ring: Int) {
   arm = place_in_ring.floor_mod(game.swim.crown.arms.size)
-  game.aim_at(:arm(arm))
+  aim.at(:arm(arm))
   Window.focus("arm-{arm}")
 }

@@ -2,19 +2,24 @@
 import browser
 import widgets/toasts
 import ./game
+import ./motion
+import ./player
+import ./rules/link { can_link, write_link }
 import ./spot { drop_swim_from_address, swim_in_address }
 import ./views/shield
 
 // A link that the browser wouldn't copy, which is shown until it's dismissed.
 pub var refused: Text? = none
 
+pub live can_copy = motion.is_paused and can_link(game.attempt)
+
 pub action copy_link() {
   skip if running
 
   claim never uses Storage.set
 
-  address = game.link() else return
-  link = "{window.origin}{address}"
+  if not @can_copy { return }
+  link = "{window.origin}{game.spot.address_with(write_link(game.attempt))}"
   if await Clipboard.write(link) {
     toasts.show("Link copied.", kind: :success)
   } else {
@@ -28,14 +33,21 @@ pub fn dismiss() { @refused = none }
 pub fn open_from_address() {
   text = swim_in_address() else return
   drop_swim_from_address()
-  if not game.open_link(text) {
+  if not player.open_link(text) {
     toasts.show("Couldn't read the link.", kind: :error, duration: 0s)
   }
 }
 
+// The swim that a link replaced is pinned in Undo's history until the player has it back.
+task notice_swim_is_back {
+  run while motion.is_paused and game.is_pinned_swim_back
+
+  game.unpin()
+}
+
 // Only a toast with a button goes away when its task is stopped.
 task tell_of_replaced_swim {
-  run while game.has_replaced_swim
+  run while game.has_pinned_swim
 
   _ = await toasts.show_with_button(
     "The link replaced your swim. Undo brings yours back, until you reload or leave the reef.",

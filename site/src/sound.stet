@@ -3,6 +3,7 @@ import browser
 import storage
 import ./draw/frame { Frame }
 import ./game
+import ./motion
 
 // Any notes of a pentatonic scale sound well together. These are semitones above its first.
 const scale = [0, 2, 4, 7, 9]
@@ -12,7 +13,7 @@ var audio: AudioContext? = none
 
 live saved_choice = storage.slot("sound", true)
 pub live is_on = @saved_choice.value
-live shown_turn = game.playhead.ceil()
+live shown_turn = motion.playhead.ceil()
 
 pub fn toggle() { @saved_choice.set(not @is_on) }
 
@@ -25,7 +26,7 @@ task play_each_turn {
   restart on @shown_turn
 
   // An undo or a hint jumps straight to the end of a turn, and makes no sound.
-  frame = Frame(game.voyage, game.playhead)
+  frame = Frame(game.voyage, motion.playhead)
   if @is_on and frame.part < 1.0 { play_turn(frame) }
 }
 

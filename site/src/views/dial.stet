@@ -1,7 +1,11 @@
 // A button for each arm, in a ring around a diagram of how the last turn's pushes added up.
+import ../aim
 import ../draw/plane { Point, middle, polar }
 import ../draw/star { arm_angle }
 import ../game
+import ../hints
+import ../motion
+import ../player
 import ../rules/crown { Crown }
 import ../rules/hex { Hex }
 
@@ -32,16 +36,16 @@ view ArmButton(crown: Crown, arm: Int) {
     id="arm-{arm}"
     data-state={state}
     aria-label="Arm {arm + 1}, {crown.direction(arm).name}, {state}"
-    aria-disabled={not game.can_twitch(arm)}
-    class.aimed={game.aimed_arm == arm}
-    class.hinted={game.hinted_arm == arm}
+    aria-disabled={not motion.can_twitch(arm)}
+    class.aimed={aim.arm == arm}
+    class.hinted={hints.marked_arm == arm}
     style.left="{50.0 + place.x}%"
     style.top="{50.0 + place.y}%"
-    on.click={game.twitch(arm)}
-    on.pointerenter={game.aim_at(:arm(arm))}
-    on.pointerleave={game.stop_aiming_at(arm)}
-    on.focus={game.aim_at(:arm(arm))}
-    on.blur={game.stop_aiming_at(arm)}
+    on.click={player.twitch(arm)}
+    on.pointerenter={aim.at(:arm(arm))}
+    on.pointerleave={aim.leave(arm)}
+    on.focus={aim.at(:arm(arm))}
+    on.blur={aim.leave(arm)}
   >
     <svg viewBox="-10 -10 20 20" aria-hidden="true">
       <path

@@ -1,5 +1,6 @@
 // The score, once the star has settled. It leaves the reef in view, to show the path that was swum.
 import ../game
+import ../player
 import ../progress
 import ./pearls { Pearls }
 import ./shield
@@ -24,7 +25,7 @@ pub view Finish() {
     <div class="row">
       <button
         on.click={
-          game.start_over()
+          player.start_over()
           shield.raise()
         }
       >
@@ -35,7 +36,7 @@ pub view Finish() {
         class="primary"
         autofocus={not game.is_browsing}
         on.click={
-          game.open(game.spot.next())
+          player.open(game.spot.next())
           shield.raise()
         }
       >

@@ -1,6 +1,9 @@
 // What the reef asks for, and how the swim is going.
 import icons { Icon }
+import ../aim
 import ../game
+import ../hints
+import ../motion
 import ../narrator { narrate }
 
 pub view Brief() {
@@ -33,25 +36,25 @@ pub view Tally() {
 }
 
 pub view Caption() {
-  gone_back = match game.hint_went_back_to {
+  gone_back = match hints.went_back_to {
     none => ""
     some(turn) if turn == game.swim.turn => "Gone back to turn {turn}. "
     some(turn) => "Gone back to turn {turn}, and waited. "
   }
 
-  <p class="caption" class.sr-only={game.is_finished} role="status">
-    if game.is_gliding {
+  <p class="caption" class.sr-only={motion.has_shown_finish} role="status">
+    if motion.is_gliding {
       "Gliding…"
-    } else if game.is_playing {
+    } else if motion.is_playing {
       "Playing…"
-    } else if game.hinted_arm is not none and game.hinted_arm == game.pointed_arm {
+    } else if hints.marked_arm is not none and hints.marked_arm == aim.pointed_arm {
       {gone_back}
       "The marked arm keeps par, as twitch {game.swim.twitches + 1} of {game.level.par()}."
-    } else if game.is_hinted_to_wait and game.pointed_arm is none {
+    } else if hints.says_to_wait and aim.pointed_arm is none {
       {gone_back}
       "You need no more twitches. Keep waiting, and you'll settle."
     } else {
-      {narrate(game.level.reef, game.swim, game.pointed_arm)}
+      {narrate(game.level.reef, game.swim, aim.pointed_arm)}
     }
   </p>
 }

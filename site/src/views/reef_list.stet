@@ -5,6 +5,7 @@ import widgets/dialog
 import ../atlas { chapters, levels, levels_per_chapter }
 import ../draw/plane { Camera, Point, middle }
 import ../game
+import ../player
 import ../progress
 import ../rules/level { most_pearls }
 import ../rules/reef { Reef }
@@ -15,7 +16,7 @@ import ./pearls { Pearls }
 
 pub view ReefList(on.close) {
   fn choose(chosen: Spot) {
-    if chosen != game.spot { game.open(chosen) }
+    if chosen != game.spot { player.open(chosen) }
     on.close()
   }
 
@@ -44,7 +45,7 @@ pub view ReefList(on.close) {
     }
     <WildSwims
       on.choose={
-        game.open_kept_swim(value)
+        player.open_kept_swim(value)
         on.close()
       }
     />

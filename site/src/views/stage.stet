@@ -1,11 +1,14 @@
 // The reef. What never moves has a canvas of its own, so that it isn't painted for every frame.
 import browser
+import ../aim
 import ../draw/backdrop { draw_backdrop }
 import ../draw/numbers { lay_out_turns }
 import ../draw/plane { Camera, Point }
 import ../draw/scene { Scene, draw_scene }
 import ../draw/shapes { fresh_pen }
 import ../game
+import ../motion
+import ../player
 
 var size = Point {}
 
@@ -20,14 +23,14 @@ live camera = Camera.for_stage(@reef, @size)
 
 live scene = Scene {
   voyage: game.voyage,
-  aimed_arm: game.aimed_arm,
-  course: game.course,
-  labels: if game.course is some(course) and @camera is some(camera) {
+  aimed_arm: aim.arm,
+  course: aim.course,
+  labels: if aim.course is some(course) and @camera is some(camera) {
     lay_out_turns(course, @landmarks, camera)
   } else {
     []
   },
-  choices: game.choices,
+  choices: aim.choices,
 }
 
 fn follow_size(element: HTMLElement) {
@@ -47,7 +50,7 @@ fn animate(canvas: HTMLCanvasElement) {
     }
 
     if @camera is some(camera) and fresh_pen(canvas, camera) is some(pen) {
-      draw_scene(pen, @scene, camera, game.playhead, seconds)
+      draw_scene(pen, @scene, camera, motion.playhead, seconds)
     }
   }
 }
@@ -59,14 +62,14 @@ fn follow_pointer(event: PointerEvent) {
   if is_bystander(event) { return }
   is_inside = 0.0 <= event.x <= event.width and 0.0 <= event.y <= event.height
   if is_inside and @camera is some(camera) {
-    game.aim_at(:place(camera.from_screen(Point { x: event.x, y: event.y })))
+    aim.at(:place(camera.from_screen(Point { x: event.x, y: event.y })))
   } else {
-    game.aim_at(:nothing)
+    aim.at(:nothing)
   }
 }
 
 fn press(event: PointerEvent) {
-  if event.button == 0 and game.is_players_turn { @pressed = event.id }
+  if event.button == 0 and motion.is_players_turn { @pressed = event.id }
   follow_pointer(event)
 }
 
@@ -75,13 +78,13 @@ fn release(event: PointerEvent) {
   if @pressed != event.id { return }
   follow_pointer(event)
   @pressed = none
-  if game.aimed_arm is some(arm) { game.twitch(arm) }
+  if aim.arm is some(arm) { player.twitch(arm) }
 }
 
 fn lose_pointer(event: PointerEvent) {
   if is_bystander(event) { return }
   @pressed = none
-  game.aim_at(:nothing)
+  aim.at(:nothing)
 }
 
 pub view Stage() {
@@ -114,7 +117,7 @@ pub view Stage() {
       on.pointerup={release(event)}
       on.pointercancel={lose_pointer(event)}
       on.pointerleave={lose_pointer(event)}
-      class.aiming={game.aimed_arm is some(arm) and game.can_twitch(arm)}
+      class.aiming={aim.arm is some(arm) and motion.can_twitch(arm)}
     ></canvas>
   </div>
 }

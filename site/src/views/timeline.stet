@@ -3,6 +3,8 @@ import browser
 import icons { Icon }
 import ../game
 import ../links
+import ../motion
+import ../player
 
 // In pixels.
 const turn_width = 32
@@ -17,24 +19,24 @@ live shown = game.swim.turn
 pub view Timeline() {
   <section class="timeline" aria-label="Timeline">
     <Strip/>
-    <button class="copy" aria-disabled={not game.can_copy_link} on.click={links.copy_link()}>
+    <button class="copy" aria-disabled={not links.can_copy} on.click={links.copy_link()}>
       "Copy link"
     </button>
-    <StepButton label="Back" is_offered={@shown > 0} on.press={game.step(-1)}>
+    <StepButton label="Back" is_offered={@shown > 0} on.press={player.step(-1)}>
       <Icon name={icons.chevron_left}/>
     </StepButton>
     <StepButton
-      label={if game.is_playing { "Pause" } else { "Play" }}
-      is_offered={game.has_later_turns or game.is_playing}
-      on.press={game.play_or_pause()}
+      label={if motion.is_playing { "Pause" } else { "Play" }}
+      is_offered={game.has_later_turns or motion.is_playing}
+      on.press={player.play_or_pause()}
     >
-      <Icon name={if game.is_playing { icons.pause } else { icons.play }}/>
+      <Icon name={if motion.is_playing { icons.pause } else { icons.play }}/>
     </StepButton>
-    <StepButton label="Forward" is_offered={game.has_later_turns} on.press={game.step(1)}>
+    <StepButton label="Forward" is_offered={game.has_later_turns} on.press={player.step(1)}>
       <Icon name={icons.chevron_right}/>
     </StepButton>
     <Slider/>
-    <button aria-disabled={not game.has_best} on.click={game.show_best()}>"My best"</button>
+    <button aria-disabled={game.best is none} on.click={player.show_best()}>"My best"</button>
   </section>
 }
 
@@ -101,7 +103,7 @@ view TurnButton(turn: Int, twitched: Int?) {
     class.long={turn >= 1000}
     style.left="{turn * turn_width}px"
     style.width="{turn_width}px"
-    on.click={game.pick(turn)}
+    on.click={player.pick(turn)}
   >
     {turn}
   </button>
@@ -125,7 +127,7 @@ view Slider() {
       min="0"
       max={@last_turn}
       value={@shown}
-      on.input={game.pick(value)}
+      on.input={player.pick(value)}
       // The browser moves a slider by all four arrows, so none of them is a shortcut here.
       on.keydown={if event.key.starts_with("Arrow") { event.stop_propagation() }}
     />
