@@ -1,5 +1,5 @@
 import test_tabs { css, wait }
-import ./helpers { dial, is_star_at, open_game, tally, twitch }
+import ./helpers { dial, is_star_at, open_game, pick, run_to_end, swim_with, tally, twitch }
 import ./rules/hex { Hex }
 
 with test_tabs
@@ -10,12 +10,24 @@ test "the tally counts twitches, food and turns" {
   expect tally(tab) == "0 1 0/1 0"
 
   // A wave takes seven turns to go round twelve arms, and the last of them takes two to rest.
-  twitch(tab, 3)
-  wait(5s)
+  swim_with(tab, [3])
   expect tally(tab) == "1 1 0/1 9"
-  twitch(tab, 2)
-  wait(5s)
+  swim_with(tab, [2])
   expect tally(tab) == "2 1 1/1 16"
+}
+
+// The other tests let a glide or Play take as long as it does.
+test "nine turns take about four seconds, in a glide or in Play" {
+  set_time_limit(120s)
+  tab = open_game()
+  for button in [css("#arm-3"), "Play"] {
+    pick(tab, 0)
+    tab.click(button)
+    wait(3s)
+    expect tab.is_visible("Pause")
+    wait(1500ms)
+    expect not tab.is_visible("Pause") and tally(tab) == "1 1 0/1 9"
+  }
 }
 
 test "turn by turn, the dial and the picture follow the wave" {
@@ -39,7 +51,7 @@ test "turn by turn, the dial and the picture follow the wave" {
   // Arms that point west and northwest have just stroked.
   expect tab.attribute(css(".pushes path"), "transform") == "rotate(-150)"
   tab.click("Glide")
-  wait(3s)
+  run_to_end(tab)
   expect dial(tab) == "rrrrrrrrrrrr" and tally(tab) == "1 1 0/1 9"
 }
 
@@ -109,7 +121,7 @@ test "a hint says to wait once the best route has no twitches left" {
   set_time_limit(120s)
   tab = open_game(address: "/?wild=14")
   for key in ["h", "up", "h", "up"] { tab.press(key) }
-  wait(5s)
+  run_to_end(tab)
   expect tally(tab) == "2 2 2/3 16"
   tab.click("Hint")
   expect tally(tab) == "2 2 2/3 16" and tab.count(css(".hinted")) == 0

@@ -1,6 +1,7 @@
 import test_tabs { BrowserTab, css, wait }
 import ./helpers {
   card_pearls, is_helped, is_offered, last_turn, open_game, pick, run_to_end, swim_with, tally,
+  twitch,
 }
 import ./rules/wild { wild_level }
 
@@ -141,12 +142,12 @@ test "two tabs that finish a wild reef at the same time agree on its best swim" 
   for _ in 0..6 { slow.press("down") }
   for tab in [slow, quick] {
     tab.press("t")
-    helpers.twitch(tab, plan[0].arm)
+    twitch(tab, plan[0].arm)
     for _ in 1..plan[1].turn { tab.press("down") }
     tab.press("t")
   }
 
-  for tab in [quick, slow] { helpers.twitch(tab, plan[1].arm) }
+  for tab in [quick, slow] { twitch(tab, plan[1].arm) }
   run_to_end(slow)
   turns = last_turn(quick) else 0
   expect last_turn(slow) == turns + 6 and card_pearls(slow) == "3 of 3 pearls"

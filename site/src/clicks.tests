@@ -2,7 +2,7 @@ import random
 import test_tabs { BrowserTab, css, wait }
 import ./draw/plane { Point, polar }
 import ./helpers {
-  all_saved, middle_of, choose_reef, click_at, click_twice, is_offered, last_turn, open_game,
+  all_saved, choose_reef, click_at, click_twice, is_offered, last_turn, middle_of, open_game,
   run_to_end, swim_with, tally,
 }
 

@@ -1,8 +1,8 @@
 import random
 import test_tabs { BrowserTab, css, wait }
-import ./atlas { levels }
 import ./helpers {
-  card_pearls, is_helped, is_offered, is_star_at, last_turn, open_game, swim_with, tally,
+  card_pearls, charted, is_helped, is_offered, is_star_at, last_turn, open_game, pick, swim_with,
+  tally, twitch,
 }
 import ./rules/forecast { Forecast }
 import ./rules/glide { glide_turns }
@@ -13,13 +13,13 @@ with test_tabs
 // These have six arms, twelve with two lost, and eighteen. Each second twitch is in mid-wave.
 test "the page plays each turn of the glide that it forecast, and no more" {
   set_time_limit(120s)
-  (number, first, second) = each((4, 0, 3), (10, 2, 6), (14, 4, 12))
-  reef = levels[number].reef
+  (number, first, second) = each((5, 0, 3), (11, 2, 6), (15, 4, 12))
+  reef = charted(number).reef
   start = Swim(reef).next(reef, first).after
   ahead = Forecast(reef, start, second)
 
-  tab = open_game(address: "/?reef={number + 1}")
-  helpers.twitch(tab, first)
+  tab = open_game(address: "/?reef={number}")
+  twitch(tab, first)
   tab.click("Pause")
   wait(1s)
   tab.hover(css("#arm-{second}"))
@@ -27,17 +27,17 @@ test "the page plays each turn of the glide that it forecast, and no more" {
   expect caption(tab).contains("bumps coral") == not ahead.corals.is_empty()
   expect caption(tab).contains("catches {ahead.meals.size} morsel") == not ahead.meals.is_empty()
 
-  helpers.twitch(tab, second)
+  twitch(tab, second)
   var seen = Set<Text>()
   for _ in 0..28 {
     seen.add(tally(tab))
     wait(250ms)
   }
 
-  (par, food) = (levels[number].par(), reef.food.size)
+  (par, food) = (charted(number).par(), reef.food.size)
   expect seen.keys() == glide_turns(reef, start, second)
     .map(turn => "2 {par} {food - turn.after.uneaten.size}/{food} {turn.after.turn}")
-  expect is_star_at(tab, ahead.end.at, level: number) and tab.is_visible("Glide")
+  expect is_star_at(tab, ahead.end.at, reef: number) and tab.is_visible("Glide")
 }
 
 test "the page says what a hint costs, and then that the swim is helped" {
@@ -56,8 +56,7 @@ test "Restart clears the help, and Undo brings it back with the swim" {
   set_time_limit(120s)
   tab = open_game(address: "/?reef=4")
   tab.click("Hint")
-  helpers.twitch(tab, 6)
-  wait(5s)
+  swim_with(tab, [6])
   glided = tally(tab)
   expect glided.starts_with("1 2 ") and glided.ends_with(" 9")
   tab.click("Restart")
@@ -90,7 +89,7 @@ test "a hint keeps a swim that's on course for par, by whatever route" {
   expect caption(tab) == "The marked arm keeps par, as twitch 2 of 2."
   swim_with(tab, [0])
   expect tally(tab) == "2 2 2/2 10" and card_pearls(tab) == "1 of 3 pearls"
-  helpers.pick(tab, 0)
+  pick(tab, 0)
   expect is_helped(tab)
 }
 
@@ -114,7 +113,7 @@ test "a hint starts from the turn that's shown, and waits only as long as par ne
   expect tally(tab).starts_with("1 2 ")
     and tally(tab).ends_with(" 9")
     and marked_arm(tab) == "arm-8"
-  helpers.pick(tab, 3)
+  pick(tab, 3)
   expect tab.count(css(".hinted")) == 0
   tab.click("Hint")
   expect tally(tab).ends_with(" 6") and last_turn(tab) == 6 and marked_arm(tab) == "arm-8"
@@ -136,7 +135,7 @@ test "Hint isn't offered while a finish in par is shown" {
 test "on the largest reef, a hint says that it has gone back and then waited" {
   set_time_limit(120s)
   tab = open_game(address: "/?reef=16")
-  helpers.twitch(tab, 3)
+  twitch(tab, 3)
   tab.click("Hint")
   expect tally(tab) == "0 3 0/5 4" and marked_arm(tab) == "arm-2"
   expect caption(tab)
@@ -149,7 +148,7 @@ fn open_before_hint() -> BrowserTab {
   swim_with(tab, [3])
   tab.click("Hint")
   expect tally(tab) == "1 2 1/3 4" and marked_arm(tab) == "arm-4"
-  helpers.pick(tab, 0)
+  pick(tab, 0)
   tab
 }
 
@@ -178,7 +177,7 @@ test "no arm is marked during Play, and the mark is back when it stops on the hi
 test "a glide passes the hint's turn without stopping, and no arm is marked" {
   set_time_limit(120s)
   tab = open_before_hint()
-  helpers.twitch(tab, 3)
+  twitch(tab, 3)
   expect run_unmarked(tab) == ["1", "2", "3", "4", "5", "6", "7", "8", "9"]
   expect tally(tab) == "1 2 2/3 9" and tab.count(css(".hinted")) == 0
 }
@@ -193,7 +192,7 @@ fn go_on(tab: BrowserTab, first_arm: Int, edit rng: random.Rng) {
 
   button = ["Play", "Glide", "Glide", "Wait", "Forward", "Turn by turn"][rng.below(6)]
   if button is "Glide" | "Wait" and tab.value("Turn shown") == "0" {
-    helpers.twitch(tab, first_arm)
+    twitch(tab, first_arm)
   } else {
     tab.click(button)
   }
@@ -219,7 +218,7 @@ test "however a hint's turn is reached, its arm is marked exactly while the star
   turn = last_turn(tab) else panic("the timeline has an end")
   arm = marked_arm(tab) else panic("this hint marks an arm")
   for _ in 0..8 {
-    helpers.pick(tab, rng.below(turn))
+    pick(tab, rng.below(turn))
     while tab.is_visible("Pause") or is_offered(tab, "Forward") {
       expect_mark_only_on(tab, turn, arm)
       go_on(tab, first_arm, edit rng)
@@ -228,7 +227,7 @@ test "however a hint's turn is reached, its arm is marked exactly while the star
     expect_mark_only_on(tab, turn, arm)
     while last_turn(tab) != turn { tab.click("Undo") }
 
-    helpers.pick(tab, turn)
+    pick(tab, turn)
     expect marked_arm(tab) == arm
   }
 }
@@ -237,7 +236,7 @@ test "a hint's mark outlasts My best and Undo, but not Restart" {
   set_time_limit(120s)
   tab = open_game(address: "/?reef=7", width: 1280, height: 800)
   swim_with(tab, [3])
-  helpers.pick(tab, 4)
+  pick(tab, 4)
   swim_with(tab, [4])
   tab.click("Swim again")
   swim_with(tab, [3])

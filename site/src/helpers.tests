@@ -1,7 +1,12 @@
+// What the page's tests share. They count reefs from 1, as the address does, and arms from 0, so
+// arm 2 is the page's "Arm 3".
+import json
 import test_tabs { BrowserTab, TestColor, css, open_blank_tab, wait }
 import ./atlas { levels }
 import ./draw/plane { Camera, Point, middle }
 import ./rules/hex { Hex }
+import ./rules/level { Level }
+import ./rules/logbook { Logbook }
 
 // Every frame is really painted, so the tests ask for only a few small ones.
 pub fn open_game(
@@ -19,33 +24,46 @@ pub fn open_game(
   tab
 }
 
-pub fn stage_camera(tab: BrowserTab, level: Int = 0) -> Camera {
+// Opens the first reef on the last turn of a kept swim, which is saved as it was before there was a
+// timeline.
+pub fn open_with_moves(moves: [Int?]) -> BrowserTab {
+  tab = open_game()
+  tab.store(:local, "swim/First Stroke", json.encode(Logbook { moves, is_helped: false }))
+  tab.reload()
+  wait(250ms)
+  expect last_turn(tab) == moves.size
+  tab
+}
+
+pub fn charted(reef: Int) -> Level { levels[reef - 1] }
+
+pub fn stage_camera(tab: BrowserTab, reef: Int = 1) -> Camera {
   box = tab.bounding_box(css(".stage"))
-  Camera.for_stage(levels[level].reef, Point { x: box.width, y: box.height })
+  Camera.for_stage(charted(reef).reef, Point { x: box.width, y: box.height })
     else panic("the stage has no room")
 }
 
-// Where a point of a level's reef is on the stage, in pixels.
-pub fn pixel(tab: BrowserTab, point: Point, level: Int = 0) -> Point {
-  stage_camera(tab, level: level).to_screen(point)
+// Where a point of a reef is on the stage, in pixels.
+pub fn pixel(tab: BrowserTab, point: Point, reef: Int = 1) -> Point {
+  stage_camera(tab, reef: reef).to_screen(point)
 }
 
-pub fn color(tab: BrowserTab, canvas: Str, point: Point, level: Int = 0) -> TestColor {
-  at = pixel(tab, point, level: level)
+pub fn color(tab: BrowserTab, canvas: Str, point: Point, reef: Int = 1) -> TestColor {
+  at = pixel(tab, point, reef: reef)
   tab.color_at(css(canvas), at.x, at.y)
 }
 
 // Nothing else has the color of the star's mouth.
-pub fn is_star_at(tab: BrowserTab, cell: Hex, level: Int = 0) -> Bool {
-  color(tab, "#scene", middle(cell), level: level) == TestColor { r: 122, g: 36, b: 16, a: 255 }
+pub fn is_star_at(tab: BrowserTab, cell: Hex, reef: Int = 1) -> Bool {
+  color(tab, "#scene", middle(cell), reef: reef) == TestColor { r: 122, g: 36, b: 16, a: 255 }
 }
 
-pub fn is_food_at(tab: BrowserTab, cell: Hex, level: Int = 0) -> Bool {
-  color(tab, "#scene", middle(cell), level: level) == TestColor { r: 156, g: 240, b: 90, a: 255 }
+pub fn is_food_at(tab: BrowserTab, cell: Hex, reef: Int = 1) -> Bool {
+  color(tab, "#scene", middle(cell), reef: reef) == TestColor { r: 156, g: 240, b: 90, a: 255 }
 }
 
-pub fn point_at(tab: BrowserTab, cell: Hex, level: Int = 0) {
-  at = pixel(tab, middle(cell), level: level)
+pub fn point_at(tab: BrowserTab, cell: Hex) {
+  at = pixel(tab, middle(cell))
   tab.point_at(css("#scene"), at.x, at.y)
 }
 
@@ -67,9 +85,9 @@ pub fn dial(tab: BrowserTab) -> Text {
     .join("")
 }
 
-pub fn choose_reef(tab: BrowserTab, number: Int) {
+pub fn choose_reef(tab: BrowserTab, reef: Int) {
   tab.click("Reefs")
-  tab.click(css("#reef-{number}"))
+  tab.click(css("#reef-{reef}"))
 }
 
 // Twitches each arm, and lets it glide until the picture has caught up.
@@ -80,6 +98,7 @@ pub fn swim_with(tab: BrowserTab, arms: [Int]) {
   }
 }
 
+// Waits until a glide or Play is over.
 pub fn run_to_end(tab: BrowserTab) {
   while tab.is_visible("Pause") { wait(250ms) }
 }

@@ -9,7 +9,7 @@ test "a reef can be finished with the keyboard alone" {
   tab.press("left")
   expect tab.is_focused(css("#arm-11"))
   for key in ["right", "right", "right", "up"] { tab.press(key) }
-  wait(4s)
+  run_to_end(tab)
   expect tally(tab) == "1 1 1/1 7"
   tab.press("enter")
   expect tab.texts(css(".brief h2")) == ["Push Off"]
@@ -21,7 +21,7 @@ test "each key does what the help says" {
   wait(1s)
   expect tally(tab) == "1 1 0/1 2"
   tab.press("g")
-  wait(3s)
+  run_to_end(tab)
   expect tally(tab) == "1 1 1/1 7"
   tab.press("r")
   expect tally(tab) == "0 1 0/1 0"

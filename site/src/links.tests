@@ -1,13 +1,11 @@
-import json
 import test_tabs { BrowserTab, css, wait }
-import ./atlas { levels }
 import ./helpers {
-  all_saved, card_pearls, choose_reef, click_twice, copied_link, is_helped, is_offered, is_star_at,
-  last_turn, open_game, pick, run_to_end, says_replaced, swim_with, tally, twitch,
+  all_saved, card_pearls, charted, choose_reef, click_twice, copied_link, is_helped, is_offered,
+  is_star_at, last_turn, open_game, open_with_moves, pick, run_to_end, says_replaced, swim_with,
+  tally, twitch,
 }
 import ./rules/attempt { Attempt }
 import ./rules/link { write_link }
-import ./rules/logbook { Logbook }
 
 with test_tabs
 
@@ -15,7 +13,7 @@ const unread = "Couldn't read the link."
 
 // One twitch and its glide, on a charted reef.
 fn glided(reef: Int, arm: Int, shown: Int) -> Attempt {
-  var attempt = Attempt(levels[reef - 1])
+  var attempt = Attempt(charted(reef))
   attempt.play(arm)
   for _ in 0..8 { attempt.play(none) }
 
@@ -47,7 +45,7 @@ test "a link opens paused on its turn, is kept at once, and a reload doesn't ope
   tab = open_game(address: pillar_link())
   wait(2s)
   expect tally(tab) == "1 2 0/2 6" and last_turn(tab) == 9 and not tab.is_visible(unread)
-  expect is_star_at(tab, glided(4, 6, 6).swim().at, level: 3) and tab.address() == "/?reef=4"
+  expect is_star_at(tab, glided(4, 6, 6).swim().at, reef: 4) and tab.address() == "/?reef=4"
   tab.reload()
   expect tally(tab) == "1 2 0/2 6"
   tab.click("Play")
@@ -232,10 +230,7 @@ test "a link replaces the swim on its reef until Undo, and one that's cut short 
 
 test "a link carries 1,000 turns, and no more" {
   set_time_limit(120s)
-  first = open_game()
-  waits = Logbook { moves: List.filled(999, none), is_helped: false }
-  first.store(:local, "swim/First Stroke", json.encode(waits))
-  first.reload()
+  first = open_with_moves(List.filled(999, none))
   first.click("Wait")
 
   // The address names no reef, so the link has to.

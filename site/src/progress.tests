@@ -1,24 +1,19 @@
 import test_tabs { BrowserTab, css, wait }
-import ./helpers { card_pearls, is_helped, is_star_at, open_game, tally, twitch }
+import ./helpers {
+  card_pearls, choose_reef, is_helped, is_star_at, open_game, run_to_end, swim_with, tally, twitch,
+}
 import ./rules/hex { Hex }
 
 with test_tabs
 
 // On the first reef, arm 3 misses the food and comes home, and arm 2 finishes.
-fn swim(tab: BrowserTab, arms: [Int]) {
-  for arm in arms {
-    twitch(tab, arm)
-    wait(4500ms)
-  }
-}
-
 test "a finish is scored, and leads on to the next reef" {
   set_time_limit(120s)
   tab = open_game()
-  swim(tab, [3, 2])
+  swim_with(tab, [3, 2])
   expect tab.texts(css(".finish h2, .finish p"))
     == ["Settled in 2 twitches", "It can be done in 1."]
-  expect tab.name_of(css(".finish .pearls")) == "2 of 3 pearls"
+  expect card_pearls(tab) == "2 of 3 pearls"
 
   // A star that has settled stays put.
   twitch(tab, 2)
@@ -34,10 +29,10 @@ test "a finish is scored, and leads on to the next reef" {
 test "the best finish is kept, and a later visit starts at the first unfinished reef" {
   set_time_limit(120s)
   tab = open_game()
-  swim(tab, [2])
+  swim_with(tab, [2])
   expect tab.texts(css(".finish p")) == ["It can't be done in fewer."]
   tab.click("Swim again")
-  swim(tab, [3, 2])
+  swim_with(tab, [3, 2])
   expect tab.texts(css(".finish p")) == ["It can be done in 1. Your best is 1."]
   tab.reload()
   expect tab.texts(css(".brief h2")) == ["Push Off"]
@@ -50,7 +45,8 @@ test "two tabs that swim at the same time both keep their pearls" {
   set_time_limit(120s)
   (first, second) = (open_game(), open_game(address: "/?reef=2"))
   twitch(first, 2)
-  swim(second, [8])
+  swim_with(second, [8])
+  run_to_end(first)
   first.click("Reefs")
   expect first.is_visible("6 of 48 pearls")
 }
@@ -58,11 +54,10 @@ test "two tabs that swim at the same time both keep their pearls" {
 test "choosing a reef in the middle of a glide starts it afresh" {
   tab = open_game(address: "/?reef=13")
   twitch(tab, 17)
-  tab.click("Reefs")
-  tab.click(css("#reef-5"))
+  choose_reef(tab, 5)
   wait(1s)
   expect tally(tab) == "0 2 0/2 0" and tab.count(css(".dial button")) == 6
-  expect is_star_at(tab, Hex { q: 0, r: 3 }, level: 4)
+  expect is_star_at(tab, Hex { q: 0, r: 3 }, reef: 5)
 }
 
 test "a bad address and damaged records lead to the first reef" {
@@ -94,13 +89,12 @@ test "through Undo, Restart, Hint and a change of reef, only a finish is saved" 
   }
 
   twitch(tab, 2)
-  tab.click("Reefs")
-  tab.click(css("#reef-2"))
+  choose_reef(tab, 2)
   tab.click("Undo")
   wait(3s)
   expect tab.stored(:local, "records") is none
 
-  swim(tab, [8])
+  swim_with(tab, [8])
   for button in ["Restart", "Undo", "Back", "Hint", "Undo", "Forward", "Next reef", "Undo"] {
     tab.click(button)
   }
@@ -120,8 +114,8 @@ test "a saved score below par counts as none, and the next finish replaces it" {
   expect tab.name_of(css("#reef-2 .pearls")) == "3 of 3 pearls"
   tab.click("Close")
 
-  swim(tab, [1, 2])
-  expect tab.name_of(css(".finish .pearls")) == "2 of 3 pearls"
+  swim_with(tab, [1, 2])
+  expect card_pearls(tab) == "2 of 3 pearls"
   expect tab.texts(css(".finish p")) == ["It can be done in 1."]
   tab.click("Reefs")
   expect tab.is_visible("5 of 48 pearls")
@@ -140,7 +134,7 @@ test "a helped finish earns one pearl and finishes the reef, but is nobody's bes
   set_time_limit(120s)
   tab = open_game()
   tab.click("Hint")
-  swim(tab, [2])
+  swim_with(tab, [2])
   expect tally(tab) == "1 1 1/1 7" and card_pearls(tab) == "1 of 3 pearls"
   expect tab.texts(css(".finish p")) == ["It can't be done in fewer.", hints_were_used]
   tab.click("Reefs")
@@ -148,9 +142,8 @@ test "a helped finish earns one pearl and finishes the reef, but is nobody's bes
   tab.visit("/")
   expect tab.texts(css(".brief h2")) == ["Push Off"]
 
-  tab.click("Reefs")
-  tab.click(css("#reef-1"))
-  swim(tab, [1, 2])
+  choose_reef(tab, 1)
+  swim_with(tab, [1, 2])
   expect tally(tab) == "2 1 1/1 16" and card_pearls(tab) == "2 of 3 pearls"
   expect tab.texts(css(".finish p")) == ["It can be done in 1."]
   expect first_reef_pearls(tab) == "2 of 3 pearls"
@@ -159,13 +152,13 @@ test "a helped finish earns one pearl and finishes the reef, but is nobody's bes
 test "a hint after a finish takes nothing from it, but costs the swim that Undo leads back to" {
   set_time_limit(120s)
   tab = open_game()
-  swim(tab, [1, 2])
+  swim_with(tab, [1, 2])
   for button in ["Hint", "Undo"] { tab.click(button) }
   expect card_pearls(tab) == "2 of 3 pearls" and not tab.is_visible(hints_were_used)
   expect tab.is_visible("Helped since this finish, which keeps its pearls.")
 
   for button in ["Undo", "Undo"] { tab.click(button) }
-  swim(tab, [2])
+  swim_with(tab, [2])
   expect tally(tab) == "1 1 1/1 7" and is_helped(tab) and card_pearls(tab) == "1 of 3 pearls"
   expect first_reef_pearls(tab) == "2 of 3 pearls"
 }

@@ -1,6 +1,9 @@
 import test_tabs { BrowserTab, css, wait }
 import ./atlas { levels }
-import ./helpers { choose_reef, dial, is_helped, is_offered, is_star_at, open_game, tally, twitch }
+import ./helpers {
+  card_pearls, choose_reef, dial, is_helped, is_offered, is_star_at, open_game, open_with_moves,
+  run_to_end, swim_with, tally, twitch,
+}
 
 with test_tabs
 
@@ -15,9 +18,8 @@ test "a swim outlasts a reload, and is forgotten once it's finished" {
   expect tally(tab) == "1 2 0/2 3" and dial(tab) == "rrrnstrtsnrr" and not is_offered(tab, "Undo")
 
   for _ in 0..3 { tab.click("Wait") }
-  twitch(tab, 8)
-  wait(6s)
-  expect tally(tab) == "2 2 2/2 13" and tab.name_of(css(".finish .pearls")) == "3 of 3 pearls"
+  swim_with(tab, [8])
+  expect tally(tab) == "2 2 2/2 13" and card_pearls(tab) == "3 of 3 pearls"
   tab.reload()
   expect tally(tab) == "0 2 0/2 0"
 }
@@ -25,8 +27,7 @@ test "a swim outlasts a reload, and is forgotten once it's finished" {
 test "each reef keeps its own swim, until it's restarted" {
   set_time_limit(120s)
   tab = open_game(address: "/?reef=4")
-  twitch(tab, 0)
-  wait(5s)
+  swim_with(tab, [0])
   expect tally(tab) == "1 2 2/2 9"
   choose_reef(tab, 2)
   expect tally(tab) == "0 1 0/1 0"
@@ -51,24 +52,22 @@ test "a star that was gliding comes back paused and on its cell, and Glide carri
   wait(2s)
   expect tally(tab) == "1 1 0/1 2"
   tab.click("Glide")
-  wait(4s)
+  run_to_end(tab)
   expect tally(tab) == "1 1 1/1 7"
 }
 
 test "a swim is still helped after Undo, a reload and a change of reef" {
   set_time_limit(120s)
   tab = open_game()
-  twitch(tab, 1)
-  wait(5s)
+  swim_with(tab, [1])
   for button in ["Hint", "Undo"] { tab.click(button) }
   expect tally(tab) == "1 1 0/1 9"
   tab.reload()
   choose_reef(tab, 2)
   expect not is_helped(tab)
   choose_reef(tab, 1)
-  twitch(tab, 2)
-  wait(5s)
-  expect tally(tab) == "2 1 1/1 16" and tab.name_of(css(".finish .pearls")) == "1 of 3 pearls"
+  swim_with(tab, [2])
+  expect tally(tab) == "2 1 1/1 16" and card_pearls(tab) == "1 of 3 pearls"
 }
 
 test "a hint at turn 0 outlasts a reload, and a later helped finish leaves the reef's pearls" {
@@ -78,14 +77,12 @@ test "a hint at turn 0 outlasts a reload, and a later helped finish leaves the r
   tab.reload()
   expect is_helped(tab) and is_offered(tab, "Restart") and tab.count(css(".hinted")) == 0
   tab.click("Restart")
-  twitch(tab, 2)
-  wait(4s)
-  expect tab.name_of(css(".finish .pearls")) == "3 of 3 pearls"
+  swim_with(tab, [2])
+  expect card_pearls(tab) == "3 of 3 pearls"
 
   for button in ["Swim again", "Hint"] { tab.click(button) }
-  twitch(tab, 2)
-  wait(4s)
-  expect tab.name_of(css(".finish .pearls")) == "1 of 3 pearls"
+  swim_with(tab, [2])
+  expect card_pearls(tab) == "1 of 3 pearls"
   tab.click("Reefs")
   expect tab.name_of(css("#reef-1 .pearls")) == "3 of 3 pearls"
 }
@@ -123,8 +120,7 @@ test "with no room to store it, a swim plays on, and its state before a hint doe
   expect tally(tab) == "0 1 0/1 3" and is_helped(tab)
   tab.reload()
   expect tally(tab) == "0 1 0/1 0"
-  twitch(tab, 2)
-  wait(4s)
+  swim_with(tab, [2])
   expect tab.texts(css(".finish h2")) == ["Settled in 1 twitch"]
 }
 
@@ -132,8 +128,8 @@ test "two tabs that glide at the same time on different reefs both keep their sw
   set_time_limit(120s)
   (first, second) = (open_game(), open_game(address: "/?reef=4"))
   twitch(first, 3)
-  twitch(second, 0)
-  wait(5s)
+  swim_with(second, [0])
+  run_to_end(first)
   choose_reef(first, 4)
   choose_reef(second, 1)
   expect tally(first) == "1 2 2/2 9" and tally(second) == "1 1 0/1 9"
@@ -187,8 +183,7 @@ test "only the 20 wild reefs that were last moved on keep their swims, and chart
 test "with no reef in the address, a reload comes back to a second swim on a finished reef" {
   set_time_limit(120s)
   tab = open_game()
-  twitch(tab, 2)
-  wait(4s)
+  swim_with(tab, [2])
   for button in ["Swim again", "Wait"] { tab.click(button) }
   expect tab.address() == "/?reef=1"
   tab.click("Restart")
@@ -201,8 +196,7 @@ test "with no reef in the address, a reload comes back to a second swim on a fin
 test "a reef that was chosen stays in the address when its swim is over" {
   set_time_limit(120s)
   tab = open_game()
-  twitch(tab, 2)
-  wait(4s)
+  swim_with(tab, [2])
   for button in ["Swim again", "Wait"] { tab.click(button) }
   choose_reef(tab, 4)
   for button in ["Wait", "Restart"] { tab.click(button) }
@@ -213,13 +207,7 @@ test "a swim is kept up to 10,000 turns, and no earlier state stands in for a lo
   set_time_limit(120s)
   (presses, turn) =
     each((["down"], "10000"), (["down", "down"], "0"), (["down", "down", "z"], "10000"))
-  tab = open_game()
-  tab.store(:local, "swim/First Stroke", json.encode(Logbook {
-    moves: List.filled(9999, none),
-    is_helped: false,
-  }))
-
-  tab.reload()
+  tab = open_with_moves(List.filled(9999, none))
   for key in presses { tab.press(key) }
 
   expect opening_turn(tab, "/") == turn

@@ -1,7 +1,8 @@
 import random
 import test_tabs { BrowserTab, css, wait }
 import ../helpers {
-  all_saved, choose_reef, is_offered, last_turn, open_game, pick, swim_with, tally, twitch,
+  all_saved, choose_reef, is_offered, last_turn, open_game, pick, run_to_end, swim_with, tally,
+  twitch,
 }
 
 with test_tabs
@@ -133,7 +134,7 @@ test "a wild reef leaves the list when its swim glides to a finish behind the di
   twitch(tab, 8)
   tab.click("Reefs")
   expect names_shown(tab) == ["Wild Reef 2"]
-  wait(5s)
+  run_to_end(tab)
   expect tally(tab) == "2 2 3/3 14" and tab.count(css(".wild")) == 0
 }
 

@@ -4,8 +4,8 @@ import ../atlas { levels }
 import ../draw/paths { halfway }
 import ../draw/plane { Point, middle }
 import ../helpers {
-  card_pearls, color, is_food_at, is_star_at, open_game, pixel, point_at, run_to_end, stage_camera,
-  swim_with, tally,
+  card_pearls, charted, choose_reef, color, is_food_at, is_star_at, open_game, pick, pixel,
+  point_at, run_to_end, stage_camera, swim_with, tally, twitch,
 }
 import ../rules/forecast { Forecast }
 import ../rules/hex { Hex }
@@ -19,7 +19,7 @@ test "water is drawn where the star can swim, and coral where it can't" {
   for q in -3..=6 {
     cell = Hex { q, r: 5 }
     seen = color(tab, "#backdrop", middle(cell))
-    expect (seen.g > seen.r + 20) == levels[0].reef.water.has(cell)
+    expect (seen.g > seen.r + 20) == charted(1).reef.water.has(cell)
   }
 }
 
@@ -47,7 +47,7 @@ test "a click along an arm swims the star out and home, and only one arm reaches
   tab.pointer_up()
   wait(1500ms)
   expect not is_star_at(tab, start)
-  wait(4s)
+  run_to_end(tab)
   expect is_star_at(tab, start) and has_food(tab) == is_left
 }
 
@@ -129,15 +129,14 @@ test "the other mouse button twitches nothing" {
 
 test "a new reef is drawn with its own coral and perch, and shows where a twitch would land" {
   tab = open_game()
-  tab.click("Reefs")
-  tab.click(css("#reef-2"))
+  choose_reef(tab, 2)
   tab.hover(css("#arm-9"))
   wait(500ms)
-  wall = color(tab, "#backdrop", middle(Hex { q: -1, r: 3 }), level: 1)
+  wall = color(tab, "#backdrop", middle(Hex { q: -1, r: 3 }), reef: 2)
   expect wall.r > wall.g
-  shell = color(tab, "#scene", middle(Hex { q: 4, r: 2 }), level: 1)
+  shell = color(tab, "#scene", middle(Hex { q: 4, r: 2 }), reef: 2)
   expect shell == TestColor { r: 244, g: 241, b: 250, a: 255 }
-  outline = color(tab, "#scene", middle(Hex { q: 3, r: 4 }) + Point { x: 0.4 }, level: 1)
+  outline = color(tab, "#scene", middle(Hex { q: 3, r: 4 }) + Point { x: 0.4 }, reef: 2)
   expect outline == TestColor { r: 143, g: 243, b: 255, a: 255 }
 }
 
@@ -153,7 +152,7 @@ test "food drifts the way that its arrow points" {
 test "a preview has arrowheads and numbers, which go on from the turn that's shown" {
   tab = open_game()
   for _ in 0..3 { tab.click("Wait") }
-  helpers.pick(tab, 1)
+  pick(tab, 1)
   tab.hover(css("#arm-2"))
   wait(500ms)
 
@@ -163,7 +162,7 @@ test "a preview has arrowheads and numbers, which go on from the turn that's sho
     expect color(tab, "#scene", between + Point { x, y }).r > 200
   }
 
-  first = levels[0].reef
+  first = charted(1).reef
   ahead = Forecast(first, Swim(first).next(first, none).after, 2)
   labels = lay_out_turns(ahead, [first.food[0].at(1), first.perch], stage_camera(tab))
   expect labels.map(label => label.text) == ["2", "3", "4–5", "6", "7", "8"]
@@ -191,8 +190,8 @@ test "on a phone, the food's circuit stands out from the water" {
 }
 
 // The star on this turn, if `arm` was twitched at the start and then left alone.
-fn swim_on(level: Int, turn: Int, arm: Int? = none) -> Swim {
-  var voyage = Voyage(levels[level].reef)
+fn swim_on(reef: Int, turn: Int, arm: Int? = none) -> Swim {
+  var voyage = Voyage(charted(reef).reef)
   for n in 0..turn {
     voyage.play(if n == 0 { arm } else { none })
   }
@@ -201,21 +200,21 @@ fn swim_on(level: Int, turn: Int, arm: Int? = none) -> Swim {
 }
 
 // Expects water, coral, the star, the shell and just the morsels that are left, each in its place.
-fn expect_picture(tab: BrowserTab, level: Int, swim: Swim, morsels: Int) {
-  (perch, food) = (levels[level].reef.perch, levels[level].reef.food)
-  water = color(tab, "#backdrop", middle(swim.at), level: level)
+fn expect_picture(tab: BrowserTab, reef: Int, swim: Swim, morsels: Int) {
+  (perch, food) = (charted(reef).reef.perch, charted(reef).reef.food)
+  water = color(tab, "#backdrop", middle(swim.at), reef: reef)
   expect water.g > water.r + 20
   var shore = swim.at
-  while levels[level].reef.water.has(shore) { shore = shore.step(:east) }
+  while charted(reef).reef.water.has(shore) { shore = shore.step(:east) }
 
-  coral = color(tab, "#backdrop", middle(shore), level: level)
+  coral = color(tab, "#backdrop", middle(shore), reef: reef)
   expect coral.a == 255 and coral.r > coral.g
-  expect is_star_at(tab, swim.at, level: level)
-  expect color(tab, "#scene", middle(perch) + Point { y: -0.4 }, level: level)
+  expect is_star_at(tab, swim.at, reef: reef)
+  expect color(tab, "#scene", middle(perch) + Point { y: -0.4 }, reef: reef)
     == TestColor { r: 244, g: 241, b: 250, a: 255 }
   expect swim.uneaten.size == morsels
   for i, morsel in food {
-    expect is_food_at(tab, morsel.at(swim.turn), level: level) == swim.uneaten.has(i)
+    expect is_food_at(tab, morsel.at(swim.turn), reef: reef) == swim.uneaten.has(i)
   }
 }
 
@@ -225,11 +224,11 @@ test "the first reef opens whole and can be played, even if its window had no ro
   tab = open_game(width: width, height: height)
   tab.resize(1280, 800)
   wait(500ms)
-  expect_picture(tab, 0, swim_on(0, 0), 1)
+  expect_picture(tab, 1, swim_on(1, 0), 1)
 
   tab.hover(css("#arm-2"))
   wait(500ms)
-  first = levels[0].reef
+  first = charted(1).reef
   labels = lay_out_turns(
     Forecast(first, Swim(first), 2),
     [first.food[0].at(0), first.perch],
@@ -240,7 +239,7 @@ test "the first reef opens whole and can be played, even if its window had no ro
     tab.color_at(css("#scene"), last.patch.center.x - last.patch.half.x + 2.0, last.patch.center.y)
   expect last.text == "7" and seen.a == 255 and seen.r < 100
 
-  helpers.twitch(tab, 2)
+  twitch(tab, 2)
   wait(1500ms)
   expect not is_star_at(tab, start)
   run_to_end(tab)
@@ -252,20 +251,20 @@ test "on a phone, a reef that's opened by its address has its star, its shell an
   set_time_limit(120s)
   (number, morsels) = each((7, 3), (16, 5))
   tab = open_game(address: "/?reef={number}", width: 390, height: 800, pixel_ratio: 2.0)
-  expect_picture(tab, number - 1, swim_on(number - 1, 0), morsels)
+  expect_picture(tab, number, swim_on(number, 0), morsels)
 }
 
 test "after a reload, the picture has the turn that was picked, and the star's trail" {
   set_time_limit(120s)
   tab = open_game(address: "/?reef=4", width: 1280, height: 800)
   swim_with(tab, [0])
-  helpers.pick(tab, 2)
+  pick(tab, 2)
   tab.reload()
   wait(500ms)
   expect tally(tab) == "1 2 1/2 2"
-  expect_picture(tab, 3, swim_on(3, 2, arm: 0), 1)
-  (from, to) = (middle(swim_on(3, 0).at), middle(swim_on(3, 1, arm: 0).at))
-  trail = color(tab, "#scene", halfway(from, to - from), level: 3)
+  expect_picture(tab, 4, swim_on(4, 2, arm: 0), 1)
+  (from, to) = (middle(swim_on(4, 0).at), middle(swim_on(4, 1, arm: 0).at))
+  trail = color(tab, "#scene", halfway(from, to - from), reef: 4)
   expect trail.a > 120 and trail.r > 200 and trail.b < 150
 }
 
@@ -279,10 +278,10 @@ test "the picture is back as it was, and still moves, after a window that had no
   wait(1s)
   tab.resize(1280, 800)
   wait(250ms)
-  expect_picture(tab, 6, swim_on(6, 9, arm: 3), 1)
+  expect_picture(tab, 7, swim_on(7, 9, arm: 3), 1)
   tab.click("Back")
   wait(250ms)
-  expect_picture(tab, 6, swim_on(6, 8, arm: 3), 1)
+  expect_picture(tab, 7, swim_on(7, 8, arm: 3), 1)
 }
 
 // Half of these have a stage that's a sliver, or has no width at all.
@@ -298,16 +297,16 @@ fn any_window(edit rng: random.Rng) -> (Int, Int) {
 test "however the page is opened and resized, the picture is whole whenever there's room for it" {
   set_time_limit(300s)
   var rng = random.new(each(1..=4))
-  var level = rng.below(levels.size), turn = 0, times_seen = 0
+  var number = 1 + rng.below(levels.size), turn = 0, times_seen = 0
   (width, height) = any_window(edit rng)
-  tab = open_game(address: "/?reef={level + 1}", width: width, height: height, pixel_ratio: 2.0)
+  tab = open_game(address: "/?reef={number}", width: width, height: height, pixel_ratio: 2.0)
   for _ in 0..10 {
     match rng.below(4) {
       0 => tab.reload()
       1 => {
-        level = (level + 1) % levels.size
+        number = number % levels.size + 1
         turn = 0
-        tab.visit("/?reef={level + 1}")
+        tab.visit("/?reef={number}")
       }
       2 => {
         tab.press("down")
@@ -326,8 +325,8 @@ test "however the page is opened and resized, the picture is whole whenever ther
     tab.resize(new_width, new_height, pixel_ratio: 2.0)
     wait(250ms)
     if new_width >= 700 or new_height >= 600 and new_width >= 320 {
-      swim = swim_on(level, turn)
-      expect_picture(tab, level, swim, swim.uneaten.size)
+      swim = swim_on(number, turn)
+      expect_picture(tab, number, swim, swim.uneaten.size)
       times_seen += 1
     }
   }

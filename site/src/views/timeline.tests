@@ -2,8 +2,8 @@ import json
 import random
 import test_tabs { BrowserTab, css, wait }
 import ../helpers {
-  card_pearls, dial, is_offered, is_star_at, last_turn, open_game, pick, run_to_end, swim_with,
-  tally, twitch,
+  card_pearls, dial, is_offered, is_star_at, last_turn, open_game, open_with_moves, pick,
+  run_to_end, swim_with, tally, twitch,
 }
 import ../rules/hex { Hex }
 import ../rules/logbook { Logbook }
@@ -52,20 +52,10 @@ test "a timeline outlasts a reload, and only a wait that wasn't played drops its
   expect tally(tab) == "1 2 1/2 2" and not is_offered(tab, "Undo")
 }
 
-// It's kept as it would have been before there was a timeline.
-fn open_with(moves: [Int?]) -> BrowserTab {
-  tab = open_game()
-  tab.store(:local, "swim/First Stroke", json.encode(Logbook { moves, is_helped: false }))
-  tab.reload()
-  wait(250ms)
-  expect last_turn(tab) == moves.size
-  tab
-}
-
 test "a glide moves forward through the waits that were played, and drops a later twitch" {
   set_time_limit(120s)
   (second, end, marked) = each((5, 9, "0"), (9, 10, "0 9"))
-  tab = open_with([3] + List.filled(second - 1, none) + [3])
+  tab = open_with_moves([3] + List.filled(second - 1, none) + [3])
   pick(tab, 0)
   swim_with(tab, [3])
   expect tally(tab) == "1 1 0/1 9" and last_turn(tab) == end
@@ -76,7 +66,7 @@ test "a glide moves forward through the waits that were played, and drops a late
 
 test "Play can be paused, takes no other move, and stops where the timeline does" {
   set_time_limit(120s)
-  tab = open_with([3, none, none, none])
+  tab = open_with_moves([3, none, none, none])
   pick(tab, 0)
   tab.click("Play")
   expect test_tabs.becomes_true(2s, () => tally(tab) == "1 1 0/1 1")
@@ -84,7 +74,7 @@ test "Play can be paused, takes no other move, and stops where the timeline does
   wait(2s)
   expect tally(tab) == "1 1 0/1 1" and last_turn(tab) == 4
   tab.click("Play")
-  wait(3s)
+  run_to_end(tab)
   expect tally(tab) == "1 1 0/1 4" and tab.is_visible("Play") and not is_offered(tab, "Undo")
 }
 
@@ -115,7 +105,7 @@ test "going back from a finish hides its card, and coming forward earns nothing 
 }
 
 test "the keys reach every turn, and stop at the ends" {
-  tab = open_with([3, none, none, none])
+  tab = open_with_moves([3, none, none, none])
   tab.focus("Turn shown")
   for (key, turn) in [
     ("left", 3), ("b", 2), ("home", 0), ("b", 0), ("right", 1), ("f", 2), ("end", 4), ("f", 4),
@@ -132,7 +122,7 @@ test "the keys reach every turn, and stop at the ends" {
 
 test "on a phone, a finger reaches any of 10,000 turns" {
   set_time_limit(120s)
-  tab = open_with(List.filled_by(10_000, turn => if turn % 100 == 0 { 3 } else { none }))
+  tab = open_with_moves(List.filled_by(10_000, turn => if turn % 100 == 0 { 3 } else { none }))
   tab.resize(375, 720)
   wait(500ms)
   expect tab.count(css(".strip button")) < 40 and not tab.overflows_horizontally(css("html"))
@@ -178,7 +168,7 @@ test "whichever arm is aimed, an arrow key on the slider only goes to the next t
   set_time_limit(120s)
   var rng = random.new(each(1..=3))
   played: List<Int?> = [3, none, none, 9, none]
-  tab = open_with(played)
+  tab = open_with_moves(played)
   tab.focus("Turn shown")
   var turn = played.size
   for _ in 0..30 {
