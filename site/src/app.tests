@@ -1,6 +1,11 @@
 import test_tabs { css, wait }
-import ./helpers { dial, is_star_at, open_game, pick, run_to_end, swim_with, tally, twitch }
+import ./helpers {
+  caption, charted, dial, is_star_at, open_game, pick, run_to_end, swim_with, tally, twitch,
+}
+import ./rules/forecast { Forecast }
+import ./rules/glide { glide_turns }
 import ./rules/hex { Hex }
+import ./rules/swim { Swim }
 
 with test_tabs
 
@@ -98,38 +103,39 @@ test "a restart can be undone" {
 
 test "the caption describes the twitch that's being aimed" {
   tab = open_game()
-  expect tab.texts(css(".caption"))
-    == ["Catch the green food, then come to rest on the white perch."]
+  expect caption(tab) == "Catch the green food, then come to rest on the white perch."
   tab.hover(css("#arm-2"))
-  expect tab.texts(css(".caption")) == ["This twitch catches 1 morsel and settles on the perch!"]
+  expect caption(tab) == "This twitch catches 1 morsel and settles on the perch!"
 }
 
-test "a hint marks an arm at the right moment, and can be undone" {
-  tab = open_game(address: "/?reef=7")
-  twitch(tab, 3)
-  tab.click("Hint")
-  wait(1s)
-  expect tally(tab).starts_with("1 2 ") and tally(tab).ends_with(" 4")
-  expect tab.attribute(css(".hinted"), "id") == "arm-4"
-  expect tab.texts(css(".caption")) == ["The marked arm keeps par, as twitch 2 of 2."]
-  tab.click("Undo")
-  expect tally(tab).ends_with(" 1") and tab.count(css(".hinted")) == 0
-}
-
-// This reef's best route stops on the perch, and the last morsel then drifts into reach.
-test "a hint says to wait once the best route has no twitches left" {
+// These have six arms, twelve with two lost, and eighteen. Each second twitch is in mid-wave.
+test "the page plays each turn of the glide that it forecast, and no more" {
   set_time_limit(120s)
-  tab = open_game(address: "/?wild=14")
-  for key in ["h", "up", "h", "up"] { tab.press(key) }
-  run_to_end(tab)
-  expect tally(tab) == "2 2 2/3 16"
-  tab.click("Hint")
-  expect tally(tab) == "2 2 2/3 16" and tab.count(css(".hinted")) == 0
-  expect tab.texts(css(".caption"))
-    == ["You need no more twitches. Keep waiting, and you'll settle."]
-  for _ in 0..3 { tab.click("Wait") }
-  wait(2s)
-  expect tab.texts(css(".finish h2")) == ["Settled in 2 twitches"]
+  (number, first, second) = each((5, 0, 3), (11, 2, 6), (15, 4, 12))
+  reef = charted(number).reef
+  start = Swim(reef).next(reef, first).after
+  ahead = Forecast(reef, start, second)
+
+  tab = open_game(address: "/?reef={number}")
+  twitch(tab, first)
+  tab.click("Pause")
+  wait(1s)
+  tab.hover(css("#arm-{second}"))
+  expect caption(tab).starts_with("This twitch")
+  expect caption(tab).contains("bumps coral") == not ahead.corals.is_empty()
+  expect caption(tab).contains("catches {ahead.meals.size} morsel") == not ahead.meals.is_empty()
+
+  twitch(tab, second)
+  var seen = Set<Text>()
+  for _ in 0..28 {
+    seen.add(tally(tab))
+    wait(250ms)
+  }
+
+  (par, food) = (charted(number).par(), reef.food.size)
+  expect seen.keys() == glide_turns(reef, start, second)
+    .map(turn => "2 {par} {food - turn.after.uneaten.size}/{food} {turn.after.turn}")
+  expect is_star_at(tab, ahead.end.at, reef: number) and tab.is_visible("Glide")
 }
 
 test "the sound stays muted after a reload" {

@@ -70,6 +70,8 @@ pub fn point_at(tab: BrowserTab, cell: Hex) {
 // The twitches, the par, the food and the turn.
 pub fn tally(tab: BrowserTab) -> Text { tab.texts(css(".tally dd")).join(" ") }
 
+pub fn caption(tab: BrowserTab) -> Text { tab.texts(css(".caption")).join("") }
+
 pub fn twitch(tab: BrowserTab, arm: Int) { tab.click(css("#arm-{arm}")) }
 
 pub fn is_helped(tab: BrowserTab) -> Bool { tab.count(css(".helped")) == 1 }

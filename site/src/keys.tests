@@ -1,6 +1,6 @@
 import random
 import test_tabs { css, wait }
-import ./helpers { card_pearls, open_game, run_to_end, tally }
+import ./helpers { caption, card_pearls, open_game, run_to_end, tally }
 
 with test_tabs
 
@@ -43,28 +43,14 @@ test "with the focus on Glide, the caption tells of the glide" {
   // This passes over the last arm, whose twitch would finish the reef.
   for _ in 0..10 { tab.press("tab") }
   expect tab.is_focused("Glide")
-  expect tab.texts(css(".caption"))
-    == ["Left to glide, this wave ends on the perch, with food left."]
-}
-
-test "after a hint, Enter twitches the marked arm" {
-  tab = open_game()
-  for key in ["t", "right", "h", "enter"] { tab.press(key) }
-  expect tab.attribute(css("[data-state=stroking]"), "id") == "arm-2"
-}
-
-test "after a hint to wait, Enter waits" {
-  tab = open_game()
-  for key in ["t", "h", "enter", "h", "enter"] { tab.press(key) }
-  expect tally(tab) == "1 1 0/1 2"
+  expect caption(tab) == "Left to glide, this wave ends on the perch, with food left."
 }
 
 test "a finger that goes from an arm to Wait leaves no arm aimed" {
   tab = open_game()
   for target in ["Turn by turn", css("#arm-3"), "Wait", "Wait"] { tab.tap(target) }
   expect tab.count(css(".aimed")) == 0
-  expect tab.texts(css(".caption"))
-    == ["Left to glide, this wave ends on the perch, with food left."]
+  expect caption(tab) == "Left to glide, this wave ends on the perch, with food left."
 }
 
 test "whatever keys are pressed, the arm that's shown as aimed is the one with the focus" {

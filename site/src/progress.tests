@@ -1,6 +1,6 @@
 import test_tabs { BrowserTab, css, wait }
 import ./helpers {
-  card_pearls, choose_reef, is_helped, is_star_at, open_game, run_to_end, swim_with, tally, twitch,
+  card_pearls, choose_reef, is_star_at, open_game, run_to_end, swim_with, tally, twitch,
 }
 import ./rules/hex { Hex }
 
@@ -119,48 +119,6 @@ test "a saved score below par counts as none, and the next finish replaces it" {
   expect tab.texts(css(".finish p")) == ["It can be done in 1."]
   tab.click("Reefs")
   expect tab.is_visible("5 of 48 pearls")
-}
-
-const hints_were_used = "Hints were used. Swimming it again alone can earn more pearls."
-
-fn first_reef_pearls(tab: BrowserTab) -> Text {
-  tab.click("Reefs")
-  shown = tab.name_of(css("#reef-1 .pearls"))
-  tab.click("Close")
-  shown
-}
-
-test "a helped finish earns one pearl and finishes the reef, but is nobody's best" {
-  set_time_limit(120s)
-  tab = open_game()
-  tab.click("Hint")
-  swim_with(tab, [2])
-  expect tally(tab) == "1 1 1/1 7" and card_pearls(tab) == "1 of 3 pearls"
-  expect tab.texts(css(".finish p")) == ["It can't be done in fewer.", hints_were_used]
-  tab.click("Reefs")
-  expect tab.is_visible("1 of 48 pearls")
-  tab.visit("/")
-  expect tab.texts(css(".brief h2")) == ["Push Off"]
-
-  choose_reef(tab, 1)
-  swim_with(tab, [1, 2])
-  expect tally(tab) == "2 1 1/1 16" and card_pearls(tab) == "2 of 3 pearls"
-  expect tab.texts(css(".finish p")) == ["It can be done in 1."]
-  expect first_reef_pearls(tab) == "2 of 3 pearls"
-}
-
-test "a hint after a finish takes nothing from it, but costs the swim that Undo leads back to" {
-  set_time_limit(120s)
-  tab = open_game()
-  swim_with(tab, [1, 2])
-  for button in ["Hint", "Undo"] { tab.click(button) }
-  expect card_pearls(tab) == "2 of 3 pearls" and not tab.is_visible(hints_were_used)
-  expect tab.is_visible("Helped since this finish, which keeps its pearls.")
-
-  for button in ["Undo", "Undo"] { tab.click(button) }
-  swim_with(tab, [2])
-  expect tally(tab) == "1 1 1/1 7" and is_helped(tab) and card_pearls(tab) == "1 of 3 pearls"
-  expect first_reef_pearls(tab) == "2 of 3 pearls"
 }
 
 test "an address that names two reefs opens the wild one, if it has a number" {

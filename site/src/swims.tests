@@ -56,37 +56,6 @@ test "a star that was gliding comes back paused and on its cell, and Glide carri
   expect tally(tab) == "1 1 1/1 7"
 }
 
-test "a swim is still helped after Undo, a reload and a change of reef" {
-  set_time_limit(120s)
-  tab = open_game()
-  swim_with(tab, [1])
-  for button in ["Hint", "Undo"] { tab.click(button) }
-  expect tally(tab) == "1 1 0/1 9"
-  tab.reload()
-  choose_reef(tab, 2)
-  expect not is_helped(tab)
-  choose_reef(tab, 1)
-  swim_with(tab, [2])
-  expect tally(tab) == "2 1 1/1 16" and card_pearls(tab) == "1 of 3 pearls"
-}
-
-test "a hint at turn 0 outlasts a reload, and a later helped finish leaves the reef's pearls" {
-  set_time_limit(120s)
-  tab = open_game()
-  tab.click("Hint")
-  tab.reload()
-  expect is_helped(tab) and is_offered(tab, "Restart") and tab.count(css(".hinted")) == 0
-  tab.click("Restart")
-  swim_with(tab, [2])
-  expect card_pearls(tab) == "3 of 3 pearls"
-
-  for button in ["Swim again", "Hint"] { tab.click(button) }
-  swim_with(tab, [2])
-  expect card_pearls(tab) == "1 of 3 pearls"
-  tab.click("Reefs")
-  expect tab.name_of(css("#reef-1 .pearls")) == "3 of 3 pearls"
-}
-
 test "a damaged or impossible swim opens at turn 0, and harms nothing else" {
   set_time_limit(120s)
   tab = open_game(address: "/?reef=2")
