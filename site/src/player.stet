@@ -75,7 +75,7 @@ pub fn open(chosen: Spot) {
 //
 //                    keeps any help   forgets a hint's mark   is saved at once
 //   start_over       no               yes                     yes
-//   open_kept_swim   no               yes                     no, since it already is
+//   show_kept_swim   no               yes                     no, since it already is
 //   show_best        yes              no                      no, so a reload undoes it
 //   open_link        yes              there's none yet        yes
 fn swap_in(take other: Attempt, is_pinned: Bool = false) {
@@ -90,12 +90,10 @@ pub fn start_over() {
   game.keep_swim()
 }
 
-// Even on the reef that's open, the kept swim may not be the one on the screen, after "My best" or
-// a move in another tab. The player hasn't left that reef, so Undo still works there.
-pub fn open_kept_swim(chosen: Spot) {
+// The kept swim may not be the one on the screen, after "My best" or a move in another tab.
+pub fn show_kept_swim() {
   claim never uses Storage.set
 
-  if chosen != game.spot { return open(chosen) }
   swap_in(swims.resume(game.level))
   hints.forget()
 }

@@ -1,20 +1,21 @@
 // The unfinished swims, which are kept in the browser. A browser has no lock on its storage, so
 // each reef has a key of its own, and tabs on different reefs never write over each other's swims.
 import json
+import storage
 import ./rules/attempt { Attempt }
 import ./rules/level { Level }
 import ./rules/logbook { Logbook }
-import ./rules/recency { Shelf, latest_numbers }
-import ./rules/wild { wild_name }
+import ./rules/shelf { Shelf, is_wild_key, key_of, key_prefix, latest_numbers }
 
-const key_prefix = "swim/"
-const wild_prefix = key_prefix + wild_name
 const order_key = "swim order"
+
+// `storage.watch` hears only other tabs, so this tab counts its own changes.
+var wild_saves = 0
 
 pub fn resume(level: Level) -> Attempt {
   claim identical(result.level, level)
 
-  text = Storage.get(:local, key_prefix + level.name) else return Attempt(level)
+  text = Storage.get(:local, key_of(level.name)) else return Attempt(level)
   json.try_decode<Logbook>(text)?.replay(level) else Attempt(level)
 }
 
@@ -27,26 +28,39 @@ pub fn keep(attempt: Attempt) {
       or written == "swim order"
   }
 
-  key = key_prefix + attempt.level.name
+  key = key_of(attempt.level.name)
   text = Logbook.of(attempt).map(logbook => json.encode(logbook))
 
   // If there's no room, an earlier state mustn't come back instead. It may be from before a hint.
   if not Storage.set(:local, key, text) { _ = Storage.set(:local, key, none) }
-  if key.starts_with(wild_prefix) { drop_old_wild_swims(key) }
+  if is_wild_key(key) { drop_old_wild_swims(key) }
 }
 
 fn drop_old_wild_swims(moved_on: Text) {
-  keys = Storage.keys(:local).filter(key => key.starts_with(wild_prefix))
-  shelf = Shelf(keys, saved_order(), moved_on)
+  shelf = Shelf(wild_keys(), saved_order(), moved_on)
   for key in shelf.dropped { _ = Storage.set(:local, key, none) }
 
   _ = Storage.set(:local, order_key, json.encode(shelf.kept))
+  @wild_saves += 1
 }
 
-// The wild reefs that have a swim, with the latest first. It grows none of them, which is slow.
-pub fn wild_numbers() -> List<Int> {
-  latest_numbers(wild_prefix, Storage.keys(:local), saved_order())
+// Follows which wild reefs have a swim, with the latest first. It grows none of them, which is
+// slow.
+pub helper watch_wild_reefs() {
+  pub var numbers = wild_numbers()
+  live others_swims = storage.watch(key_prefix, on.outside_change: @numbers = wild_numbers())
+  live others_order = storage.watch(order_key, on.outside_change: @numbers = wild_numbers())
+
+  task follow_this_tab {
+    restart on @wild_saves
+
+    @numbers = wild_numbers()
+  }
 }
+
+fn wild_numbers() -> List<Int> { latest_numbers(wild_keys(), saved_order()) }
+
+fn wild_keys() -> List<Text> { Storage.keys(:local).filter(key => is_wild_key(key)) }
 
 // An order that's lost or damaged costs no swim. It only changes which goes first.
 fn saved_order() -> List<Text> {

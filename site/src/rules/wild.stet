@@ -11,7 +11,19 @@ import ./swim { Swim }
 
 const route_twitches = 3
 const morsels = 3
-pub const wild_name = "Wild Reef "
+const name_prefix = "Wild Reef "
+
+pub fn wild_name(number: Int) -> Text { "{name_prefix}{number}" }
+
+pub fn is_wild_name(name: Str) -> Bool { name.starts_with(name_prefix) }
+
+// No reef's number is written as "07" or "+7".
+pub fn wild_number(name: Str) -> Int? {
+  claim every number: Int { (result == number) == (name == "Wild Reef {number}") }
+
+  number = try name.strip_prefix(name_prefix)?.to_int()
+  if name == wild_name(number) { number } else { none }
+}
 
 pub fn wild_level(number: Int) -> Level {
   var rng = random.new(number)
@@ -20,7 +32,7 @@ pub fn wild_level(number: Int) -> Level {
     best_plan = solve(reef, Swim(reef), route.size - 1) else route
     if best_plan.size < 2 { continue }
     tip = "No one has charted this one, but it can be done. Share the page's address to let a friend try it."
-    return Level { name: "{wild_name}{number}", tip, reef, best_plan }
+    return Level { name: wild_name(number), tip, reef, best_plan }
   }
 }
 

@@ -1,6 +1,5 @@
 // Every charted reef, with a small map of it and the pearls that it has earned, and then the wild
 // reefs that have a swim.
-import storage
 import widgets/dialog
 import ../atlas { chapters, levels, levels_per_chapter }
 import ../draw/plane { Camera, Point, middle }
@@ -15,8 +14,16 @@ import ../swims
 import ./pearls { Pearls }
 
 pub view ReefList(on.close) {
-  fn choose(chosen: Spot) {
-    if chosen != game.spot { player.open(chosen) }
+  live wild_reefs = swims.watch_wild_reefs()
+
+  // The reef that's open already is left as it is, unless it was chosen for its swim.
+  fn choose(chosen: Spot, wants_kept_swim: Bool = false) {
+    if chosen != game.spot {
+      player.open(chosen)
+    } else if wants_kept_swim {
+      player.show_kept_swim()
+    }
+
     on.close()
   }
 
@@ -43,44 +50,25 @@ pub view ReefList(on.close) {
         }
       </section>
     }
-    <WildSwims
-      on.choose={
-        player.open_kept_swim(value)
-        on.close()
-      }
-    />
+    if not @wild_reefs.numbers.is_empty() {
+      <section class="wild">
+        <h3>"Your swims in the Open Sea"</h3>
+        for number in @wild_reefs.numbers {
+          <button
+            class="plain tile"
+            aria-current={game.spot == :wild(number)}
+            on.click={choose(:wild(number), wants_kept_swim: true)}
+          >
+            {wild_name(number)}
+          </button>
+        }
+      </section>
+    }
     <footer>
       <p>"The open sea has thousands more."</p>
       <button class="primary" on.click={choose(Spot.any_wild())}>"Find a wild reef"</button>
     </footer>
   </dialog.Dialog>
-}
-
-view WildSwims(on.choose: Spot) {
-  var numbers = swims.wild_numbers()
-  live other_tabs = storage.watch("swim", on.outside_change: @numbers = swims.wild_numbers())
-
-  // A glide goes on behind the dialog, and may finish its swim.
-  task follow_star {
-    restart on game.swim.turn
-
-    @numbers = swims.wild_numbers()
-  }
-
-  if not @numbers.is_empty() {
-    <section class="wild">
-      <h3>"Your swims in the Open Sea"</h3>
-      for number in @numbers {
-        <button
-          class="plain tile"
-          aria-current={game.spot == :wild(number)}
-          on.click={on.choose(:wild(number))}
-        >
-          "{wild_name}{number}"
-        </button>
-      }
-    </section>
-  }
 }
 
 view Thumbnail(reef: Reef) {
