@@ -6,25 +6,21 @@ import ./helpers {
 }
 import ./rules/attempt { Attempt }
 import ./rules/link { write_link }
+import ./rules/samples { played, waits }
 
 with test_tabs
 
 const unread = "Couldn't read the link."
 
-// One twitch and its glide, on a charted reef.
-fn glided(reef: Int, arm: Int, shown: Int) -> Attempt {
-  var attempt = Attempt(charted(reef))
-  attempt.play(arm)
-  for _ in 0..8 { attempt.play(none) }
-
-  attempt.pick(shown)
+// One twitch and its glide on The Pillar, shown from turn 6.
+fn linked_swim(is_helped: Bool = false) -> Attempt {
+  var attempt = played(charted(4), [6] + waits(8), is_helped: is_helped)
+  attempt.pick(6)
   attempt
 }
 
 fn pillar_link(is_helped: Bool = false) -> Text {
-  var attempt = glided(4, 6, 6)
-  if is_helped { attempt.mark_helped() }
-  "/?reef=4&swim={write_link(attempt)}"
+  "/?reef=4&swim={write_link(linked_swim(is_helped: is_helped))}"
 }
 
 fn open_own_swim_on_pillar() -> BrowserTab {
@@ -45,7 +41,7 @@ test "a link opens paused on its turn, is kept at once, and a reload doesn't ope
   tab = open_game(address: pillar_link())
   wait(2s)
   expect tally(tab) == "1 2 0/2 6" and last_turn(tab) == 9 and not tab.is_visible(unread)
-  expect is_star_at(tab, glided(4, 6, 6).swim().at, reef: 4) and tab.address() == "/?reef=4"
+  expect is_star_at(tab, linked_swim().swim().at, reef: 4) and tab.address() == "/?reef=4"
   tab.reload()
   expect tally(tab) == "1 2 0/2 6"
   tab.click("Play")
@@ -230,7 +226,7 @@ test "a link replaces the swim on its reef until Undo, and one that's cut short 
 
 test "a link carries 1,000 turns, and no more" {
   set_time_limit(120s)
-  first = open_with_moves(List.filled(999, none))
+  first = open_with_moves(waits(999))
   first.click("Wait")
 
   // The address names no reef, so the link has to.

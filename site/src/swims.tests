@@ -1,9 +1,9 @@
 import test_tabs { BrowserTab, css, wait }
-import ./atlas { levels }
 import ./helpers {
-  card_pearls, choose_reef, dial, is_helped, is_offered, is_star_at, open_game, open_with_moves,
-  run_to_end, swim_with, tally, twitch,
+  card_pearls, charted, choose_reef, dial, is_helped, is_offered, is_star_at, open_game,
+  open_with_moves, run_to_end, swim_with, tally, twitch,
 }
+import ./rules/samples { played, waits }
 
 with test_tabs
 
@@ -45,10 +45,7 @@ test "a star that was gliding comes back paused and on its cell, and Glide carri
   expect test_tabs.becomes_true(3s, () => tally(tab) == "1 1 0/1 2")
   tab.reload()
   wait(250ms)
-  var left = Attempt(levels[0])
-  left.play(2)
-  left.play(none)
-  expect is_star_at(tab, left.voyage.now().at)
+  expect is_star_at(tab, played(charted(1), [2, none]).swim().at)
   wait(2s)
   expect tally(tab) == "1 1 0/1 2"
   tab.click("Glide")
@@ -176,7 +173,7 @@ test "a swim is kept up to 10,000 turns, and no earlier state stands in for a lo
   set_time_limit(120s)
   (presses, turn) =
     each((["down"], "10000"), (["down", "down"], "0"), (["down", "down", "z"], "10000"))
-  tab = open_with_moves(List.filled(9999, none))
+  tab = open_with_moves(waits(9999))
   for key in presses { tab.press(key) }
 
   expect opening_turn(tab, "/") == turn

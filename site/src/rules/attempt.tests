@@ -1,21 +1,14 @@
 import ../atlas { levels }
+import ./samples { play_on, played, waits }
 
 // On The Pillar, this finishes in par on turn 13.
-fn finished() -> Attempt {
-  var attempt = Attempt(levels[3])
-  for turn in 0..13 {
-    attempt.play(if turn == 0 { 6 } else if turn == 6 { 8 } else { none })
-  }
-
-  attempt
-}
+fn finished() -> Attempt { played(levels[3], [6] + waits(5) + [8] + waits(6)) }
 
 test "repeating each move just goes forward, to the same finish" {
   var attempt = finished()
   attempt.pick(0)
   expect not attempt.shows_finish() and attempt.swim() == Swim(levels[3].reef)
-  for move in finished().voyage.moves { attempt.play(move) }
-
+  play_on(edit attempt, finished().voyage.moves)
   expect attempt == finished() and attempt.shows_finish() and attempt.pearls() == 3
 }
 

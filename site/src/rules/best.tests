@@ -1,15 +1,10 @@
 import ../atlas { levels }
+import ./samples { played, waits }
 
 // On the first reef, arm 2 finishes in seven turns whenever the food has come round again.
-fn finish(waits: Int, is_helped: Bool = false) -> Attempt {
-  var attempt = Attempt(levels[0])
-  if is_helped { attempt.mark_helped() }
-  for turn in 0..waits + 7 {
-    attempt.play(if turn == waits { 2 } else { none })
-  }
-
+fn finish(delay: Int, is_helped: Bool = false) -> Attempt {
+  attempt = played(levels[0], waits(delay) + [2] + waits(6), is_helped: is_helped)
   expect attempt.shows_finish()
-
   attempt
 }
 

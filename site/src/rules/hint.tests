@@ -1,38 +1,40 @@
 import ../atlas { levels }
+import ./samples { par_moves, played, waits }
 import ./solver { solve }
 import ./swim { Swim }
 import ./wild { wild_level }
 
-test "hints lead through every reef in par, even if each twitch is left to glide" {
-  level = levels[each(0..levels.size)]
-  var voyage = Voyage(level.reef)
-  voyage.play((level.best_plan[0].arm + 2) % 6)
-  for _ in 0..level.par() {
-    hint = Hint(level, voyage)
-    voyage = hint.voyage
-    voyage.play(hint.arm)
-    while not voyage.now().crown.is_still() { voyage.play(none) }
-  }
-
-  expect voyage.is_won() and voyage.now().twitches == level.par()
-}
-
-// The player does just what each hint says, and lets up to `glide` turns go by before asking again.
-fn follow_hints(level: Level, take start: Voyage, glide: Int) -> Voyage {
+// The player asks up to `hints` times, and does just what each one says. They then let turns go by
+// while `glides_on`, which is given the star and how many have gone by.
+fn follow_hints(
+  level: Level,
+  take start: Voyage,
+  hints: Int,
+  glides_on: fn(Swim, Int) -> Bool,
+) -> Voyage {
   var voyage = start
-
-  // That's enough to ask on every turn of the last wave, and of a lap of the food after it.
-  for _ in 0..level.par() + level.reef.crown.arms.size + level.reef.period() {
+  for _ in 0..hints {
     if voyage.is_won() { break }
     hint = Hint(level, voyage)
     voyage = hint.voyage
     voyage.play(hint.arm)
-    for _ in 0..glide {
-      if voyage.now().can_glide(level.reef) { voyage.play(none) }
-    }
+    first = voyage.now().turn
+    while glides_on(voyage.now(), voyage.now().turn - first) { voyage.play(none) }
   }
 
   voyage
+}
+
+test "hints lead through every reef in par, even if each twitch is left to glide" {
+  level = levels[each(0..levels.size)]
+  start = played(level, [(level.best_plan[0].arm + 2) % 6]).voyage
+  end = follow_hints(level, start, level.par(), (swim, _) => not swim.crown.is_still())
+  expect end.is_won() and end.now().twitches == level.par()
+}
+
+// Generated moves, for the arms that this level's star has.
+fn on_arms(level: Level, moves: [u8?]) -> List<Int?> {
+  moves.map(move => move.map(arm => arm % level.reef.crown.arms.size))
 }
 
 test "after any moves on any reef, doing what the hints say finishes it in par" (
@@ -43,18 +45,22 @@ test "after any moves on any reef, doing what the hints say finishes it in par" 
 ) {
   set_time_limit(300s)
   level = if is_wild { wild_level(number) } else { levels[number % levels.size] }
-  var voyage = Voyage(level.reef)
-  for move in moves {
-    voyage.play(move.map(arm => arm % level.reef.crown.arms.size))
-  }
+  start = played(level, on_arms(level, moves)).voyage
+  if start.is_won() { return }
 
-  if voyage.is_won() { return }
-  end = follow_hints(level, voyage, glide % 24)
+  // That's enough to ask on every turn of the last wave, and of a lap of the food after it.
+  hints = level.par() + level.reef.crown.arms.size + level.reef.period()
+  end = follow_hints(
+    level,
+    start,
+    hints,
+    (swim, turns) => turns < glide % 24 and swim.can_glide(level.reef),
+  )
   expect end.is_won() and end.now().twitches == level.par()
 }
 
-// The hint in the ticket's words, worked out with the solver alone: the turn that it goes back to,
-// the turn that it waits until, and the arms that keep par there.
+// A hint goes back to the latest turn from which par can be reached, and waits until a twitch keeps
+// par. This works that out with the solver alone, and gives both turns and every arm that would do.
 fn plain_hint(level: Level, so_far: Voyage) -> (Int, Int, List<Int>) {
   kept = so_far.turns.find_last_where(turn => keeps_par(level, turn.after)) else panic("no par")
   var swim = so_far.turns[kept].after
@@ -78,27 +84,21 @@ test "a hint goes back and waits no further than par needs" (
   number: u16,
   is_wild: Bool,
   good_turns: u8,
-  waits: u8,
+  idle_turns: u8,
   moves: List<u8?>,
 ) {
   set_time_limit(300s)
 
   // The solver is too slow for many swims on the last reef, which has a test of its own.
   level = if is_wild { wild_level(number) } else { levels[number % (levels.size - 1)] }
-  var voyage = Voyage(level.reef)
-  for turn in 0..good_turns % 24 {
-    voyage.play(level.best_plan.first_where(twitch => twitch.turn == turn)?.arm)
-  }
-
-  for _ in 0..waits % 12 { voyage.play(none) }
-  for move in moves {
-    voyage.play(move.map(arm => arm % level.reef.crown.arms.size))
-  }
-
-  expect_plain_hint(level, voyage)
+  expect_plain_hint(
+    level,
+    par_moves(level, good_turns % 24) + waits(idle_turns % 12) + on_arms(level, moves),
+  )
 }
 
-fn expect_plain_hint(level: Level, voyage: Voyage) {
+fn expect_plain_hint(level: Level, moves: [Int?]) {
+  voyage = played(level, moves).voyage
   hint = Hint(level, voyage)
   (kept, turn, arms) = plain_hint(level, voyage)
   expect (hint.kept, hint.voyage.now().turn, hint.arm) == (kept, turn, arms.first())
@@ -107,11 +107,5 @@ fn expect_plain_hint(level: Level, voyage: Voyage) {
 test "on the largest reef, a hint goes back and waits no further than par needs" {
   set_time_limit(300s)
   (level, turns) = (levels[levels.size - 1], each(0, 4, 7, 12, 25))
-  var voyage = Voyage(level.reef)
-  for turn in 0..turns {
-    voyage.play(level.best_plan.first_where(twitch => twitch.turn == turn)?.arm)
-  }
-
-  for _ in 0..turns - 4 { voyage.play(none) }
-  expect_plain_hint(level, voyage)
+  expect_plain_hint(level, par_moves(level, turns) + waits(max(turns - 4, 0)))
 }

@@ -1,12 +1,9 @@
 import ../atlas { levels }
+import ./samples { played, waits }
 
 // These are told apart by how many turns they have.
 fn waited(turns: Int, is_helped: Bool = false) -> Attempt {
-  var attempt = Attempt(levels[0])
-  if is_helped { attempt.mark_helped() }
-  for _ in 0..turns { attempt.play(none) }
-
-  attempt
+  played(levels[0], waits(turns), is_helped: is_helped)
 }
 
 type Move = step | undo | unpin

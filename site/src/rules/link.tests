@@ -1,19 +1,13 @@
 import ../atlas { levels }
+import ./samples { played, waits }
 import ./wild { wild_level }
-
-fn played(level: Level, moves: [Int?]) -> Attempt {
-  var attempt = Attempt(level)
-  for move in moves { attempt.play(move) }
-
-  attempt
-}
 
 // A text whose checksum is right, whatever it says.
 fn forged(swim: Str) -> Text { "{swim}-{checksum(levels[0].name, swim)}" }
 
 // These checksums were worked out apart from this code, with zlib.
 test "links that people have kept still open" {
-  var attempt = played(levels[6], [3] + List.filled(8, none))
+  var attempt = played(levels[6], [3] + waits(8))
   attempt.pick(4)
   expect write_link(attempt) == "4-alone-dzzzzzzzz-2cb35238"
   expect read_link("4-alone-dzzzzzzzz-2cb35238", levels[6]) == attempt
@@ -28,8 +22,8 @@ test "any swim that can be linked opens as it was copied" (
   picked: u8,
 ) {
   level = levels[number % levels.size]
-  var copied = played(level, moves.map(move => move.map(arm => Int(arm % 20))))
-  if is_helped { copied.mark_helped() }
+  var copied =
+    played(level, moves.map(move => move.map(arm => Int(arm % 20))), is_helped: is_helped)
   copied.pick(picked % copied.voyage.turns.size)
 
   expect can_link(copied) == not (moves.is_empty() or copied.voyage.is_won())
@@ -84,7 +78,7 @@ test "the right checksum doesn't get a swim past the rules or the limits" {
 
 test "the 1,000 turns count the whole timeline, whichever turn is shown" {
   (turns, is_linked) = each((0, false), (1, true), (1000, true), (1001, false))
-  var attempt = played(levels[0], List.filled(turns, none))
+  var attempt = played(levels[0], waits(turns))
   attempt.pick(0)
   expect can_link(attempt) == is_linked
 }

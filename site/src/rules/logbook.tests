@@ -1,11 +1,5 @@
 import ../atlas { levels }
-
-fn played(level: Level, moves: [Int?]) -> Attempt {
-  var attempt = Attempt(level)
-  for move in moves { attempt.play(move) }
-
-  attempt
-}
+import ./samples { played, waits }
 
 test "any unfinished swim comes back from its saved text" (
   number: u8,
@@ -29,8 +23,7 @@ test "any unfinished swim comes back from its saved text" (
 
 // On the first reef, arm 2 finishes on turn 7.
 test "moves that the rules couldn't have played, or that finish, don't come back" {
-  waits: List<Int?> = List.filled(5, none)
-  expect Logbook { moves: [2] + waits, is_helped: false }.replay(levels[0]) is not none
+  expect Logbook { moves: [2] + waits(5), is_helped: false }.replay(levels[0]) is not none
 
   impossible: List<List<Int?>> = [
     [12],
@@ -38,8 +31,8 @@ test "moves that the rules couldn't have played, or that finish, don't come back
     [Int.max_value()],
     [2, 2],
     [2, 3],
-    [2] + waits + [none],
-    [2] + waits + [none, none],
+    [2] + waits(6),
+    [2] + waits(7),
   ]
 
   for moves in impossible {
@@ -48,7 +41,7 @@ test "moves that the rules couldn't have played, or that finish, don't come back
 }
 
 test "a swim of 10,000 turns is kept, and a longer one isn't" {
-  var attempt = played(levels[0], List.filled(10_000, none))
+  var attempt = played(levels[0], waits(10_000))
   expect Logbook.of(attempt)?.replay(levels[0]) == attempt
   attempt.play(none)
   expect Logbook.of(attempt) is none
@@ -56,7 +49,7 @@ test "a swim of 10,000 turns is kept, and a longer one isn't" {
 }
 
 test "the 10,000 turns count the whole timeline, whichever turn is shown" {
-  var attempt = played(levels[0], List.filled(10_001, none))
+  var attempt = played(levels[0], waits(10_001))
   attempt.pick(3)
   expect Logbook.of(attempt) is none
   attempt.play(0)

@@ -1,5 +1,6 @@
 import ../atlas { levels }
 import ./chart { read_chart }
+import ./samples { cove }
 import ./solver { solve }
 
 fn settles(reef: Reef, take start: Swim, moves: [Int?]) -> Bool {
@@ -19,13 +20,6 @@ test "on every charted reef, a pilot finds par and nothing less" {
   expect settles(reef, start, moves) and moves.count(move => move is not none) == level.par()
   expect pilot.route(start, level.par()) == moves
 }
-
-const cove = """
-   . a . . . .
-  O . . # . . .
-   . . b . . .
-    . # . . .
-  """
 
 test "a pilot agrees with the solver, for any star and perch and after each turn of a swim" (
   size: u8,

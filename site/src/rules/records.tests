@@ -1,4 +1,5 @@
 import ../atlas { levels }
+import ./samples { par_moves, play_on }
 
 test "a saved score is believed from par upward" {
   pillar = levels[3]
@@ -11,14 +12,13 @@ fn saved_with(level: Level, score: Int) -> Records {
   Records { fewest: Map.of([score], it => (level.name, it)) }
 }
 
+// No reef's best plan takes this many turns, and the moves after a finish do nothing.
 fn finish(level: Level, with_hint: Bool) -> Attempt {
   var attempt = Attempt(level)
   if with_hint { _ = attempt.follow_hint() }
-  while not attempt.voyage.is_won() {
-    turn = attempt.voyage.now().turn
-    attempt.play(level.best_plan.first_where(twitch => twitch.turn == turn)?.arm)
-  }
-
+  moves = par_moves(level, 100)
+  play_on(edit attempt, moves[attempt.shown..])
+  expect attempt.shows_finish()
   attempt
 }
 

@@ -1,6 +1,7 @@
 import ../atlas { levels }
 import ./chart { read_chart }
 import ./reef { Morsel }
+import ./samples { cove }
 import ./wild { wild_level }
 
 test "one push against the coral is enough" {
@@ -85,13 +86,6 @@ test "trying every move agrees with a wild reef's par" {
   fewest = fewest_to_stop(level.reef, 2, turns_for(level.reef, 2))
   expect level.par() == (fewest.get(level.reef.perch) else 3)
 }
-
-const cove = """
-   . a . . . .
-  O . . # . . .
-   . . b . . .
-    . # . . .
-  """
 
 test "the search finds the fewest twitches for every size of star, whole or not, and any perch" {
   set_time_limit(300s)

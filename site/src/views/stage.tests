@@ -9,8 +9,8 @@ import ../helpers {
 }
 import ../rules/forecast { Forecast }
 import ../rules/hex { Hex }
+import ../rules/samples { played, waits }
 import ../rules/swim { Swim }
-import ../rules/voyage { Voyage }
 
 with test_tabs
 
@@ -191,12 +191,7 @@ test "on a phone, the food's circuit stands out from the water" {
 
 // The star on this turn, if `arm` was twitched at the start and then left alone.
 fn swim_on(reef: Int, turn: Int, arm: Int? = none) -> Swim {
-  var voyage = Voyage(charted(reef).reef)
-  for n in 0..turn {
-    voyage.play(if n == 0 { arm } else { none })
-  }
-
-  voyage.now()
+  played(charted(reef), ([arm] + waits(turn))[..turn]).swim()
 }
 
 // Expects water, coral, the star, the shell and just the morsels that are left, each in its place.
