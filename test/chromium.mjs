@@ -76,30 +76,35 @@ export async function with_site(use) {
   }
 }
 
-// Opens a blank tab in a browser of its own, which is a phone's if the first window is upright.
-export async function open_browser({ send }, width, height) {
+// Opens a blank tab in a browser of its own. Unless `device` says otherwise, that's a phone's if
+// the first window is upright.
+export async function open_browser({ send }, width, height, device = {}) {
+  const { pixel_ratio = 1, mobile = width < height } = device;
   const { browserContextId } = await send("Target.createBrowserContext");
   const { targetId } = await send("Target.createTarget", { url: "about:blank", browserContextId });
   const { sessionId } = await send("Target.attachToTarget", { targetId, flatten: true });
   const call = (method, params) => send(method, params, sessionId);
-  const mobile = width < height;
   const resize = (width, height) => call("Emulation.setDeviceMetricsOverride", {
-    width, height, deviceScaleFactor: 1, mobile,
+    width, height, deviceScaleFactor: pixel_ratio, mobile,
   });
 
   for (const domain of ["Runtime", "Log", "Page"]) await call(`${domain}.enable`);
   await resize(width, height);
 
-  // Runs `look` in the page until it gives something.
-  async function until(look, ...args) {
+  // Runs `look` in the page until its answer `is_done`, or time is up, and gives the last answer.
+  async function poll(is_done, seconds, look, ...args) {
     const expression = `(${look})(...${JSON.stringify(args)})`;
     const question = { expression, awaitPromise: true, returnByValue: true };
-    for (const deadline = Date.now() + 60_000; Date.now() < deadline; await sleep(100)) {
-      const { result } = await call("Runtime.evaluate", question);
-      if (result.value) return result.value;
+    for (const deadline = Date.now() + seconds * 1000; ; await sleep(100)) {
+      const { value } = (await call("Runtime.evaluate", question)).result;
+      if (is_done(value) || Date.now() > deadline) return value;
     }
+  }
 
-    assert.fail(`the page never gave ${expression}`.slice(0, 1000));
+  // Runs `look` in the page until it gives something.
+  async function until(look, ...args) {
+    return await poll(Boolean, 60, look, ...args)
+      || assert.fail(`the page never gave (${look})(...${JSON.stringify(args)})`.slice(0, 1000));
   }
 
   const middle_of = selector => until(selector => {
@@ -120,6 +125,11 @@ export async function open_browser({ send }, width, height) {
     return [...document.querySelectorAll(".tally dd")].map(dd => dd.innerText).join(" ") === tally;
   }, tally);
 
+  // Granting no permissions denies them all, the clipboard's among them.
+  const deny_clipboard = () => send("Browser.grantPermissions", {
+    permissions: [], browserContextId,
+  });
+
   const close = () => send("Target.disposeBrowserContext", { browserContextId });
-  return { browserContextId, call, resize, until, middle_of, click, shows, close };
+  return { call, resize, poll, until, middle_of, click, shows, deny_clipboard, close };
 }

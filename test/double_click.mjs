@@ -24,8 +24,9 @@ const dialogs = [
 await with_site(async (chromium, origin) => {
   for (const [name, press] of Object.entries(pointers)) {
     const tab = await open_browser(chromium, 1280, 800);
-    const { browserContextId } = tab;
-    await chromium.send("Browser.grantPermissions", { permissions: [], browserContextId });
+
+    // "Copy link" opens its dialog only in a browser that won't copy.
+    await tab.deny_clipboard();
     await tab.call("Page.navigate", { url: origin });
     for (const [opener, closer] of dialogs) {
       await tab.click("#wait");

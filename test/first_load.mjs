@@ -1,8 +1,7 @@
 #!/usr/bin/env node
 // Opens the built site in Chromium as a player would, on the browser's own clock. There the first
 // frame comes before the stage has been measured, which never happens in a page test.
-import { setTimeout as sleep } from "node:timers/promises";
-import { with_site } from "./chromium.mjs";
+import { open_browser, with_site } from "./chromium.mjs";
 
 // Each is opened in the first of its windows, and then resized to any others.
 const visits = [
@@ -28,37 +27,21 @@ async function look() {
   };
 }
 
-async function faults_of({ send, errors }, url, windows) {
-  const { targetId } = await send("Target.createTarget", { url: "about:blank" });
-  const { sessionId } = await send("Target.attachToTarget", { targetId, flatten: true });
-  const call = (method, params) => send(method, params, sessionId);
-  const resize = ([width, height]) => call("Emulation.setDeviceMetricsOverride", {
-    width, height, deviceScaleFactor: 2, mobile: false,
-  });
-
-  async function look_until(is_done) {
-    const question = { expression: `(${look})()`, awaitPromise: true, returnByValue: true };
-    for (const deadline = Date.now() + 30_000; ; await sleep(100)) {
-      const sight = (await call("Runtime.evaluate", question)).result.value;
-      if (sight && is_done(sight) || Date.now() > deadline) return sight;
-    }
+async function faults_of(chromium, url, [first_window, ...later_windows]) {
+  const tab = await open_browser(chromium, ...first_window, { pixel_ratio: 2, mobile: false });
+  await tab.call("Page.navigate", { url });
+  for (const size of later_windows) {
+    await tab.poll(Boolean, 30, look);
+    await tab.resize(...size);
   }
 
-  await call("Runtime.enable");
-  await call("Log.enable");
-  await resize(windows[0]);
-  await call("Page.navigate", { url });
-  for (const size of windows.slice(1)) {
-    await look_until(() => true);
-    await resize(size);
-  }
-
-  const sight = await look_until(sight => sight.has_notice || sight.missing.length === 0);
-  await send("Target.closeTarget", { targetId });
+  const sight = await tab.poll(seen => seen?.has_notice || seen?.missing?.length === 0, 30, look);
+  await tab.close();
+  const errors = chromium.errors.splice(0);
   return [
     ...(sight?.missing ?? ["page"]).map(name => `no ${name}`),
     ...(sight?.has_notice ? ["a notice"] : []),
-    ...errors.splice(0).map(error => `${error.description ?? error.value}`.split("\n")[0]),
+    ...errors.map(error => `${error.description ?? error.value}`.split("\n")[0]),
   ];
 }
 

@@ -8,8 +8,7 @@ import { longest_link, open_browser, with_site } from "./chromium.mjs";
 async function open(chromium, url, refusal) {
   const tab = await open_browser(chromium, 390, 800);
   if (refusal === "denied") {
-    const { browserContextId } = tab;
-    await chromium.send("Browser.grantPermissions", { permissions: [], browserContextId });
+    await tab.deny_clipboard();
   } else if (refusal === "no clipboard") {
     // Without the clipboard's API, Stet tries the older way to copy.
     const source = "delete Navigator.prototype.clipboard; document.execCommand = () => false";
