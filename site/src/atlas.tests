@@ -1,4 +1,4 @@
-import ./rules/solver { replay, solve }
+import ./rules/solver { play_plan, solve }
 import ./rules/swim { Swim }
 
 expect levels.size == chapters.size * levels_per_chapter
@@ -12,7 +12,7 @@ test "the star, the perch and the food are always in water" {
 
 test "every reef can be finished in par" {
   level = levels[each(0..levels.size)]
-  swims = replay(level.reef, level.best_plan)
+  swims = play_plan(level.reef, level.best_plan)
   expect swims.any(swim => swim.has_settled(level.reef) and swim.twitches == level.par())
 }
 
@@ -24,7 +24,7 @@ test "no reef can be finished under par" {
 
 test "no best route ends with the star just sitting on its perch, waiting for food" {
   idle = levels.filter(
-    level => replay(level.reef, level.best_plan).last()?.crown.arms.has(:stroking) == false
+    level => play_plan(level.reef, level.best_plan).last()?.crown.arms.has(:stroking) == false
   )
   expect idle.map(level => level.name) == List<Text>()
 }

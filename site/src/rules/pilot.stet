@@ -5,11 +5,11 @@ import ./hex { Hex }
 import ./reef { Reef }
 import ./swim { Swim, is_caught }
 
-// A swim in numbers. `cell` and `crown` are places in a pilot's lists, `uneaten` has a bit for each
+// A swim in numbers. `cell` and `pose` are places in a pilot's lists, `uneaten` has a bit for each
 // morsel, and `phase` is how far round the food has gone. Equal states have the same future.
-data State { cell: Int, crown: Int, uneaten: Int, phase: Int }
+data State { cell: Int, pose: Int, uneaten: Int, phase: Int }
 
-// A crown that the search has met. `push` is the one that it has just made. The crowns that can
+// A crown that the search has met. `push` is the one that it has just made. The poses that can
 // follow it are filled in when they're first needed.
 data Pose {
   crown: Crown,
@@ -30,7 +30,7 @@ pub type Pilot {
   cells: Map<Hex, Int>,
   perch: Int,
   poses: List<Pose> = [],
-  crowns: Map<Int, Int> = Map(),
+  pose_by_digits: Map<Int, Int> = Map(),
   hops: List<List<Hop>> = [],
   pushes: Map<Hex, Int> = Map(),
   tried: List<Set<Int>> = [],
@@ -54,7 +54,7 @@ pub fn Pilot.route(edit self, swim: Swim, twitches: Int) -> List<Int?>? {
 
   start = State {
     cell: place_of(@cells, swim.at),
-    crown: @pose_of(swim.crown),
+    pose: @pose_of(swim.crown),
     uneaten: swim.uneaten.sum(i => 1 << i),
     phase: swim.turn % @period,
   }
@@ -69,18 +69,18 @@ pub fn Pilot.route(edit self, swim: Swim, twitches: Int) -> List<Int?>? {
 fn Pilot.search(edit self, start: State, twitches: Int) -> List<Int?>? {
   var state = start, waits = 0
   loop {
-    is_still = @poses[state.crown].is_still
+    is_still = @poses[state.pose].is_still
     if is_still and state.cell == @perch and state.uneaten == 0 { return List.filled(waits, none) }
     if not @tried[twitches].add(@number_of(state)) { return none }
     if twitches > 0 {
-      for (arm, crown) in @after_twitches(state.crown) {
-        if twitches == 1 and @landing(state.cell, crown) != @perch { continue }
-        rest = @search(@next(state, crown), twitches - 1) else continue
+      for (arm, pose) in @after_twitches(state.pose) {
+        if twitches == 1 and @landing(state.cell, pose) != @perch { continue }
+        rest = @search(@next(state, pose), twitches - 1) else continue
         return List.filled(waits, none) + [some(arm)] + rest
       }
     }
 
-    state = @next(state, @after_wait(state.crown))
+    state = @next(state, @after_wait(state.pose))
     waits += 1
   }
 }
@@ -97,15 +97,15 @@ fn Pilot.landing(edit self, from: Int, first: Int) -> Int {
 }
 
 fn Pilot.number_of(self, state: State) -> Int {
-  (((state.crown * @cells.size + state.cell) * @period + state.phase) << @reef.food.size)
+  (((state.pose * @cells.size + state.cell) * @period + state.phase) << @reef.food.size)
     + state.uneaten
 }
 
-// The state a turn later, if the arms are then as in `crown`.
-fn Pilot.next(self, state: State, crown: Int) -> State {
-  hop = @hops[@poses[crown].push][state.cell]
+// The state a turn later, if the arms are then in `pose`.
+fn Pilot.next(self, state: State, pose: Int) -> State {
+  hop = @hops[@poses[pose].push][state.cell]
   phase = (state.phase + 1) % @period
-  State { cell: hop.end, crown, uneaten: state.uneaten & hop.missed[phase], phase }
+  State { cell: hop.end, pose, uneaten: state.uneaten & hop.missed[phase], phase }
 }
 
 fn Pilot.after_wait(edit self, pose: Int) -> Int {
@@ -115,7 +115,7 @@ fn Pilot.after_wait(edit self, pose: Int) -> Int {
   next
 }
 
-// Each arm that can be twitched, and the crown that follows.
+// Each arm that can be twitched, and the pose that follows.
 fn Pilot.after_twitches(edit self, pose: Int) -> List<(Int, Int)> {
   if @poses[pose].after_twitches is some(known) { return known }
   crown = copy @poses[pose].crown
@@ -133,9 +133,9 @@ fn Pilot.pose_of(edit self, crown: Crown) -> Int {
   var digits = 0
   for arm in crown.arms { digits = digits * 3 + Int(arm) % 3 }
 
-  if @crowns.get(digits) is some(known) { return known }
+  if @pose_by_digits.get(digits) is some(known) { return known }
   push = @push_of(crown.push())
-  @crowns[digits] = @poses.size
+  @pose_by_digits[digits] = @poses.size
   @poses.push(Pose { crown, push, is_still: crown.is_still() })
   @poses.size - 1
 }

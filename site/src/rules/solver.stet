@@ -53,7 +53,7 @@ fn Search.coast(edit self, reef: Reef, take start: Swim, plan: [Twitch]) -> Bool
 }
 
 // Plays a plan from the start of a reef, and gives the swim before each turn and after the last.
-pub fn replay(reef: Reef, plan: [Twitch]) -> List<Swim> {
+pub fn play_plan(reef: Reef, plan: [Twitch]) -> List<Swim> {
   // By this turn, the last wave has died out and the food has been round once more.
   last_turn = (plan.last()?.turn else 0) + 1 + reef.crown.arms.size + reef.period()
   var swim = Swim(reef), swims: List<Swim> = [swim]

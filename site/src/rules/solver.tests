@@ -46,7 +46,7 @@ test "the search agrees with trying everything, wherever the perch is" {
   found = solve(reef, Swim(reef), most)
   expect (found is not none) == can_settle(reef, Swim(reef), most, 20)
   if found is some(plan) {
-    expect plan.size <= most and replay(reef, plan).any(swim => swim.has_settled(reef))
+    expect plan.size <= most and play_plan(reef, plan).any(swim => swim.has_settled(reef))
   }
 }
 
@@ -101,7 +101,8 @@ test "the search finds the fewest twitches for every size of star, whole or not,
     found = solve(reef, Swim(reef), 2)
     expect found?.size == fewest.get(perch)
     if found is some(plan) {
-      expect replay(reef, plan).any(swim => swim.has_settled(reef) and swim.twitches == plan.size)
+      expect play_plan(reef, plan)
+        .any(swim => swim.has_settled(reef) and swim.twitches == plan.size)
     }
   }
 }

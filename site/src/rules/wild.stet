@@ -6,7 +6,7 @@ import ./crown { Crown }
 import ./hex { Direction, Hex }
 import ./level { Level }
 import ./reef { Morsel, Reef }
-import ./solver { Twitch, replay, solve }
+import ./solver { Twitch, play_plan, solve }
 import ./swim { Swim }
 
 const route_twitches = 3
@@ -47,7 +47,7 @@ fn try_reef(edit rng: Rng) -> (Reef, List<Twitch>)? {
     if reef.food.size < morsels and has_room(reef, morsel) { reef.food.push(morsel) }
   }
 
-  end = try replay(reef, route).last()
+  end = try play_plan(reef, route).last()
   if reef.food.size == morsels and end.has_settled(reef) { (reef, route) } else { none }
 }
 

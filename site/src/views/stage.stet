@@ -117,7 +117,7 @@ pub view Stage() {
       on.pointerup={release(event)}
       on.pointercancel={lose_pointer(event)}
       on.pointerleave={lose_pointer(event)}
-      class.aiming={aim.arm is some(arm) and motion.can_twitch(arm)}
+      class.aiming={aim.arm is not none}
     ></canvas>
   </div>
 }
