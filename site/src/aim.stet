@@ -14,7 +14,7 @@ var target = Target.nothing
 pub live pointed_arm: Int? = match @target {
   :nothing => hints.marked_arm
   :arm(arm) => arm
-  :place(point) => arm_toward(game.swim.crown, point - middle(game.swim.at))
+  :place(point) => arm_toward(game.star.crown, point - middle(game.star.at))
 }
 
 // The arm that's pointed at, if it can be twitched now.
@@ -22,15 +22,15 @@ pub live arm: Int? = if @pointed_arm is some(arm) and motion.can_twitch(arm) { a
 
 // Where the star will go with the twitch that's being aimed, or else with none.
 pub live course: Forecast? = if motion.is_players_turn and (motion.can_glide or @arm is not none) {
-  Forecast(game.level.reef, game.swim, @arm)
+  Forecast(game.level.reef, game.star, @arm)
 } else {
   none
 }
 
 live ready_arms =
-  List.filled_by(game.swim.crown.arms.size, arm => arm).filter(arm => motion.can_twitch(arm))
+  List.filled_by(game.star.crown.arms.size, arm => arm).filter(arm => motion.can_twitch(arm))
 
-pub live choices = @ready_arms.map(arm => Forecast(game.level.reef, game.swim, arm))
+pub live choices = @ready_arms.map(arm => Forecast(game.level.reef, game.star, arm))
 
 pub fn at(target: Target) { @target = target }
 

@@ -5,7 +5,7 @@ import ./helpers {
 import ./rules/forecast { Forecast }
 import ./rules/glide { glide_turns }
 import ./rules/hex { Hex }
-import ./rules/swim { Swim }
+import ./rules/star { Star }
 
 with test_tabs
 
@@ -113,7 +113,7 @@ test "the page plays each turn of the glide that it forecast, and no more" {
   set_time_limit(120s)
   (number, first, second) = each((5, 0, 3), (11, 2, 6), (15, 4, 12))
   reef = charted(number).reef
-  start = Swim(reef).next(reef, first).after
+  start = Star(reef).next(reef, first).after
   ahead = Forecast(reef, start, second)
 
   tab = open_game(address: "/?reef={number}")

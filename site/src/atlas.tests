@@ -1,5 +1,5 @@
 import ./rules/solver { play_plan, solve }
-import ./rules/swim { Swim }
+import ./rules/star { Star }
 
 expect levels.size == chapters.size * levels_per_chapter
 expect [1, 2, 3, 4, 50].map(twitches => levels[0].pearls(twitches)) == [3, 2, 2, 1, 1]
@@ -12,14 +12,14 @@ test "the star, the perch and the food are always in water" {
 
 test "every reef can be finished in par" {
   level = levels[each(0..levels.size)]
-  swims = play_plan(level.reef, level.best_plan)
-  expect swims.any(swim => swim.has_settled(level.reef) and swim.twitches == level.par())
+  stars = play_plan(level.reef, level.best_plan)
+  expect stars.any(star => star.has_settled(level.reef) and star.twitches == level.par())
 }
 
 test "no reef can be finished under par" {
   set_time_limit(120s)
   level = levels[each(0..levels.size)]
-  expect solve(level.reef, Swim(level.reef), level.par() - 1) is none
+  expect solve(level.reef, Star(level.reef), level.par() - 1) is none
 }
 
 test "no best route ends with the star just sitting on its perch, waiting for food" {

@@ -19,12 +19,12 @@ pub var is_browsing = false
 
 pub live level = @attempt.level
 pub live voyage = @attempt.voyage
-pub live swim = @attempt.swim()
+pub live star = @attempt.star()
 pub live is_helped = @attempt.is_helped
 pub live has_finished_alone = @attempt.has_finished_alone
 pub live pearls = @attempt.pearls()
 pub live is_won = @attempt.shows_finish()
-pub live has_later_turns = @swim.turn < @voyage.moves.size
+pub live has_later_turns = @star.turn < @voyage.moves.size
 pub live can_undo = @history.can_undo()
 pub live can_restart = not @attempt.is_fresh()
 pub live can_hint = @attempt.can_hint()
@@ -65,7 +65,7 @@ pub fn play_turn(twitched: Int?) {
 pub fn move_along(turn: Int) {
   claim never uses Storage.set except [swims.keep]
 
-  if turn == @swim.turn { return }
+  if turn == @star.turn { return }
   @attempt.pick(turn)
   @is_browsing = true
   keep_place()
@@ -76,7 +76,7 @@ pub fn follow_hint() -> Hint {
   before = copy @attempt
   hint = @attempt.follow_hint()
   @history.note_hint()
-  if @voyage != before.voyage or @swim.turn != before.shown { @history.record(before) }
+  if @voyage != before.voyage or @star.turn != before.shown { @history.record(before) }
   keep_swim()
   hint
 }

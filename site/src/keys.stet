@@ -66,7 +66,7 @@ fn show_hint() {
 
 // The arm's button takes the focus too, so that a screen reader names it and Enter twitches it.
 fn aim_at(place_in_ring: Int) {
-  arm = place_in_ring.floor_mod(game.swim.crown.arms.size)
+  arm = place_in_ring.floor_mod(game.star.crown.arms.size)
   aim.at(:arm(arm))
   Window.focus("arm-{arm}")
 }

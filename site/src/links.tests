@@ -41,7 +41,7 @@ test "a link opens paused on its turn, is kept at once, and a reload doesn't ope
   tab = open_game(address: pillar_link())
   wait(2s)
   expect tally(tab) == "1 2 0/2 6" and last_turn(tab) == 9 and not tab.is_visible(unread)
-  expect is_star_at(tab, linked_swim().swim().at, reef: 4) and tab.address() == "/?reef=4"
+  expect is_star_at(tab, linked_swim().star().at, reef: 4) and tab.address() == "/?reef=4"
   tab.reload()
   expect tally(tab) == "1 2 0/2 6"
   tab.click("Play")

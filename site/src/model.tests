@@ -9,7 +9,7 @@ import ./helpers {
   tally, twitch,
 }
 import ./rules/hint { Hint }
-import ./rules/swim { Swim }
+import ./rules/star { Star }
 import ./rules/voyage { Voyage }
 
 with test_tabs
@@ -44,7 +44,7 @@ fn voyage_of(moves: [Int?]) -> Voyage {
 // `earned` is what the timeline's finish earned at the moment that it was first swum.
 data Moment { moves: List<Int?> = [], shown: Int = 0, is_helped: Bool = false, earned: Int = 0 }
 
-fn Moment.swim(self) -> Swim { voyage_of(@moves[..@shown]).now() }
+fn Moment.star(self) -> Star { voyage_of(@moves[..@shown]).now() }
 
 fn Moment.card(self) -> Int {
   if @shown == @moves.size { @earned } else { 0 }
@@ -64,7 +64,7 @@ data Model {
 
 fn Model.can_restart(self) -> Bool { @now.moves.size > 0 or @now.is_helped }
 
-fn Model.can_hint(self) -> Bool { @now.card() == 0 or @now.swim().twitches > 1 }
+fn Model.can_hint(self) -> Bool { @now.card() == 0 or @now.star().twitches > 1 }
 
 fn Model.can_copy(self) -> Bool { 1 <= @now.moves.size <= 1000 and @now.earned == 0 }
 
@@ -76,10 +76,10 @@ fn cost(moves: [Int?]) -> (Int, Int) { (moves.count(move => move is not none), m
 
 fn Model.play(edit self, arm: Int?) {
   if @now.card() > 0 { return }
-  if arm is some(chosen) and not @now.swim().crown.can_twitch(chosen) { return }
+  if arm is some(chosen) and not @now.star().crown.can_twitch(chosen) { return }
   @past.push(@now)
   @play_turn(arm)
-  while arm is not none and @now.swim().can_glide(levels[0].reef) { @play_turn(none) }
+  while arm is not none and @now.star().can_glide(levels[0].reef) { @play_turn(none) }
 }
 
 fn Model.play_turn(edit self, move: Int?) {
@@ -90,7 +90,7 @@ fn Model.play_turn(edit self, move: Int?) {
   @now.earned = 0
   if not voyage_of(@now.moves).is_won() { return }
 
-  twitches = @now.swim().twitches
+  twitches = @now.star().twitches
   @now.earned = if @now.is_helped or twitches > 3 { 1 } else if twitches > 1 { 2 } else { 3 }
   @pearls = max(@pearls, @now.earned)
   is_beaten = @best is some(best) and cost(best.moves) <= cost(@now.moves)
@@ -221,8 +221,8 @@ fn compare_with_model(steps: [Step]) {
     model.step(step)
     perform(tab, step)
 
-    swim = model.now.swim()
-    expect tally(tab) == "{swim.twitches} 1 {1 - swim.uneaten.size}/1 {swim.turn}"
+    star = model.now.star()
+    expect tally(tab) == "{star.twitches} 1 {1 - star.uneaten.size}/1 {star.turn}"
     expect last_turn(tab) == model.now.moves.size
     expect is_helped(tab) == model.now.is_helped
     expect is_offered(tab, "Undo") == not model.past.is_empty()

@@ -2,23 +2,23 @@
 import ./rules/crown { Arm }
 import ./rules/forecast { Forecast }
 import ./rules/reef { Reef }
-import ./rules/swim { Swim }
+import ./rules/star { Star }
 
-pub fn narrate(reef: Reef, swim: Swim, pointed_arm: Int?) -> Text {
-  if swim.has_settled(reef) { return "Settled on the perch." }
-  if pointed_arm is some(arm) and swim.crown.arms.get(arm) is some(state) {
-    if not swim.crown.can_twitch(arm) { return excuse(state) }
-    return "This twitch {outcome(reef, swim, arm)}"
+pub fn narrate(reef: Reef, star: Star, pointed_arm: Int?) -> Text {
+  if star.has_settled(reef) { return "Settled on the perch." }
+  if pointed_arm is some(arm) and star.crown.arms.get(arm) is some(state) {
+    if not star.crown.can_twitch(arm) { return excuse(state) }
+    return "This twitch {outcome(reef, star, arm)}"
   }
 
-  if not swim.crown.is_still() {
-    "Left to glide, this wave {outcome(reef, swim, none)}"
-  } else if swim.uneaten.is_empty() {
+  if not star.crown.is_still() {
+    "Left to glide, this wave {outcome(reef, star, none)}"
+  } else if star.uneaten.is_empty() {
     "All fed. Now come to rest on the perch."
-  } else if swim.twitches == 0 {
+  } else if star.twitches == 0 {
     "Catch the green food, then come to rest on the white perch."
   } else {
-    "{swim.uneaten.size.with_noun("morsel", "morsels")} still to catch."
+    "{star.uneaten.size.with_noun("morsel", "morsels")} still to catch."
   }
 }
 
@@ -29,8 +29,8 @@ table excuse(state: Arm) -> Str {
   :lost     => "That arm is gone."
 }
 
-fn outcome(reef: Reef, swim: Swim, twitched: Int?) -> Text {
-  ahead = Forecast(reef, swim, twitched)
+fn outcome(reef: Reef, star: Star, twitched: Int?) -> Text {
+  ahead = Forecast(reef, star, twitched)
   var events = List<Text>()
   if not ahead.meals.is_empty() {
     events.push("catches {ahead.meals.size.with_noun("morsel", "morsels")}")
@@ -38,19 +38,19 @@ fn outcome(reef: Reef, swim: Swim, twitched: Int?) -> Text {
 
   if not ahead.corals.is_empty() { events.push("bumps coral") }
   if events.is_empty() {
-    ending(reef, swim, ahead)
+    ending(reef, star, ahead)
   } else {
-    "{events.join(", ")} and {ending(reef, swim, ahead)}"
+    "{events.join(", ")} and {ending(reef, star, ahead)}"
   }
 }
 
-fn ending(reef: Reef, swim: Swim, ahead: Forecast) -> Text {
+fn ending(reef: Reef, star: Star, ahead: Forecast) -> Text {
   gap = ahead.end.at.distance(reef.perch)
   if ahead.end.has_settled(reef) {
     "settles on the perch!"
   } else if gap == 0 {
     "ends on the perch, with food left."
-  } else if ahead.end.at == swim.at {
+  } else if ahead.end.at == star.at {
     "ends back here."
   } else {
     "ends {gap.with_noun("cell", "cells")} from the perch."

@@ -40,7 +40,7 @@ pub fn pick(turn: Int) {
 }
 
 pub fn step(turns: Int) {
-  turn = game.swim.turn + turns
+  turn = game.star.turn + turns
   if 0 <= turn <= game.voyage.moves.size { pick(turn) }
 }
 

@@ -31,18 +31,18 @@ task play_each_turn {
 }
 
 fn play_turn(frame: Frame) {
-  swim = frame.turn.after
-  for i, arm in swim.crown.arms {
+  star = frame.turn.after
+  for i, arm in star.crown.arms {
     if arm == :stroking { chime(i) }
   }
 
   if frame.turn.passage.coral is not none { chime(-3, delay: 0.27, seconds: 0.2) }
-  if swim.uneaten.size < frame.before.uneaten.size {
+  if star.uneaten.size < frame.before.uneaten.size {
     chime(13, delay: 0.3, seconds: 0.3)
     chime(15, delay: 0.37, seconds: 0.5)
   }
 
-  if swim.has_settled(game.level.reef) {
+  if star.has_settled(game.level.reef) {
     for i, note in [0, 3, 5, 7, 8, 10] { chime(note, delay: 0.5 + 0.09 * F64(i), seconds: 2.5) }
   }
 }

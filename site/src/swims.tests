@@ -45,7 +45,7 @@ test "a star that was gliding comes back paused and on its cell, and Glide carri
   expect test_tabs.becomes_true(3s, () => tally(tab) == "1 1 0/1 2")
   tab.reload()
   wait(250ms)
-  expect is_star_at(tab, played(charted(1), [2, none]).swim().at)
+  expect is_star_at(tab, played(charted(1), [2, none]).star().at)
   wait(2s)
   expect tally(tab) == "1 1 0/1 2"
   tab.click("Glide")

@@ -1,12 +1,12 @@
 // The rules go a whole turn at a time. This works out where things are in between.
 import math { pi }
 import ../rules/reef { Morsel }
-import ../rules/swim { Swim, Turn }
+import ../rules/star { Star, Turn }
 import ../rules/voyage { Voyage }
 import ./plane { Point, middle }
 
 // `part` is how much of `turn` has been shown, from 0 to 1.
-pub data Frame { before: Swim, turn: Turn, part: F64 }
+pub data Frame { before: Star, turn: Turn, part: F64 }
 
 // A `playhead` of 2.5 is halfway through the third turn.
 pub fn Frame.new(voyage: Voyage, playhead: F64) -> Frame {

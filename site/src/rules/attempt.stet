@@ -2,7 +2,7 @@
 // back as one, so no handler can put a swim on another level's reef.
 import ./hint { Hint }
 import ./level { Level, helped_pearls }
-import ./swim { Swim }
+import ./star { Star }
 import ./voyage { Voyage }
 
 // `voyage` is the whole timeline, and the star is on its turn `shown`. Undo or "My best" can lead
@@ -37,13 +37,13 @@ pub fn Attempt.new(level: Level) -> Attempt {
 }
 
 // The star on the turn that's shown.
-pub fn Attempt.swim(self) -> Swim {
+pub fn Attempt.star(self) -> Star {
   claim result == @voyage.turns[@shown].after and result.turn == @shown
 
   @voyage.turns[@shown].after
 }
 
-pub fn Attempt.shows_finish(self) -> Bool { @swim().has_settled(@level.reef) }
+pub fn Attempt.shows_finish(self) -> Bool { @star().has_settled(@level.reef) }
 
 pub fn Attempt.pick(edit self, turn: Int) {
   require 0 <= turn <= @voyage.moves.size
@@ -57,9 +57,9 @@ pub fn Attempt.pick(edit self, turn: Int) {
 pub fn Attempt.repeats(self, twitched: Int?) -> Bool {
   claim result
     == (@shown < @voyage.moves.size
-      and @voyage.turns[@shown + 1].after.crown == @swim().crown.after(twitched))
+      and @voyage.turns[@shown + 1].after.crown == @star().crown.after(twitched))
 
-  move = if twitched is some(arm) and @swim().crown.can_twitch(arm) { twitched } else { none }
+  move = if twitched is some(arm) and @star().crown.can_twitch(arm) { twitched } else { none }
   @shown < @voyage.moves.size and @voyage.moves[@shown] == move
 }
 
@@ -68,7 +68,7 @@ pub fn Attempt.play(edit self, twitched: Int?) {
   claim if before.shows_finish() { identical(self, before) }
   claim before.shows_finish() or @shown == before.shown + 1
   claim before.shows_finish()
-    or @voyage.turns[@shown] == before.swim().next(before.level.reef, twitched)
+    or @voyage.turns[@shown] == before.star().next(before.level.reef, twitched)
   claim @is_helped == before.is_helped
 
   // A repeat just moves forward. Any other move drops the later turns, and keeps the earlier ones.
@@ -109,7 +109,7 @@ pub fn Attempt.mark_helped(edit self) {
 }
 
 // No hint can improve on a finish in par.
-pub fn Attempt.can_hint(self) -> Bool { not @shows_finish() or @swim().twitches > @level.par() }
+pub fn Attempt.can_hint(self) -> Bool { not @shows_finish() or @star().twitches > @level.par() }
 
 // Goes to the turn that the hint is for, and drops any later ones.
 pub fn Attempt.follow_hint(edit self) -> Hint {

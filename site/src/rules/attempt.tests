@@ -7,7 +7,7 @@ fn finished() -> Attempt { played(levels[3], [6] + waits(5) + [8] + waits(6)) }
 test "repeating each move just goes forward, to the same finish" {
   var attempt = finished()
   attempt.pick(0)
-  expect not attempt.shows_finish() and attempt.swim() == Swim(levels[3].reef)
+  expect not attempt.shows_finish() and attempt.star() == Star(levels[3].reef)
   play_on(edit attempt, finished().voyage.moves)
   expect attempt == finished() and attempt.shows_finish() and attempt.pearls() == 3
 }

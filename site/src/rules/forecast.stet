@@ -1,8 +1,8 @@
 // Looks ahead to where the star will go if it's left to glide.
-import ./glide { glide_turns, is_whole_glide, swim_before, there_is_one_glide }
+import ./glide { glide_turns, is_whole_glide, star_before, there_is_one_glide }
 import ./hex { Hex }
 import ./reef { Reef }
-import ./swim { Swim, Turn }
+import ./star { Star, Turn }
 
 // `path` begins where the star is now, `stops` has its cell after each turn, and `meals` are the
 // cells where food will be caught.
@@ -11,17 +11,17 @@ pub data Forecast {
   stops: List<Hex> = [],
   corals: List<Hex> = [],
   meals: List<Hex> = [],
-  end: Swim,
+  end: Star,
 }
 
-spec fn Forecast.tells_of(self, reef: Reef, start: Swim, turns: [Turn]) -> Bool {
+spec fn Forecast.tells_of(self, reef: Reef, start: Star, turns: [Turn]) -> Bool {
   @path == [start.at] + turns.flat_map(cells_entered)
     and @stops == turns.map(turn => turn.after.at)
     and (every cell: Hex {
       @corals.has(cell) == turns.any(turn => turn.passage.coral == cell)
     })
     and @meals == meals_of(reef, start, turns)
-    and @end == swim_before(start, turns, turns.size)
+    and @end == star_before(start, turns, turns.size)
 }
 
 spec fn cells_entered(turn: Turn) -> [Hex] {
@@ -29,13 +29,13 @@ spec fn cells_entered(turn: Turn) -> [Hex] {
 }
 
 // Where each morsel was on the turn that it went.
-spec fn meals_of(reef: Reef, start: Swim, turns: [Turn]) -> [Hex] {
+spec fn meals_of(reef: Reef, start: Star, turns: [Turn]) -> [Hex] {
   last = turns.last() else return []
-  before = swim_before(start, turns, turns.size - 1)
+  before = star_before(start, turns, turns.size - 1)
   meals_of(reef, start, turns[..turns.size - 1]) + meals_among(reef, before.uneaten, last.after)
 }
 
-spec fn meals_among(reef: Reef, morsels: [Int], after: Swim) -> [Hex] {
+spec fn meals_among(reef: Reef, morsels: [Int], after: Star) -> [Hex] {
   morsels.flat_map(i => if 0 <= i < reef.food.size and not after.uneaten.has(i) {
     [reef.food[i].at(after.turn)]
   } else {
@@ -43,13 +43,13 @@ spec fn meals_among(reef: Reef, morsels: [Int], after: Swim) -> [Hex] {
   })
 }
 
-pub fn Forecast.new(reef: Reef, swim: Swim, twitched: Int?) -> Forecast {
-  claim result.tells_of(reef, swim, glide_turns(reef, swim, twitched))
+pub fn Forecast.new(reef: Reef, star: Star, twitched: Int?) -> Forecast {
+  claim result.tells_of(reef, star, glide_turns(reef, star, twitched))
 
-  turns = glide_turns(reef, swim, twitched)
-  var ahead = Forecast { path: [swim.at], end: swim }
+  turns = glide_turns(reef, star, twitched)
+  var ahead = Forecast { path: [star.at], end: star }
   for n, turn in turns {
-    invariant ahead.tells_of(reef, swim, turns[..n])
+    invariant ahead.tells_of(reef, star, turns[..n])
 
     ahead.add(reef, turn)
   }
@@ -58,7 +58,7 @@ pub fn Forecast.new(reef: Reef, swim: Swim, twitched: Int?) -> Forecast {
 }
 
 // Whatever plays the glide out, it goes where the forecast said.
-pub proof fn a_forecast_comes_true(reef: Reef, start: Swim, twitched: Int?, played: [Turn]) {
+pub proof fn a_forecast_comes_true(reef: Reef, start: Star, twitched: Int?, played: [Turn]) {
   require is_whole_glide(reef, start, twitched, played)
   require glide_turns(reef, start, twitched) returns _ and Forecast(reef, start, twitched) returns _
   claim Forecast(reef, start, twitched).tells_of(reef, start, played)

@@ -1,18 +1,18 @@
 // The turns that follow by themselves, once the player has twitched an arm or chosen to glide.
 import ./crown
 import ./reef { Reef }
-import ./swim { Swim, Turn }
+import ./star { Star, Turn }
 
-pub spec fn swim_before(start: Swim, turns: [Turn], n: Int) -> Swim {
+pub spec fn star_before(start: Star, turns: [Turn], n: Int) -> Star {
   require 0 <= n <= turns.size
 
   if n == 0 { start } else { turns[n - 1].after }
 }
 
 // Any twitch comes first, and every other turn is played because the star could still glide.
-spec fn is_glide_so_far(reef: Reef, start: Swim, twitched: Int?, turns: [Turn]) -> Bool {
+spec fn is_glide_so_far(reef: Reef, start: Star, twitched: Int?, turns: [Turn]) -> Bool {
   every n in 0..turns.size {
-    before = swim_before(start, turns, n)
+    before = star_before(start, turns, n)
     choice = if n == 0 { twitched } else { none }
     (choice is not none or before.can_glide(reef))
       and before.next(reef, choice) returns _
@@ -20,40 +20,40 @@ spec fn is_glide_so_far(reef: Reef, start: Swim, twitched: Int?, turns: [Turn]) 
   }
 }
 
-pub spec fn is_whole_glide(reef: Reef, start: Swim, twitched: Int?, turns: [Turn]) -> Bool {
+pub spec fn is_whole_glide(reef: Reef, start: Star, twitched: Int?, turns: [Turn]) -> Bool {
   is_glide_so_far(reef, start, twitched, turns)
     and (twitched is none or turns.size > 0)
-    and not swim_before(start, turns, turns.size).can_glide(reef)
+    and not star_before(start, turns, turns.size).can_glide(reef)
 }
 
-pub fn glide_turns(reef: Reef, start: Swim, twitched: Int?) -> List<Turn> {
+pub fn glide_turns(reef: Reef, start: Star, twitched: Int?) -> List<Turn> {
   claim is_whole_glide(reef, start, twitched, result)
   claim terminates
 
-  var turns = List<Turn>(), swim = copy start
+  var turns = List<Turn>(), star = copy start
   if twitched is not none {
     turns.push(start.next(reef, twitched))
-    swim = turns[0].after
+    star = turns[0].after
   }
 
   // The loop ends because waves die out.
-  spec var most_left = swim.crown.arms.size + 1
-  while swim.can_glide(reef) {
+  spec var most_left = star.crown.arms.size + 1
+  while star.can_glide(reef) {
     invariant is_glide_so_far(reef, start, twitched, turns) and (twitched is none or turns.size > 0)
-    invariant swim == swim_before(start, turns, turns.size)
+    invariant star == star_before(start, turns, turns.size)
     decreases most_left
 
-    turn = swim.next(reef, none)
-    proof crown.countdown_goes_on(swim.crown, turn.after.crown, most_left)
+    turn = star.next(reef, none)
+    proof crown.countdown_goes_on(star.crown, turn.after.crown, most_left)
     spec most_left -= 1
-    swim = turn.after
+    star = turn.after
     turns.push(turn)
   }
 
   turns
 }
 
-pub proof fn there_is_one_glide(reef: Reef, start: Swim, twitched: Int?, a: [Turn], b: [Turn]) {
+pub proof fn there_is_one_glide(reef: Reef, start: Star, twitched: Int?, a: [Turn], b: [Turn]) {
   require is_whole_glide(reef, start, twitched, a) and is_whole_glide(reef, start, twitched, b)
   claim a == b
 
@@ -62,7 +62,7 @@ pub proof fn there_is_one_glide(reef: Reef, start: Swim, twitched: Int?, a: [Tur
 
 proof fn glides_begin_alike(
   reef: Reef,
-  start: Swim,
+  start: Star,
   twitched: Int?,
   a: [Turn],
   b: [Turn],

@@ -1,7 +1,7 @@
 import ../atlas { levels }
 import ./samples { par_moves, played, waits }
 import ./solver { solve }
-import ./swim { Swim }
+import ./star { Star }
 import ./wild { wild_level }
 
 // The player asks up to `hints` times, and does just what each one says. They then let turns go by
@@ -10,7 +10,7 @@ fn follow_hints(
   level: Level,
   take start: Voyage,
   hints: Int,
-  glides_on: fn(Swim, Int) -> Bool,
+  glides_on: fn(Star, Int) -> Bool,
 ) -> Voyage {
   var voyage = start
   for _ in 0..hints {
@@ -28,7 +28,7 @@ fn follow_hints(
 test "hints lead through every reef in par, even if each twitch is left to glide" {
   level = levels[each(0..levels.size)]
   start = played(level, [(level.best_plan[0].arm + 2) % 6]).voyage
-  end = follow_hints(level, start, level.par(), (swim, _) => not swim.crown.is_still())
+  end = follow_hints(level, start, level.par(), (star, _) => not star.crown.is_still())
   expect end.is_won() and end.now().twitches == level.par()
 }
 
@@ -54,7 +54,7 @@ test "after any moves on any reef, doing what the hints say finishes it in par" 
     level,
     start,
     hints,
-    (swim, turns) => turns < glide % 24 and swim.can_glide(level.reef),
+    (star, turns) => turns < glide % 24 and star.can_glide(level.reef),
   )
   expect end.is_won() and end.now().twitches == level.par()
 }
@@ -63,20 +63,20 @@ test "after any moves on any reef, doing what the hints say finishes it in par" 
 // par. This works that out with the solver alone, and gives both turns and every arm that would do.
 fn plain_hint(level: Level, so_far: Voyage) -> (Int, Int, List<Int>) {
   kept = so_far.turns.find_last_where(turn => keeps_par(level, turn.after)) else panic("no par")
-  var swim = so_far.turns[kept].after
-  if swim.twitches == level.par() { return (kept, kept, []) }
+  var star = so_far.turns[kept].after
+  if star.twitches == level.par() { return (kept, kept, []) }
   loop {
-    arms = List.filled_by(swim.crown.arms.size, arm => arm).filter(arm => {
-      swim.crown.can_twitch(arm) and keeps_par(level, swim.next(level.reef, arm).after)
+    arms = List.filled_by(star.crown.arms.size, arm => arm).filter(arm => {
+      star.crown.can_twitch(arm) and keeps_par(level, star.next(level.reef, arm).after)
     })
 
-    if not arms.is_empty() { return (kept, swim.turn, arms) }
-    swim = swim.next(level.reef, none).after
+    if not arms.is_empty() { return (kept, star.turn, arms) }
+    star = star.next(level.reef, none).after
   }
 }
 
-fn keeps_par(level: Level, swim: Swim) -> Bool {
-  swim.twitches <= level.par() and solve(level.reef, swim, level.par() - swim.twitches) is not none
+fn keeps_par(level: Level, star: Star) -> Bool {
+  star.twitches <= level.par() and solve(level.reef, star, level.par() - star.twitches) is not none
 }
 
 // Random moves seldom keep par, so the swim begins with some turns of a route that does.

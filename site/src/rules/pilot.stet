@@ -3,9 +3,9 @@
 import ./crown { Crown }
 import ./hex { Hex }
 import ./reef { Reef }
-import ./swim { Swim, is_caught }
+import ./star { Star, is_caught }
 
-// A swim in numbers. `cell` and `pose` are places in a pilot's lists, `uneaten` has a bit for each
+// A star in numbers. `cell` and `pose` are places in a pilot's lists, `uneaten` has a bit for each
 // morsel, and `phase` is how far round the food has gone. Equal states have the same future.
 data State { cell: Int, pose: Int, uneaten: Int, phase: Int }
 
@@ -49,14 +49,14 @@ fn place_of(cells: Map<Hex, Int>, cell: Hex) -> Int {
 
 // The moves that settle the star with no more than `twitches` twitches. The first of those is as
 // early as it can be, and of the lowest arm. Dead ends are remembered from one call to the next.
-pub fn Pilot.route(edit self, swim: Swim, twitches: Int) -> List<Int?>? {
+pub fn Pilot.route(edit self, star: Star, twitches: Int) -> List<Int?>? {
   while @tried.size <= twitches { @tried.push(Set()) }
 
   start = State {
-    cell: place_of(@cells, swim.at),
-    pose: @pose_of(swim.crown),
-    uneaten: swim.uneaten.sum(i => 1 << i),
-    phase: swim.turn % @period,
+    cell: place_of(@cells, star.at),
+    pose: @pose_of(star.crown),
+    uneaten: star.uneaten.sum(i => 1 << i),
+    phase: star.turn % @period,
   }
 
   moves = try @search(start, twitches)

@@ -3,17 +3,17 @@ import ./chart { read_chart }
 import ./samples { cove }
 import ./solver { solve }
 
-fn settles(reef: Reef, take start: Swim, moves: [Int?]) -> Bool {
-  var swim = start
-  for move in moves { swim = swim.next(reef, move).after }
+fn settles(reef: Reef, take start: Star, moves: [Int?]) -> Bool {
+  var star = start
+  for move in moves { star = star.next(reef, move).after }
 
-  swim.has_settled(reef)
+  star.has_settled(reef)
 }
 
 test "on every charted reef, a pilot finds par and nothing less" {
   set_time_limit(120s)
   level = levels[each(0..levels.size)]
-  (reef, start) = (level.reef, Swim(level.reef))
+  (reef, start) = (level.reef, Star(level.reef))
   var pilot = Pilot(reef)
   expect pilot.route(start, level.par() - 1) is none
   moves = pilot.route(start, level.par()) else panic("par wasn't found")
@@ -31,14 +31,14 @@ test "a pilot agrees with the solver, for any star and perch and after each turn
   crown = Crown.at_rest(1 + size % 3, lost: [5, 2][..lost % 3])
   var reef = read_chart(crown, [:tide(:east), :swirl(:northeast)], cove)
   reef.perch = reef.water.keys()[perch % reef.water.size]
-  var pilot = Pilot(reef), swim = Swim(reef)
+  var pilot = Pilot(reef), star = Star(reef)
   for move in moves[..min(moves.size, 5)] + [none] {
-    swim = swim.next(reef, move.map(arm => arm % crown.arms.size)).after
+    star = star.next(reef, move.map(arm => arm % crown.arms.size)).after
     for twitches in 0..=2 {
-      found = pilot.route(swim, twitches)
-      expect (found is none) == (solve(reef, swim, twitches) is none)
+      found = pilot.route(star, twitches)
+      expect (found is none) == (solve(reef, star, twitches) is none)
       if found is some(route) {
-        expect settles(reef, swim, route) and route.count(step => step is not none) <= twitches
+        expect settles(reef, star, route) and route.count(step => step is not none) <= twitches
       }
     }
   }

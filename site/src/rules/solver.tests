@@ -6,31 +6,31 @@ import ./wild { wild_level }
 
 test "one push against the coral is enough" {
   reef = read_chart(Crown.at_rest(1), [], "S . P")
-  expect solve(reef, Swim(reef), 0) is none
-  expect solve(reef, Swim(reef), 3) == [Twitch { turn: 0, arm: 4 }]
+  expect solve(reef, Star(reef), 0) is none
+  expect solve(reef, Star(reef), 3) == [Twitch { turn: 0, arm: 4 }]
 }
 
 test "food that comes by itself takes no twitches" {
   reef = read_chart(Crown.at_rest(1), [:tide(:west)], "O . . . a")
-  expect solve(reef, Swim(reef), 3)?.size == 0
+  expect solve(reef, Star(reef), 3)?.size == 0
 }
 
 test "a perch behind a wall can't be reached" {
   reef = read_chart(Crown.at_rest(1), [], "S . # P")
-  expect solve(reef, Swim(reef), 9) is none
+  expect solve(reef, Star(reef), 9) is none
 }
 
 // Tries every choice on every turn, and remembers nothing.
-fn can_settle(reef: Reef, swim: Swim, twitches: Int, turns: Int) -> Bool {
-  if swim.has_settled(reef) { return true }
+fn can_settle(reef: Reef, star: Star, twitches: Int, turns: Int) -> Bool {
+  if star.has_settled(reef) { return true }
   if turns == 0 { return false }
   for arm in 0..6 {
-    if twitches > 0 and can_settle(reef, swim.next(reef, arm).after, twitches - 1, turns - 1) {
+    if twitches > 0 and can_settle(reef, star.next(reef, arm).after, twitches - 1, turns - 1) {
       return true
     }
   }
 
-  can_settle(reef, swim.next(reef, none).after, twitches, turns - 1)
+  can_settle(reef, star.next(reef, none).after, twitches, turns - 1)
 }
 
 const pool = """
@@ -43,27 +43,27 @@ test "the search agrees with trying everything, wherever the perch is" {
   base = read_chart(Crown.at_rest(1), [:tide(:east)], pool.replace("S", "O"))
   reef = Reef { ..base, perch: base.water.keys()[each(0..15)] }
   most = each(1, 2)
-  found = solve(reef, Swim(reef), most)
-  expect (found is not none) == can_settle(reef, Swim(reef), most, 20)
+  found = solve(reef, Star(reef), most)
+  expect (found is not none) == can_settle(reef, Star(reef), most, 20)
   if found is some(plan) {
-    expect plan.size <= most and play_plan(reef, plan).any(swim => swim.has_settled(reef))
+    expect plan.size <= most and play_plan(reef, plan).any(star => star.has_settled(reef))
   }
 }
 
 // The fewest twitches that leave a fed star still on each cell. This tries every arm on every turn,
-// and merges two swims only if they're equal, so it owes nothing to the search's Position or
+// and merges two stars only if they're equal, so it owes nothing to the search's Position or
 // period.
 fn fewest_to_stop(reef: Reef, most_twitches: Int, turns: Int) -> Map<Hex, Int> {
-  var fewest = Map<Hex, Int>(), swims = Set.of([Swim(reef)])
+  var fewest = Map<Hex, Int>(), stars = Set.of([Star(reef)])
   for _ in 0..=turns {
-    for swim in replace(edit swims, Set()) {
-      if swim.uneaten.is_empty() and swim.crown.is_still() {
-        fewest[swim.at] = min(swim.twitches, fewest.get(swim.at) else swim.twitches)
+    for star in replace(edit stars, Set()) {
+      if star.uneaten.is_empty() and star.crown.is_still() {
+        fewest[star.at] = min(star.twitches, fewest.get(star.at) else star.twitches)
       }
 
-      swims.add(swim.next(reef, none).after)
-      if swim.twitches == most_twitches { continue }
-      for arm in 0..swim.crown.arms.size { swims.add(swim.next(reef, arm).after) }
+      stars.add(star.next(reef, none).after)
+      if star.twitches == most_twitches { continue }
+      for arm in 0..star.crown.arms.size { stars.add(star.next(reef, arm).after) }
     }
   }
 
@@ -98,11 +98,11 @@ test "the search finds the fewest twitches for every size of star, whole or not,
   expect not fewest.is_empty()
   for perch in reef.water.keys() {
     reef.perch = perch
-    found = solve(reef, Swim(reef), 2)
+    found = solve(reef, Star(reef), 2)
     expect found?.size == fewest.get(perch)
     if found is some(plan) {
       expect play_plan(reef, plan)
-        .any(swim => swim.has_settled(reef) and swim.twitches == plan.size)
+        .any(star => star.has_settled(reef) and star.twitches == plan.size)
     }
   }
 }
@@ -118,7 +118,7 @@ test "the search finds the fewest twitches wherever two morsels are" {
     fewest = fewest_to_stop(reef, 3, 20)
     for perch in cells {
       reef.perch = perch
-      expect solve(reef, Swim(reef), 3)?.size == fewest.get(perch)
+      expect solve(reef, Star(reef), 3)?.size == fewest.get(perch)
     }
   }
 }

@@ -1,6 +1,6 @@
 // All the turns that have been played on a reef.
 import ./reef { Passage, Reef }
-import ./swim { Swim, Turn }
+import ./star { Star, Turn }
 
 // `turns[n]` is turn n. Turn 0 goes nowhere, and just puts the star at the start. `moves[n]` is
 // the arm that the player twitched after turn n, or none for a wait.
@@ -29,12 +29,12 @@ pub type Voyage {
 pub fn Voyage.new(reef: Reef) -> Voyage {
   claim identical(result.reef, reef) and result.turns.size == 1
 
-  Voyage { reef, turns: [Turn { passage: standing_at(reef), after: Swim(reef) }] }
+  Voyage { reef, turns: [Turn { passage: standing_at(reef), after: Star(reef) }] }
 }
 
 fn standing_at(reef: Reef) -> Passage { Passage { cells: [reef.start], coral: none } }
 
-pub fn Voyage.now(self) -> Swim { @turns[@turns.size - 1].after }
+pub fn Voyage.now(self) -> Star { @turns[@turns.size - 1].after }
 
 pub fn Voyage.is_won(self) -> Bool { @now().has_settled(@reef) }
 

@@ -7,7 +7,7 @@ import ./hex { Direction, Hex }
 import ./level { Level }
 import ./reef { Morsel, Reef }
 import ./solver { Twitch, play_plan, solve }
-import ./swim { Swim }
+import ./star { Star }
 
 const route_twitches = 3
 const morsels = 3
@@ -29,7 +29,7 @@ pub fn wild_level(number: Int) -> Level {
   var rng = random.new(number)
   loop {
     (reef, route) = try_reef(edit rng) else continue
-    best_plan = solve(reef, Swim(reef), route.size - 1) else route
+    best_plan = solve(reef, Star(reef), route.size - 1) else route
     if best_plan.size < 2 { continue }
     tip = "No one has charted this one, but it can be done. Share the page's address to let a friend try it."
     return Level { name: wild_name(number), tip, reef, best_plan }
@@ -67,13 +67,13 @@ fn empty_lagoon(edit rng: Rng) -> Reef? {
 
 // Gives the twitches, and where the star was after each turn.
 fn wander(reef: Reef, edit rng: Rng) -> (List<Twitch>, List<Hex>) {
-  var swim = Swim(reef), route = List<Twitch>(), stops = List<Hex>()
-  while route.size < route_twitches or not swim.crown.is_at_rest() {
-    arm = rng.below(swim.crown.arms.size)
-    is_twitch = swim.crown.is_at_rest() and swim.crown.can_twitch(arm)
-    if is_twitch { route.push(Twitch { turn: swim.turn, arm }) }
-    swim = swim.next(reef, if is_twitch { arm } else { none }).after
-    stops.push(swim.at)
+  var star = Star(reef), route = List<Twitch>(), stops = List<Hex>()
+  while route.size < route_twitches or not star.crown.is_at_rest() {
+    arm = rng.below(star.crown.arms.size)
+    is_twitch = star.crown.is_at_rest() and star.crown.can_twitch(arm)
+    if is_twitch { route.push(Twitch { turn: star.turn, arm }) }
+    star = star.next(reef, if is_twitch { arm } else { none }).after
+    stops.push(star.at)
   }
 
   (route, stops)

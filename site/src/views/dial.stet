@@ -13,7 +13,7 @@ import ../rules/hex { Hex }
 const push_length = 17.0
 
 pub view Dial() {
-  crown = game.swim.crown
+  crown = game.star.crown
 
   <div class="dial" class.crowded={crown.arms.size > 12} role="group" aria-label="Arms">
     if crown.is_at_rest() and not game.is_won {

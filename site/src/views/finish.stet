@@ -6,7 +6,7 @@ import ./pearls { Pearls }
 import ./shield
 
 pub view Finish() {
-  (twitches, par) = (game.swim.twitches, game.level.par())
+  (twitches, par) = (game.star.twitches, game.level.par())
 
   <section class="finish" aria-label="Your score">
     <div>

@@ -28,17 +28,17 @@ pub view Tally() {
   food = game.level.reef.food.size
 
   <dl class="tally">
-    <div class="twitches"><dt>"Twitches"</dt><dd>{game.swim.twitches}</dd></div>
+    <div class="twitches"><dt>"Twitches"</dt><dd>{game.star.twitches}</dd></div>
     <div><dt>"Par"</dt><dd>{game.level.par()}</dd></div>
-    <div class="food"><dt>"Food"</dt><dd>"{food - game.swim.uneaten.size}/{food}"</dd></div>
-    <div><dt>"Turn"</dt><dd>{game.swim.turn}</dd></div>
+    <div class="food"><dt>"Food"</dt><dd>"{food - game.star.uneaten.size}/{food}"</dd></div>
+    <div><dt>"Turn"</dt><dd>{game.star.turn}</dd></div>
   </dl>
 }
 
 pub view Caption() {
   gone_back = match hints.went_back_to {
     none => ""
-    some(turn) if turn == game.swim.turn => "Gone back to turn {turn}. "
+    some(turn) if turn == game.star.turn => "Gone back to turn {turn}. "
     some(turn) => "Gone back to turn {turn}, and waited. "
   }
 
@@ -49,12 +49,12 @@ pub view Caption() {
       "Playing…"
     } else if hints.marked_arm is not none and hints.marked_arm == aim.pointed_arm {
       {gone_back}
-      "The marked arm keeps par, as twitch {game.swim.twitches + 1} of {game.level.par()}."
+      "The marked arm keeps par, as twitch {game.star.twitches + 1} of {game.level.par()}."
     } else if hints.says_to_wait and aim.pointed_arm is none {
       {gone_back}
       "You need no more twitches. Keep waiting, and you'll settle."
     } else {
-      {narrate(game.level.reef, game.swim, aim.pointed_arm)}
+      {narrate(game.level.reef, game.star, aim.pointed_arm)}
     }
   </p>
 }

@@ -16,7 +16,7 @@ var size = Point {}
 var pressed: Int? = none
 
 live reef = game.level.reef
-live landmarks = game.swim.uneaten.map(i => @reef.food[i].at(game.swim.turn)) + [@reef.perch]
+live landmarks = game.star.uneaten.map(i => @reef.food[i].at(game.star.turn)) + [@reef.perch]
 
 // There's none until the stage has been measured, or while the window has no room for it.
 live camera = Camera.for_stage(@reef, @size)

@@ -10,7 +10,7 @@ import ../helpers {
 import ../rules/forecast { Forecast }
 import ../rules/hex { Hex }
 import ../rules/samples { played, waits }
-import ../rules/swim { Swim }
+import ../rules/star { Star }
 
 with test_tabs
 
@@ -163,7 +163,7 @@ test "a preview has arrowheads and numbers, which go on from the turn that's sho
   }
 
   first = charted(1).reef
-  ahead = Forecast(first, Swim(first).next(first, none).after, 2)
+  ahead = Forecast(first, Star(first).next(first, none).after, 2)
   labels = lay_out_turns(ahead, [first.food[0].at(1), first.perch], stage_camera(tab))
   expect labels.map(label => label.text) == ["2", "3", "4–5", "6", "7", "8"]
   for label in labels {
@@ -190,26 +190,26 @@ test "on a phone, the food's circuit stands out from the water" {
 }
 
 // The star on this turn, if `arm` was twitched at the start and then left alone.
-fn swim_on(reef: Int, turn: Int, arm: Int? = none) -> Swim {
-  played(charted(reef), ([arm] + waits(turn))[..turn]).swim()
+fn star_on(reef: Int, turn: Int, arm: Int? = none) -> Star {
+  played(charted(reef), ([arm] + waits(turn))[..turn]).star()
 }
 
 // Expects water, coral, the star, the shell and just the morsels that are left, each in its place.
-fn expect_picture(tab: BrowserTab, reef: Int, swim: Swim, morsels: Int) {
+fn expect_picture(tab: BrowserTab, reef: Int, star: Star, morsels: Int) {
   (perch, food) = (charted(reef).reef.perch, charted(reef).reef.food)
-  water = color(tab, "#backdrop", middle(swim.at), reef: reef)
+  water = color(tab, "#backdrop", middle(star.at), reef: reef)
   expect water.g > water.r + 20
-  var shore = swim.at
+  var shore = star.at
   while charted(reef).reef.water.has(shore) { shore = shore.step(:east) }
 
   coral = color(tab, "#backdrop", middle(shore), reef: reef)
   expect coral.a == 255 and coral.r > coral.g
-  expect is_star_at(tab, swim.at, reef: reef)
+  expect is_star_at(tab, star.at, reef: reef)
   expect color(tab, "#scene", middle(perch) + Point { y: -0.4 }, reef: reef)
     == TestColor { r: 244, g: 241, b: 250, a: 255 }
-  expect swim.uneaten.size == morsels
+  expect star.uneaten.size == morsels
   for i, morsel in food {
-    expect is_food_at(tab, morsel.at(swim.turn), reef: reef) == swim.uneaten.has(i)
+    expect is_food_at(tab, morsel.at(star.turn), reef: reef) == star.uneaten.has(i)
   }
 }
 
@@ -219,13 +219,13 @@ test "the first reef opens whole and can be played, even if its window had no ro
   tab = open_game(width: width, height: height)
   tab.resize(1280, 800)
   wait(500ms)
-  expect_picture(tab, 1, swim_on(1, 0), 1)
+  expect_picture(tab, 1, star_on(1, 0), 1)
 
   tab.hover(css("#arm-2"))
   wait(500ms)
   first = charted(1).reef
   labels = lay_out_turns(
-    Forecast(first, Swim(first), 2),
+    Forecast(first, Star(first), 2),
     [first.food[0].at(0), first.perch],
     stage_camera(tab),
   )
@@ -246,7 +246,7 @@ test "on a phone, a reef that's opened by its address has its star, its shell an
   set_time_limit(120s)
   (number, morsels) = each((7, 3), (16, 5))
   tab = open_game(address: "/?reef={number}", width: 390, height: 800, pixel_ratio: 2.0)
-  expect_picture(tab, number, swim_on(number, 0), morsels)
+  expect_picture(tab, number, star_on(number, 0), morsels)
 }
 
 test "after a reload, the picture has the turn that was picked, and the star's trail" {
@@ -257,8 +257,8 @@ test "after a reload, the picture has the turn that was picked, and the star's t
   tab.reload()
   wait(500ms)
   expect tally(tab) == "1 2 1/2 2"
-  expect_picture(tab, 4, swim_on(4, 2, arm: 0), 1)
-  (from, to) = (middle(swim_on(4, 0).at), middle(swim_on(4, 1, arm: 0).at))
+  expect_picture(tab, 4, star_on(4, 2, arm: 0), 1)
+  (from, to) = (middle(star_on(4, 0).at), middle(star_on(4, 1, arm: 0).at))
   trail = color(tab, "#scene", halfway(from, to - from), reef: 4)
   expect trail.a > 120 and trail.r > 200 and trail.b < 150
 }
@@ -273,10 +273,10 @@ test "the picture is back as it was, and still moves, after a window that had no
   wait(1s)
   tab.resize(1280, 800)
   wait(250ms)
-  expect_picture(tab, 7, swim_on(7, 9, arm: 3), 1)
+  expect_picture(tab, 7, star_on(7, 9, arm: 3), 1)
   tab.click("Back")
   wait(250ms)
-  expect_picture(tab, 7, swim_on(7, 8, arm: 3), 1)
+  expect_picture(tab, 7, star_on(7, 8, arm: 3), 1)
 }
 
 // Half of these have a stage that's a sliver, or has no width at all.
@@ -320,8 +320,8 @@ test "however the page is opened and resized, the picture is whole whenever ther
     tab.resize(new_width, new_height, pixel_ratio: 2.0)
     wait(250ms)
     if new_width >= 700 or new_height >= 600 and new_width >= 320 {
-      swim = swim_on(number, turn)
-      expect_picture(tab, number, swim, swim.uneaten.size)
+      star = star_on(number, turn)
+      expect_picture(tab, number, star, star.uneaten.size)
       times_seen += 1
     }
   }

@@ -14,7 +14,7 @@ const most_ticks = 400
 
 live moves = game.voyage.moves
 live last_turn = @moves.size
-live shown = game.swim.turn
+live shown = game.star.turn
 
 pub view Timeline() {
   <section class="timeline" aria-label="Timeline">

@@ -6,9 +6,10 @@ import ./reef { Morsel, Passage, Reef }
 // The arms catch food up to this many cells from the body.
 const reach = 1
 
-// Only this file can make or change a Swim, so the page can't move the star except by the rules.
+// The star as it is on one turn. Only this file can make or change one, so the page can't move it
+// except by the rules.
 // `uneaten` has the places in the reef's list of the food that's left.
-pub type Swim {
+pub type Star {
   pub readonly at: Hex,
   pub readonly crown: Crown,
   pub readonly uneaten: List<Int>,
@@ -21,16 +22,16 @@ pub type Swim {
     every earlier in 0..later { @uneaten[earlier] < @uneaten[later] }
   }
 
-pub data Turn { passage: Passage, after: Swim }
+pub data Turn { passage: Passage, after: Star }
 
 // Whether the player could make this move, and it leads from `before` to this turn.
-pub spec fn Turn.follows(self, before: Swim, reef: Reef, move: Int?) -> Bool {
+pub spec fn Turn.follows(self, before: Star, reef: Reef, move: Int?) -> Bool {
   (if move is some(arm) { before.crown.can_twitch(arm) })
     and before.next(reef, move) returns _
     and before.next(reef, move) == self
 }
 
-pub spec fn Swim.is_start_of(self, reef: Reef) -> Bool {
+pub spec fn Star.is_start_of(self, reef: Reef) -> Bool {
   @at == reef.start
     and @crown == reef.crown
     and @uneaten == range_list(0, reef.food.size)
@@ -38,14 +39,14 @@ pub spec fn Swim.is_start_of(self, reef: Reef) -> Bool {
     and @twitches == 0
 }
 
-pub fn Swim.new(reef: Reef) -> Swim {
+pub fn Star.new(reef: Reef) -> Star {
   claim result.is_start_of(reef)
 
-  Swim { at: reef.start, crown: reef.crown, uneaten: List.filled_by(reef.food.size, i => i) }
+  Star { at: reef.start, crown: reef.crown, uneaten: List.filled_by(reef.food.size, i => i) }
 }
 
 // The star has to come to rest on the perch. Passing over it isn't enough.
-pub fn Swim.has_settled(self, reef: Reef) -> Bool {
+pub fn Star.has_settled(self, reef: Reef) -> Bool {
   spec would_stroke = @crown.after(none).arms.has(:stroking)
   claim result == (@uneaten.size == 0 and @at == reef.perch and not would_stroke)
 
@@ -56,7 +57,7 @@ pub fn Swim.has_settled(self, reef: Reef) -> Bool {
 }
 
 // The page and its forecasts both go by this, so they end a glide on the same turn.
-pub fn Swim.can_glide(self, reef: Reef) -> Bool {
+pub fn Star.can_glide(self, reef: Reef) -> Bool {
   claim result
     == (not @has_settled(reef) and (@crown.arms.has(:stroking) or @crown.arms.has(:tired)))
 
@@ -68,7 +69,7 @@ pub fn is_caught(morsel: Morsel, turn: Int, passage: Passage) -> Bool {
   passage.cells.any(cell => cell.distance(place) <= reach)
 }
 
-pub fn Swim.next(self, reef: Reef, twitched: Int?) -> Turn {
+pub fn Star.next(self, reef: Reef, twitched: Int?) -> Turn {
   // The rules for the arms, their push and the coral are all that move the star.
   claim result.after.crown == @crown.after(twitched)
   claim result.passage == reef.passage(@at, result.after.crown.push())
@@ -100,7 +101,7 @@ pub fn Swim.next(self, reef: Reef, twitched: Int?) -> Turn {
   passage = reef.passage(@at, crown.push())
   turn = @turn + 1
   is_twitch = twitched is some(arm) and @crown.can_twitch(arm)
-  after = Swim {
+  after = Star {
     at: passage.end(),
     crown,
     uneaten: @uneaten.filter(i => not is_caught(reef.food[i], turn, passage)),
