@@ -3,9 +3,9 @@
 import json
 import storage
 import ./progress
-import ./rules/attempt { Attempt }
 import ./rules/best { BestSwim }
 import ./rules/level { Level }
+import ./rules/swim { Swim }
 
 const key_prefix = "best/"
 
@@ -17,13 +17,13 @@ fn read_texts() -> Map<Text, Text?> {
   Map.of(keys, key => (key, Storage.get(:local, key)))
 }
 
-pub fn offered(level: Level) -> Attempt? {
+pub fn offered(level: Level) -> Swim? {
   text = try try @texts.get(key_prefix + level.name)
   json.try_decode<BestSwim>(text)?.replay(level, progress.fewest(level))
 }
 
 // Call this once the finish's score has been recorded.
-pub fn record(finish: Attempt) {
+pub fn record(finish: Swim) {
   claim before Storage.set(_, written, _) {
     written == "best/" + finish.level.name and finish.has_finished_alone
   }

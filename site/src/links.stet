@@ -11,7 +11,7 @@ import ./views/shield
 // A link that the browser wouldn't copy, which is shown until it's dismissed.
 pub var refused: Text? = none
 
-pub live can_copy = motion.is_paused and can_link(game.attempt)
+pub live can_copy = motion.is_paused and can_link(game.swim)
 
 pub action copy_link() {
   skip if running
@@ -19,7 +19,7 @@ pub action copy_link() {
   claim never uses Storage.set
 
   if not @can_copy { return }
-  link = "{window.origin}{game.spot.address_with(write_link(game.attempt))}"
+  link = "{window.origin}{game.spot.address_with(write_link(game.swim))}"
   if await Clipboard.write(link) {
     toasts.show("Link copied.", kind: :success)
   } else {

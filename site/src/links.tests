@@ -4,19 +4,19 @@ import ./helpers {
   is_star_at, last_turn, open_game, open_with_moves, pick, run_to_end, says_replaced, swim_with,
   tally, twitch,
 }
-import ./rules/attempt { Attempt }
 import ./rules/link { write_link }
 import ./rules/samples { played, waits }
+import ./rules/swim { Swim }
 
 with test_tabs
 
 const unread = "Couldn't read the link."
 
 // One twitch and its glide on The Pillar, shown from turn 6.
-fn linked_swim(is_helped: Bool = false) -> Attempt {
-  var attempt = played(charted(4), [6] + waits(8), is_helped: is_helped)
-  attempt.pick(6)
-  attempt
+fn linked_swim(is_helped: Bool = false) -> Swim {
+  var swim = played(charted(4), [6] + waits(8), is_helped: is_helped)
+  swim.pick(6)
+  swim
 }
 
 fn pillar_link(is_helped: Bool = false) -> Text {

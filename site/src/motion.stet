@@ -13,7 +13,7 @@ pub live is_gliding = @motion == :gliding
 pub live is_playing = @motion == :playing
 
 // The rules take a turn at once, and this is how many turns the picture has shown so far.
-pub var playhead = F64(game.attempt.shown)
+pub var playhead = F64(game.swim.shown)
 live is_picture_behind = @playhead < F64(game.star.turn)
 pub live has_shown_finish = game.is_won and not @is_picture_behind
 

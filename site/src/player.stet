@@ -3,8 +3,8 @@ import ./aim
 import ./game
 import ./hints
 import ./motion
-import ./rules/attempt { Attempt }
 import ./rules/link { read_link }
+import ./rules/swim { Swim }
 import ./spot { Spot }
 import ./swims
 
@@ -78,14 +78,14 @@ pub fn open(chosen: Spot) {
 //   show_kept_swim   no               yes                     no, since it already is
 //   show_best        yes              no                      no, so a reload undoes it
 //   open_link        yes              there's none yet        yes
-fn swap_in(take other: Attempt, is_pinned: Bool = false) {
+fn swap_in(take other: Swim, is_pinned: Bool = false) {
   game.swap_in(other, is_pinned)
   motion.pause_at_once()
 }
 
 pub fn start_over() {
   if not game.can_restart { return }
-  swap_in(Attempt(game.level))
+  swap_in(Swim(game.level))
   hints.forget()
   game.keep_swim()
 }
@@ -101,7 +101,7 @@ pub fn show_kept_swim() {
 pub fn show_best() {
   claim never uses Storage.set
 
-  if game.best is some(best) { swap_in(best.with_help_of(game.attempt)) }
+  if game.best is some(best) { swap_in(best.with_help_of(game.swim)) }
 }
 
 // Gives false, and changes nothing, unless this is the text of a swim on the reef that's open.
@@ -112,7 +112,7 @@ pub fn open_link(text: Str) -> Bool {
 
   // The player's own turns are then saved nowhere, so Undo has to reach them from any distance.
   drops_turns = game.voyage.moves.size > 0 and game.voyage.moves != linked.voyage.moves
-  swap_in(linked.with_help_of(game.attempt), is_pinned: drops_turns)
+  swap_in(linked.with_help_of(game.swim), is_pinned: drops_turns)
   game.keep_swim()
   true
 }

@@ -37,7 +37,7 @@ fn Spot.query(self) -> Href {
   }
 }
 
-pub fn Spot.address_with(self, swim: Str) -> Text { "/{@query()}&swim={swim}" }
+pub fn Spot.address_with(self, swim_text: Str) -> Text { "/{@query()}&swim={swim_text}" }
 
 pub fn swim_in_address() -> Text? { router.query("swim") }
 

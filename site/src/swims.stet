@@ -2,34 +2,34 @@
 // each reef has a key of its own, and tabs on different reefs never write over each other's swims.
 import json
 import storage
-import ./rules/attempt { Attempt }
 import ./rules/level { Level }
 import ./rules/logbook { Logbook }
 import ./rules/shelf { Shelf, is_wild_key, key_of, key_prefix, latest_numbers }
+import ./rules/swim { Swim }
 
 const order_key = "swim order"
 
 // `storage.watch` hears only other tabs, so this tab counts its own changes.
 var wild_saves = 0
 
-pub fn resume(level: Level) -> Attempt {
+pub fn resume(level: Level) -> Swim {
   claim identical(result.level, level)
 
-  text = Storage.get(:local, key_of(level.name)) else return Attempt(level)
-  json.try_decode<Logbook>(text)?.replay(level) else Attempt(level)
+  text = Storage.get(:local, key_of(level.name)) else return Swim(level)
+  json.try_decode<Logbook>(text)?.replay(level) else Swim(level)
 }
 
 // Call this only for a move. A tab that merely shows a reef has to leave another tab's swim alone.
-pub fn keep(attempt: Attempt) {
+pub fn keep(swim: Swim) {
   // It leaves the scores alone, and the swims of all other charted reefs.
   claim before Storage.set(_, written, _) {
-    written == "swim/" + attempt.level.name
+    written == "swim/" + swim.level.name
       or written.starts_with("swim/Wild Reef ")
       or written == "swim order"
   }
 
-  key = key_of(attempt.level.name)
-  text = Logbook.of(attempt).map(logbook => json.encode(logbook))
+  key = key_of(swim.level.name)
+  text = Logbook.of(swim).map(logbook => json.encode(logbook))
 
   // If there's no room, an earlier state mustn't come back instead. It may be from before a hint.
   if not Storage.set(:local, key, text) { _ = Storage.set(:local, key, none) }

@@ -1,14 +1,14 @@
 // The swim behind a reef's best score. Like a logbook, it has only the player's moves.
 import json { Json }
-import ./attempt { Attempt }
 import ./level { Level }
 import ./logbook { most_turns, retrace }
+import ./swim { Swim }
 
 pub data BestSwim { moves: List<Int?> }
 pub BestSwim is Json { is_saved = true }
 
 // Gives none unless these moves finish this reef in `score` twitches.
-pub fn BestSwim.replay(self, level: Level, score: Int?) -> Attempt? {
+pub fn BestSwim.replay(self, level: Level, score: Int?) -> Swim? {
   claim if result is some(best) {
     identical(best.level, level)
       and best.voyage.moves == @moves
@@ -21,7 +21,7 @@ pub fn BestSwim.replay(self, level: Level, score: Int?) -> Attempt? {
   }
 
   // Every swim that could be a best comes back, turn for turn.
-  claim every swum: Attempt {
+  claim every swum: Swim {
     if identical(swum.level, level) and BestSwim.of(swum, score, none) == self {
       result?.voyage == swum.voyage
     }
@@ -35,7 +35,7 @@ pub fn BestSwim.replay(self, level: Level, score: Int?) -> Attempt? {
 
 // Gives none unless `finish` should become the best swim. `score` is the reef's best, now that this
 // finish has been counted, and `rival_turns` is the length of the swim that it has so far.
-pub fn BestSwim.of(finish: Attempt, score: Int?, rival_turns: Int?) -> BestSwim? {
+pub fn BestSwim.of(finish: Swim, score: Int?, rival_turns: Int?) -> BestSwim? {
   spec end = finish.voyage.now()
   claim (result is not none)
     == (finish.has_finished_alone

@@ -2,10 +2,10 @@ import ../atlas { levels }
 import ./samples { played, waits }
 
 // On the first reef, arm 2 finishes in seven turns whenever the food has come round again.
-fn finish(delay: Int, is_helped: Bool = false) -> Attempt {
-  attempt = played(levels[0], waits(delay) + [2] + waits(6), is_helped: is_helped)
-  expect attempt.shows_finish()
-  attempt
+fn finish(delay: Int, is_helped: Bool = false) -> Swim {
+  swim = played(levels[0], waits(delay) + [2] + waits(6), is_helped: is_helped)
+  expect swim.shows_finish()
+  swim
 }
 
 test "a finish becomes the best swim only if it's alone, has the best score and is quicker" {

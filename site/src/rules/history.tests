@@ -2,7 +2,7 @@ import ../atlas { levels }
 import ./samples { played, waits }
 
 // These are told apart by how many turns they have.
-fn waited(turns: Int, is_helped: Bool = false) -> Attempt {
+fn waited(turns: Int, is_helped: Bool = false) -> Swim {
   played(levels[0], waits(turns), is_helped: is_helped)
 }
 

@@ -2,38 +2,38 @@
 // the help, a letter for each move, and a checksum. People keep links, so this has to stay
 // readable.
 import crc
-import ./attempt { Attempt }
 import ./level { Level }
 import ./logbook { Logbook }
+import ./swim { Swim }
 
 const most_linked_turns = 1000
 
 // The arms have the letters before this one, from "a".
 const wait_letter: u8 = 'z'
 
-pub fn can_link(attempt: Attempt) -> Bool {
-  spec end = attempt.voyage.now()
-  claim result == (1 <= end.turn <= 1000 and not end.has_settled(attempt.level.reef))
+pub fn can_link(swim: Swim) -> Bool {
+  spec end = swim.voyage.now()
+  claim result == (1 <= end.turn <= 1000 and not end.has_settled(swim.level.reef))
 
-  1 <= attempt.voyage.moves.size <= most_linked_turns and not attempt.voyage.is_won()
+  1 <= swim.voyage.moves.size <= most_linked_turns and not swim.voyage.is_won()
 }
 
-pub fn write_link(attempt: Attempt) -> Text {
-  require can_link(attempt)
+pub fn write_link(swim: Swim) -> Text {
+  require can_link(swim)
   claim result.size <= 1030
-  claim logbook_in(result) == Logbook.of(attempt)
+  claim logbook_in(result) == Logbook.of(swim)
 
-  spell(attempt.level.name, attempt.shown, attempt.is_helped, attempt.voyage.moves)
+  spell(swim.level.name, swim.shown, swim.is_helped, swim.voyage.moves)
 }
 
 // Gives none unless `text` is just what would be written for a swim on this reef.
-pub fn read_link(text: Str, level: Level) -> Attempt? {
+pub fn read_link(text: Str, level: Level) -> Swim? {
   claim if result is some(opened) {
     identical(opened.level, level) and can_link(opened) and write_link(opened) == text
   }
 
   // Every link opens the swim that it was copied from, with its turn and its help.
-  claim every copied: Attempt {
+  claim every copied: Swim {
     if identical(copied.level, level)
         and can_link(copied)
         and write_link(copied) returns written
@@ -55,8 +55,8 @@ fn spell(reef_name: Str, shown: Int, is_helped: Bool, moves: [Int?]) -> Text {
 
   help = if is_helped { "helped" } else { "alone" }
   letters = letters_of(moves)
-  swim = "{shown}-{help}-{letters}"
-  "{swim}-{checksum(reef_name, swim)}"
+  fields = "{shown}-{help}-{letters}"
+  "{fields}-{checksum(reef_name, fields)}"
 }
 
 fn logbook_in(text: Str) -> Logbook? {
@@ -91,10 +91,10 @@ fn move_of(letter: u8) -> Int? {
   if letter == wait_letter { none } else { Int(letter) - 'a' }
 }
 
-fn checksum(reef_name: Str, swim: Str) -> Text { crc.crc32(0, "{reef_name}/{swim}").hex(8) }
+fn checksum(reef_name: Str, fields: Str) -> Text { crc.crc32(0, "{reef_name}/{fields}").hex(8) }
 
 // What's left of a link that has been cut short is never taken for a shorter swim.
-pub proof fn a_cut_link_is_refused(copied: Attempt, link: Str, cut: Str) {
+pub proof fn a_cut_link_is_refused(copied: Swim, link: Str, cut: Str) {
   require can_link(copied) and write_link(copied) returns _ and write_link(copied) == link
   require link.starts_with(cut) and cut.size < link.size
   claim if read_link(cut, copied.level) returns opened { opened is none }

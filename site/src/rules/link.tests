@@ -3,16 +3,16 @@ import ./samples { played, waits }
 import ./wild { wild_level }
 
 // A text whose checksum is right, whatever it says.
-fn forged(swim: Str) -> Text { "{swim}-{checksum(levels[0].name, swim)}" }
+fn forged(fields: Str) -> Text { "{fields}-{checksum(levels[0].name, fields)}" }
 
 // These checksums were worked out apart from this code, with zlib.
 test "links that people have kept still open" {
-  var attempt = played(levels[6], [3] + waits(8))
-  attempt.pick(4)
-  expect write_link(attempt) == "4-alone-dzzzzzzzz-2cb35238"
-  expect read_link("4-alone-dzzzzzzzz-2cb35238", levels[6]) == attempt
-  attempt.mark_helped()
-  expect read_link("4-helped-dzzzzzzzz-78dd7880", levels[6]) == attempt
+  var swim = played(levels[6], [3] + waits(8))
+  swim.pick(4)
+  expect write_link(swim) == "4-alone-dzzzzzzzz-2cb35238"
+  expect read_link("4-alone-dzzzzzzzz-2cb35238", levels[6]) == swim
+  swim.mark_helped()
+  expect read_link("4-helped-dzzzzzzzz-78dd7880", levels[6]) == swim
 }
 
 test "any swim that can be linked opens as it was copied" (
@@ -63,22 +63,22 @@ test "a link opens on no other reef, though any could play its waits" {
 
 // On the first reef, the arm "c" finishes on turn 7.
 test "the right checksum doesn't get a swim past the rules or the limits" {
-  for swim in ["0-alone-z", "6-helped-czzzzz", "1000-alone-{"z".repeat(1000)}"] {
-    expect read_link(forged(swim), levels[0]) is not none
+  for fields in ["0-alone-z", "6-helped-czzzzz", "1000-alone-{"z".repeat(1000)}"] {
+    expect read_link(forged(fields), levels[0]) is not none
   }
 
-  for swim in [
+  for fields in [
     "0-alone-", "0-helped-", "0-alone-{"z".repeat(1001)}", "0-alone-{"z".repeat(100_000)}",
     "2-alone-z", "-1-alone-z", "99999999999999999999-alone-z", "0-maybe-z", "0-alone-m",
     "0-alone-A", "0-alone-cc", "0-alone-cd", "0-alone-czzzzzz", "0-alone-czzzzzzz",
   ] {
-    expect read_link(forged(swim), levels[0]) is none
+    expect read_link(forged(fields), levels[0]) is none
   }
 }
 
 test "the 1,000 turns count the whole timeline, whichever turn is shown" {
   (turns, is_linked) = each((0, false), (1, true), (1000, true), (1001, false))
-  var attempt = played(levels[0], waits(turns))
-  attempt.pick(0)
-  expect can_link(attempt) == is_linked
+  var swim = played(levels[0], waits(turns))
+  swim.pick(0)
+  expect can_link(swim) == is_linked
 }

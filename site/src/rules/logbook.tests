@@ -8,7 +8,7 @@ test "any unfinished swim comes back from its saved text" (
   picked: u8,
 ) {
   level = levels[number % levels.size]
-  var left = Attempt(level)
+  var left = Swim(level)
   if with_hint { _ = left.follow_hint() }
   for move in moves { left.play(move.map(arm => arm % 20)) }
   left.pick(picked % left.voyage.turns.size)
@@ -41,19 +41,19 @@ test "moves that the rules couldn't have played, or that finish, don't come back
 }
 
 test "a swim of 10,000 turns is kept, and a longer one isn't" {
-  var attempt = played(levels[0], waits(10_000))
-  expect Logbook.of(attempt)?.replay(levels[0]) == attempt
-  attempt.play(none)
-  expect Logbook.of(attempt) is none
-  expect Logbook { moves: attempt.voyage.moves, is_helped: false }.replay(levels[0]) is none
+  var swim = played(levels[0], waits(10_000))
+  expect Logbook.of(swim)?.replay(levels[0]) == swim
+  swim.play(none)
+  expect Logbook.of(swim) is none
+  expect Logbook { moves: swim.voyage.moves, is_helped: false }.replay(levels[0]) is none
 }
 
 test "the 10,000 turns count the whole timeline, whichever turn is shown" {
-  var attempt = played(levels[0], waits(10_001))
-  attempt.pick(3)
-  expect Logbook.of(attempt) is none
-  attempt.play(0)
-  expect Logbook.of(attempt)?.moves == [none, none, none, 0]
+  var swim = played(levels[0], waits(10_001))
+  swim.pick(3)
+  expect Logbook.of(swim) is none
+  swim.play(0)
+  expect Logbook.of(swim)?.moves == [none, none, none, 0]
 }
 
 test "a swim comes back on the turn that was shown, or on its last if none was written down" {

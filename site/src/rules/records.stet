@@ -1,9 +1,9 @@
 // What each reef has earned, by the reef's name.
 import json { Json }
-import ./attempt { Attempt }
 import ./level { Level, helped_pearls }
+import ./swim { Swim }
 
-// Only this file can write a score, and it takes one only from an attempt that has finished.
+// Only this file can write a score, and it takes one only from a swim that has finished.
 // `fewest` has the twitches of each best finish that was made alone, and `helped` has the reefs
 // that have been finished with hints.
 pub type Records {
@@ -34,21 +34,21 @@ pub fn Records.pearls(self, level: Level) -> Int {
   if @helped.has(level.name) { helped_pearls } else { 0 }
 }
 
-pub fn Records.add_finish(edit self, attempt: Attempt) {
-  spec level = attempt.level
-  spec score = attempt.voyage.moves.count(move => move is not none)
-  spec has_settled = attempt.voyage.now().has_settled(level.reef)
+pub fn Records.add_finish(edit self, swim: Swim) {
+  spec level = swim.level
+  spec score = swim.voyage.moves.count(move => move is not none)
+  spec has_settled = swim.voyage.now().has_settled(level.reef)
   claim if not has_settled { identical(self, old self) }
 
   // Only a finish that was made alone can be a best.
-  claim if attempt.has_finished_alone and score >= level.par() {
+  claim if swim.has_finished_alone and score >= level.par() {
     @fewest.get(level.name) == min(score, old @best(level) else score)
   } else {
     @best(level) == old @best(level)
   }
 
   // The reef has the most pearls that any finish there has earned.
-  claim if score >= level.par() { @pearls(level) == max(old @pearls(level), attempt.pearls()) }
+  claim if score >= level.par() { @pearls(level) == max(old @pearls(level), swim.pearls()) }
 
   // No other reef gains a score or loses one.
   claim every other: Text {
@@ -60,12 +60,12 @@ pub fn Records.add_finish(edit self, attempt: Attempt) {
   // No finish can lose a record, make one worse or cost a pearl, and hints never earn a second.
   claim if old @best(level) is some(record) { @best(level) is some(now) and now <= record }
   claim @pearls(level) >= old @pearls(level)
-  claim attempt.has_finished_alone or @pearls(level) <= max(old @pearls(level), 1)
+  claim swim.has_finished_alone or @pearls(level) <= max(old @pearls(level), 1)
 
-  if attempt.has_finished_alone {
-    @add_score(attempt.level, attempt.voyage.now().twitches)
-  } else if attempt.voyage.is_won() {
-    @add_helped(attempt.level)
+  if swim.has_finished_alone {
+    @add_score(swim.level, swim.voyage.now().twitches)
+  } else if swim.voyage.is_won() {
+    @add_helped(swim.level)
   }
 }
 

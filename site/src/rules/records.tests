@@ -13,13 +13,13 @@ fn saved_with(level: Level, score: Int) -> Records {
 }
 
 // No reef's best plan takes this many turns, and the moves after a finish do nothing.
-fn finish(level: Level, with_hint: Bool) -> Attempt {
-  var attempt = Attempt(level)
-  if with_hint { _ = attempt.follow_hint() }
+fn finish(level: Level, with_hint: Bool) -> Swim {
+  var swim = Swim(level)
+  if with_hint { _ = swim.follow_hint() }
   moves = par_moves(level, 100)
-  play_on(edit attempt, moves[attempt.shown..])
-  expect attempt.shows_finish()
-  attempt
+  play_on(edit swim, moves[swim.shown..])
+  expect swim.shows_finish()
+  swim
 }
 
 test "a helped finish replaces an impossible score, and leaves any other" {

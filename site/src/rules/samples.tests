@@ -1,6 +1,6 @@
 // Swims and charts that several tests share.
-import ./attempt { Attempt }
 import ./level { Level }
+import ./swim { Swim }
 
 pub const cove = """
    . a . . . .
@@ -9,15 +9,15 @@ pub const cove = """
     . # . . .
   """
 
-pub fn played(level: Level, moves: [Int?], is_helped: Bool = false) -> Attempt {
-  var attempt = Attempt(level)
-  if is_helped { attempt.mark_helped() }
-  play_on(edit attempt, moves)
-  attempt
+pub fn played(level: Level, moves: [Int?], is_helped: Bool = false) -> Swim {
+  var swim = Swim(level)
+  if is_helped { swim.mark_helped() }
+  play_on(edit swim, moves)
+  swim
 }
 
-pub fn play_on(edit attempt: Attempt, moves: [Int?]) {
-  for move in moves { attempt.play(move) }
+pub fn play_on(edit swim: Swim, moves: [Int?]) {
+  for move in moves { swim.play(move) }
 }
 
 pub fn waits(turns: Int) -> List<Int?> { List.filled(turns, none) }

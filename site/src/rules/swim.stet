@@ -1,14 +1,17 @@
-// A level, and the player's voyage on it. The page keeps them as one value, and Undo brings them
-// back as one, so no handler can put a swim on another level's reef.
+// The player's swim: a level, their voyage on it, and the turn that's shown. The page keeps them as
+// one value, and Undo brings them back as one, so no handler can put a voyage on another's reef.
+//
+// A Star is how things stand on one turn, and a Voyage has all the turns in order. A Logbook is
+// what the browser keeps of a Swim.
 import ./hint { Hint }
 import ./level { Level, helped_pearls }
 import ./star { Star }
 import ./voyage { Voyage }
 
 // `voyage` is the whole timeline, and the star is on its turn `shown`. Undo or "My best" can lead
-// back to a finish that came before the first hint. The attempt is then helped, though it
+// back to a finish that came before the first hint. The swim is then helped, though it
 // `has_finished_alone`.
-pub type Attempt {
+pub type Swim {
   pub readonly level: Level,
   pub readonly voyage: Voyage,
   pub readonly shown: Int = 0,
@@ -20,7 +23,7 @@ pub type Attempt {
   claim if @has_finished_alone { @voyage.is_won() }
   claim if @voyage.is_won() and not @is_helped { @has_finished_alone }
   claim every method { identical(@level, old @level) }
-  // Only a new attempt is free of help again.
+  // Only a new swim is free of help again.
   claim every method {
     if old @is_helped { @is_helped }
   }
@@ -29,32 +32,32 @@ pub type Attempt {
     if @is_helped and not old @has_finished_alone { not @has_finished_alone }
   }
 
-pub fn Attempt.new(level: Level) -> Attempt {
+pub fn Swim.new(level: Level) -> Swim {
   claim identical(result.level, level) and result.voyage.turns.size == 1 and not result.is_helped
 
   voyage = Voyage(level.reef)
-  Attempt { level, has_finished_alone: voyage.is_won(), voyage }
+  Swim { level, has_finished_alone: voyage.is_won(), voyage }
 }
 
 // The star on the turn that's shown.
-pub fn Attempt.star(self) -> Star {
+pub fn Swim.star(self) -> Star {
   claim result == @voyage.turns[@shown].after and result.turn == @shown
 
   @voyage.turns[@shown].after
 }
 
-pub fn Attempt.shows_finish(self) -> Bool { @star().has_settled(@level.reef) }
+pub fn Swim.shows_finish(self) -> Bool { @star().has_settled(@level.reef) }
 
-pub fn Attempt.pick(edit self, turn: Int) {
+pub fn Swim.pick(edit self, turn: Int) {
   require 0 <= turn <= @voyage.moves.size
-  claim identical(self, Attempt { ..old self, shown: turn })
+  claim identical(self, Swim { ..old self, shown: turn })
 
   @shown = turn
 }
 
 // Whether this is what was played on the turn that's shown. A twitch that the rules refuse is a
 // wait.
-pub fn Attempt.repeats(self, twitched: Int?) -> Bool {
+pub fn Swim.repeats(self, twitched: Int?) -> Bool {
   claim result
     == (@shown < @voyage.moves.size
       and @voyage.turns[@shown + 1].after.crown == @star().crown.after(twitched))
@@ -63,7 +66,7 @@ pub fn Attempt.repeats(self, twitched: Int?) -> Bool {
   @shown < @voyage.moves.size and @voyage.moves[@shown] == move
 }
 
-pub fn Attempt.play(edit self, twitched: Int?) {
+pub fn Swim.play(edit self, twitched: Int?) {
   spec before = old self
   claim if before.shows_finish() { identical(self, before) }
   claim before.shows_finish() or @shown == before.shown + 1
@@ -73,7 +76,7 @@ pub fn Attempt.play(edit self, twitched: Int?) {
 
   // A repeat just moves forward. Any other move drops the later turns, and keeps the earlier ones.
   claim if before.repeats(twitched) {
-    identical(self, Attempt { ..before, shown: @shown })
+    identical(self, Swim { ..before, shown: @shown })
   } else {
     before.shows_finish()
       or @voyage.turns == before.voyage.turns[..@shown] + [@voyage.turns[@shown]]
@@ -90,7 +93,7 @@ pub fn Attempt.play(edit self, twitched: Int?) {
 }
 
 // What the finish at the end of the timeline earned, whichever turn is shown.
-pub fn Attempt.pearls(self) -> Int {
+pub fn Swim.pearls(self) -> Int {
   claim if not @voyage.is_won() { result == 0 }
   claim if @voyage.is_won() and not @has_finished_alone { result == 1 }
   claim if @has_finished_alone { result == @level.pearls(@voyage.now().twitches) }
@@ -99,20 +102,20 @@ pub fn Attempt.pearls(self) -> Int {
   if @has_finished_alone { @level.pearls(@voyage.now().twitches) } else { helped_pearls }
 }
 
-// Whether it's just as a new attempt would be, so that there's nothing to restart.
-pub fn Attempt.is_fresh(self) -> Bool { @voyage.now().turn == 0 and not @is_helped }
+// Whether it's just as a new swim would be, so that there's nothing to restart.
+pub fn Swim.is_fresh(self) -> Bool { @voyage.now().turn == 0 and not @is_helped }
 
-pub fn Attempt.mark_helped(edit self) {
-  claim identical(self, Attempt { ..old self, is_helped: true })
+pub fn Swim.mark_helped(edit self) {
+  claim identical(self, Swim { ..old self, is_helped: true })
 
   @is_helped = true
 }
 
 // No hint can improve on a finish in par.
-pub fn Attempt.can_hint(self) -> Bool { not @shows_finish() or @star().twitches > @level.par() }
+pub fn Swim.can_hint(self) -> Bool { not @shows_finish() or @star().twitches > @level.par() }
 
 // Goes to the turn that the hint is for, and drops any later ones.
-pub fn Attempt.follow_hint(edit self) -> Hint {
+pub fn Swim.follow_hint(edit self) -> Hint {
   require @can_hint()
   claim 0 <= result.kept <= min(old @shown, @shown)
     and result.has_gone_back == (result.kept < old @shown)
@@ -128,8 +131,8 @@ pub fn Attempt.follow_hint(edit self) -> Hint {
 }
 
 // For when this takes the place of `other`, whose help mustn't be shed that way.
-pub fn Attempt.with_help_of(take self, other: Attempt) -> Attempt {
-  claim identical(result, Attempt { ..old self, is_helped: result.is_helped })
+pub fn Swim.with_help_of(take self, other: Swim) -> Swim {
+  claim identical(result, Swim { ..old self, is_helped: result.is_helped })
   claim result.is_helped == (old @is_helped or other.is_helped)
 
   if other.is_helped { @mark_helped() }
